@@ -1,0 +1,35 @@
+# Notes
+
+## Open questions about the spec
+1. **An orphaned DS record beside a good one.** SPEC.md makes that child bogus, and so does the
+   service. A validating resolver needs only one good DS record (RFC 4035, 5.2), so such a zone
+   still resolves, and one in a double-DS key rollover is labelled bogus until the rollover ends.
+   Its reason is `orphaned_ds`, and the explanation says so if another DS record is good.
+2. **A bogus parent.** SPEC.md doesn't label its child. It's bogus, since resolvers would fail on it.
+3. **Every DS record matches, but no matched key's signature verified.** SPEC.md says only that the
+   child isn't secure. It's bogus, whether the signature failed or wasn't checked. The two have
+   different reasons.
+4. **What "matches" means.** A DS record matches a key if its key tag, algorithm and digest are
+   those computed from the child's name and that key (RFC 4034, 5.1). Digest types 1, 2 and 4 can be
+   computed. A DS record of another type matches no key, so its child is bogus, and the explanation
+   says why. A resolver would ignore that record.
+5. **What "latest" means.** It goes by the probe's `observed_at`, and not by arrival. Of two at the
+   same time, the worse label wins (bogus, then insecure), and then the one that arrived last.
+6. **What `suffix` means.** `suffix = 'example.net'` matches example.net itself and every zone below
+   it, at any depth, but not badexample.net.
+7. **Where the registrar comes from.** Filters need it, but SPEC.md doesn't list it in an
+   observation. Every observation has to give it, and filters see the latest one's.
+8. **Who shares what.** All operators see all observations. A saved filter is its operator's alone.
+
+## Rules that must always hold
+1. A zone is never called secure unless its parent is secure, and one of the parent's DS records
+   matches a key of the zone's whose signature verified.
+2. One orphaned DS record at a secure parent makes the zone bogus, whatever else matches.
+3. A zone is called insecure exactly when its parent is insecure, or is secure and has no DS records
+   for it. So a broken zone is never passed off as merely unsigned.
+4. My filter's result has every zone that matches it, once, and no other. The download says the same.
+5. A zone's label comes from its latest observation, however late, often or simultaneously the
+   probes post.
+6. Only a probe can post an observation, and nobody else can see or change my filters.
+
+## Other rules
