@@ -1,4 +1,5 @@
 // These tests run the real server beside an empty database, on a simulated network and clock.
+import json
 import keys { FakeKeys }
 import server/db { Schema }
 import server/scenarios { TestClient, anonymous, as_user }
@@ -20,6 +21,12 @@ fn with_token(name: Str, token: Str) -> TestClient {
 
 fn admin() -> TestClient { with_token("admin", admin_token) }
 
+fn add_account(name: Str, role: Str) -> TestClient {
+  body = json.object().put("name", name).put("role", role).finish()
+  id = admin().post("/accounts", body).int_at("id")
+  with_token(name, admin().post("/accounts/{id}/token", "").text_at("token"))
+}
+
 // ## Accounts
 
 test "only the admin adds accounts" {
@@ -29,5 +36,21 @@ test "only the admin adds accounts" {
     expect with_token("guesser", "not the admin's token").post("/accounts", body).status() == 401
     expect admin().post("/accounts", body).int_at("id") == 2
     expect admin().post("/accounts", `{"name":"bo","role":"king"}`).status() == 400
+  })
+}
+
+test "a token works until the admin replaces or revokes it" {
+  with_server(() => {
+    ann = add_account("ann", "operator")
+    expect admin().get("/accounts").text_at("items.1.name") == "ann"
+    expect ann.get("/accounts").status() == 403
+    expect ann.post("/accounts/2/token", "").status() == 403
+    expect ann.delete("/accounts/2/token").status() == 403
+
+    renewed = with_token("ann", admin().post("/accounts/2/token", "").text_at("token"))
+    expect ann.get("/accounts").status() == 401 and renewed.get("/accounts").status() == 403
+    expect admin().delete("/accounts/2/token").status() == 204
+    expect renewed.get("/accounts").status() == 401
+    expect admin().post("/accounts/9/token", "").status() == 404
   })
 }
