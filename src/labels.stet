@@ -1,0 +1,142 @@
+// The rule that labels a child from a single observation, and the words that explain it.
+import json { Json }
+import sql { Row }
+import ./dnssec { Ds, Key, Signature }
+import ./names { ZoneName }
+
+// From best to worst. A parent's own status is one of these too.
+pub type Label = secure | insecure | bogus
+pub Label is Json
+pub Label is Row
+
+pub table Reason      | label: Label {
+  validated           | :secure
+  parent_insecure     | :insecure
+  no_ds               | :insecure
+  parent_bogus        | :bogus
+  orphaned_ds         | :bogus
+  signature_failed    | :bogus
+  signature_unchecked | :bogus
+}
+
+pub Reason is Json
+pub Reason is Row
+
+pub data Verdict { label: Label, reason: Reason, explanation: Text }
+
+// All that the rule needs to know of a key. Hashing each key once, up front, keeps the work small
+// even if many keys share a tag.
+data ChildKey { matching_ds: List<Ds>, signature: Signature }
+
+// The link in the chain of trust from a parent to its child.
+pub type Link { parent: Label, ds_records: List<Ds>, keys: List<ChildKey> }
+
+pub fn Link.new(zone: ZoneName, parent: Label, ds_records: [Ds], keys: [Key]) -> Link {
+  Link {
+    parent,
+    ds_records,
+    keys: keys.map(key => ChildKey {
+      matching_ds: key.matching_ds(zone),
+      signature: key.signature,
+    }),
+  }
+}
+
+// ## The rule
+// The claims' two terms are SPEC.md's, and share no code with what they check.
+
+spec fn some_ds_matches_a_verified_key(link: Link) -> Bool {
+  any ds in link.ds_records {
+    any key in link.keys { key.matching_ds.has(ds) and key.signature == :verified }
+  }
+}
+
+spec fn some_ds_matches_no_key(link: Link) -> Bool {
+  any ds in link.ds_records {
+    every key in link.keys { not key.matching_ds.has(ds) }
+  }
+}
+
+pub fn Link.verdict(self) -> Verdict {
+  claim (result.label == :secure)
+    == (@parent == :secure
+      and some_ds_matches_a_verified_key(self)
+      and not some_ds_matches_no_key(self))
+  claim (result.label == :insecure)
+    == (@parent == :insecure or (@parent == :secure and @ds_records.is_empty()))
+  claim if @parent == :secure and some_ds_matches_no_key(self) {
+    result.label == :bogus and result.reason == :orphaned_ds
+  }
+
+  // The harm: a zone that resolvers would reject is left out of the bogus ones. They reject a zone
+  // below a bogus parent, and one whose secure parent says it's signed when nothing verifies.
+  claim if @parent == :bogus { result.label == :bogus }
+  claim if @parent == :secure
+      and @ds_records.size > 0
+      and @keys.all(key => key.signature != :verified) {
+    result.label == :bogus
+  }
+
+  reason = @reason()
+  Verdict { label: reason.label, reason, explanation: @explain(reason) }
+}
+
+fn Link.reason(self) -> Reason {
+  match @parent {
+    :insecure => return :parent_insecure
+    :bogus => return :parent_bogus
+    :secure => {}
+  }
+
+  if @ds_records.is_empty() { return :no_ds }
+  if @ds_records.any(ds => @is_orphaned(ds)) { return :orphaned_ds }
+  if @first_ds_with(:verified) is not none { return :validated }
+  if @first_ds_with(:failed) is not none { :signature_failed } else { :signature_unchecked }
+}
+
+fn Link.is_orphaned(self, ds: Ds) -> Bool { not @keys.any(key => key.matching_ds.has(ds)) }
+
+// The first DS record that matches a key whose signature is in this state.
+fn Link.first_ds_with(self, signature: Signature) -> Ds? {
+  @ds_records.first_where(
+    ds => @keys.any(key => key.signature == signature and key.matching_ds.has(ds))
+  )
+}
+
+// ## Explanations
+
+fn Link.explain(self, reason: Reason) -> Text {
+  match reason {
+    :validated => "The parent is secure, and {@describe_match(:verified)} whose signature verified."
+    :parent_insecure => "The parent is insecure, so no chain of trust reaches the child."
+    :no_ds => "The parent is secure, but has no DS records for the child."
+    :parent_bogus => "The parent is bogus, so nothing below it can validate."
+    :orphaned_ds => @explain_orphans()
+    :signature_failed =>
+      "No matching key's signature verified: {@describe_match(:failed)} whose signature failed."
+    :signature_unchecked => "No matching key's signature verified: {@describe_match(:unchecked)} whose signature wasn't checked."
+  }
+}
+
+fn describe(ds: Ds) -> Text {
+  "DS {ds.key_tag} (algorithm {ds.algorithm}, digest type {ds.digest_type})"
+}
+
+fn Link.describe_match(self, signature: Signature) -> Text {
+  ds = @first_ds_with(signature) else panic("the reason says that there's such a record")
+  "{describe(ds)} matches a key"
+}
+
+fn Link.explain_orphans(self) -> Text {
+  orphans = @ds_records.filter(ds => @is_orphaned(ds))
+  first = orphans.first() else panic("the reason says that there's an orphan")
+  var text = "The parent's {describe(first)} matches none of the child's keys"
+  if not first.has_known_digest_type() { text.add(", as that digest type can't be checked") }
+  text.add(".")
+  if orphans.size > 1 { text.add(" In all, {orphans.size} DS records are orphaned.") }
+  if @first_ds_with(:verified) is some(good) {
+    text.add(" Resolvers may still validate the child by {describe(good)}.")
+  }
+
+  text
+}

@@ -1,0 +1,92 @@
+// A stand-in for the DS record of key number `tag`.
+fn ds(tag: u16, digest_type: u8 = 2) -> Ds {
+  Ds { key_tag: tag, algorithm: 13, digest_type, digest: dnssec.Digest { bytes: [] } }
+}
+
+fn link(parent: Label, ds_tags: [u16], keys: [(u16, Signature)]) -> Link {
+  Link {
+    parent,
+    ds_records: ds_tags.map(tag => ds(tag)),
+    keys: keys.map(((tag, signature)) => ChildKey { matching_ds: [ds(tag)], signature }),
+  }
+}
+
+test "a DS record that matches a verified key makes the child secure" {
+  expect link(:secure, [1, 2], [(3, :failed), (2, :verified), (1, :unchecked)]).verdict()
+    == Verdict {
+      label: :secure,
+      reason: :validated,
+      explanation: "The parent is secure, and DS 2 (algorithm 13, digest type 2) matches a key "
+        + "whose signature verified.",
+    }
+}
+
+test "an orphaned DS record makes the child bogus, even if another matches" {
+  expect link(:secure, [1, 2], [(1, :verified)]).verdict() == Verdict {
+    label: :bogus,
+    reason: :orphaned_ds,
+    explanation: "The parent's DS 2 (algorithm 13, digest type 2) matches none of the child's keys. "
+      + "Resolvers may still validate the child by DS 1 (algorithm 13, digest type 2).",
+  }
+}
+
+test "a child with no keys orphans every DS record" {
+  expect link(:secure, [1, 2], []).verdict().explanation
+    == "The parent's DS 1 (algorithm 13, digest type 2) matches none of the child's keys. "
+      + "In all, 2 DS records are orphaned."
+}
+
+test "an unknown digest type is named as the cause" {
+  expect Link {
+    ..link(:secure, [], [(1, :verified)]),
+    ds_records: [ds(1, 6)],
+  }.verdict().explanation
+    == "The parent's DS 1 (algorithm 13, digest type 6) matches none of the child's keys, "
+      + "as that digest type can't be checked."
+}
+
+test "a verified key that no DS record matches doesn't help" {
+  expect link(:secure, [1, 2], [(1, :unchecked), (2, :failed), (3, :verified)]).verdict()
+    == Verdict {
+      label: :bogus,
+      reason: :signature_failed,
+      explanation: "No matching key's signature verified: DS 2 (algorithm 13, digest type 2) matches "
+        + "a key whose signature failed.",
+    }
+
+  expect link(:secure, [1], [(1, :unchecked), (2, :failed), (3, :verified)]).verdict() == Verdict {
+    label: :bogus,
+    reason: :signature_unchecked,
+    explanation: "No matching key's signature verified: DS 1 (algorithm 13, digest type 2) matches "
+      + "a key whose signature wasn't checked.",
+  }
+}
+
+test "without DS records, or a secure parent, the keys don't matter" {
+  keys: List<(u16, Signature)> = [(1, each(Signature.all))]
+  expect link(:secure, [], keys).reason() == :no_ds
+  expect link(:insecure, [each(1, 2)], keys).reason() == :parent_insecure
+  expect link(:bogus, [each(1, 2)], keys).reason() == :parent_bogus
+  expect link(:bogus, [], keys).reason() == :parent_bogus
+}
+
+type FewTags = u16 where it < 3
+
+test "the order of the records doesn't change the reason" (
+  parent: Label,
+  ds_tags: List<FewTags>,
+  keys: List<(FewTags, Signature)>,
+) {
+  (tags, pairs) = (ds_tags.map(tag => u16(tag)), keys.map(((tag, state)) => (u16(tag), state)))
+  expect link(parent, tags, pairs).verdict().reason
+    == link(parent, tags.reversed(), pairs.reversed()).verdict().reason
+}
+
+test "a link is made from a zone's real keys" (key: Key) {
+  zone = names.parse("a.net") else panic("that's a name")
+  records = key.matching_ds(zone)
+  expect (Link(zone, :secure, records, [key]).reason() == :validated)
+    == (key.signature == :verified)
+  other = Key { ..key, public_key: key.public_key + [0] }
+  expect Link(zone, :secure, records, [other]).reason() == :orphaned_ds
+}
