@@ -33,3 +33,5 @@
 6. Only a probe can post an observation, and nobody else can see or change my filters.
 
 ## Other rules
+- Observations are never changed or deleted. Each is labelled as it arrives, so a change to the rule
+  needs a migration that labels the stored ones again.

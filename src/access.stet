@@ -1,12 +1,15 @@
 // Who is calling, and which rows they may reach. A statement takes each table from one of these
 // functions, and the library adds the owner's condition, so a handler can't forget it.
 
+import error
 import json { Json }
 import keys
 import sql { Row }
 import server/auth
-import server/http { Staff }
+import server/http { SignedIn, Staff }
+import server/row_ids
 import server/tables
+import server/verbs
 
 // ## Callers
 
@@ -36,6 +39,29 @@ pub fn sign_in(request: http.SignInRequest, admin_token: keys.Key) -> auth.SignI
   })
 }
 
+// Roles aren't ranks: an operator can't post an observation, and nor can the admin.
+pub check Probe { pub readonly account_id: Int }
+
+pub Probe is verbs.Caller<Text> {
+  checks = ["probe"]
+
+  fn admit(take by: SignedIn<Text>, _given: (), edit _tx: verbs.NoDatabase) -> Probe {
+    if by.role != Int(Role.probe) { fail error.forbidden("only a probe may do that") }
+    Probe { account_id: by.id.to_int() else panic("sign_in gives an account's number") }
+  }
+}
+
+pub check Operator { caller: SignedIn<Text> }
+
+pub Operator is verbs.Caller<Text> {
+  checks = ["operator"]
+
+  fn admit(take by: SignedIn<Text>, _given: (), edit _tx: verbs.NoDatabase) -> Operator {
+    if by.role != Int(Role.operator) { fail error.forbidden("only an operator may do that") }
+    Operator { caller: by }
+  }
+}
+
 // ## Tables
 
 pub type Accounts {}
@@ -47,4 +73,19 @@ Accounts is tables.OfMember {
 
 pub fn accounts(admin: Staff<Text>) -> sql.Writable<Accounts, sql.Everyone> {
   Accounts.whole().for_staff(admin)
+}
+
+// Any probe writes these, and every operator reads them.
+pub type Observations {}
+Observations is tables.Shared { name = "observation" }
+
+pub Observations is row_ids.Table {
+  Key = Int
+  fn column() -> row_ids.Column { Observations.whole().ids_in("id") }
+}
+
+pub fn observations(_: Operator) -> sql.Rows<Observations> { Observations.rows().read_only() }
+
+pub fn observations_to_add(_: Probe) -> sql.Writable<Observations, sql.Everyone> {
+  Observations.rows()
 }

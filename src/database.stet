@@ -22,5 +22,24 @@ pub Migrations is db.Schema {
         insert into account (name, role) values ('admin', 'admin')
         """,
     ),
+    db.step(
+      "create_observation",
+      """
+        create table observation (
+          id bigserial primary key,
+          probe_id bigint not null references account,
+          received_at timestamptz not null default now(),
+          zone text collate "C" not null,
+          observed_at timestamptz not null,
+          registrar text collate "C" not null,
+          parent_status text not null,
+          ds jsonb not null,
+          keys jsonb not null,
+          label text not null,
+          reason text not null,
+          explanation text not null);
+        create index observation_by_zone on observation (zone, observed_at, id)
+        """,
+    ),
   ]
 }

@@ -11,9 +11,11 @@ import server/http
 import ./access { Role }
 import ./accounts
 import ./database
+import ./observations
 
 fn add_routes(edit router: http.Router<Text>) {
   accounts.add_routes(edit router)
+  observations.add_routes(edit router)
   router.health("/healthz", () => true)
 }
 

@@ -2,8 +2,11 @@
 import json
 import keys { FakeKeys }
 import server/db { Schema }
-import server/scenarios { TestClient, anonymous, as_user }
+import server/scenarios { TestClient, anonymous, as_user, kill, start }
 import server/test_db
+import ./dnssec { Ds, Key }
+import ./labels { Label }
+import ./names
 
 with scenarios
 
@@ -25,6 +28,32 @@ fn add_account(name: Str, role: Str) -> TestClient {
   body = json.object().put("name", name).put("role", role).finish()
   id = admin().post("/accounts", body).int_at("id")
   with_token(name, admin().post("/accounts/{id}/token", "").text_at("token"))
+}
+
+fn zone(text: Str) -> names.ZoneName { names.parse(text) else panic("the test's name is invalid") }
+
+// A minute before a scene begins.
+const recently: Str = "2027-03-01T08:59:00.000Z"
+
+// The body of an observation that should get `label`. A bogus one has an orphan beside a good DS.
+fn seen(name: Str, label: Label, at: Str = recently, registrar: Str = "north") -> Text {
+  key = Key { flags: 257, algorithm: 13, public_key: [1, 2, 3], signature: :verified }
+  (good, orphan) = (key.matching_ds(zone(name))[1], key.matching_ds(zone("other.{name}"))[1])
+  ds: List<Ds> = match label {
+    :secure => [good]
+    :insecure => []
+    :bogus => [good, orphan]
+  }
+
+  keys: List<Key> = [key]
+  json.object()
+    .put("zone", name)
+    .put("observed_at", at)
+    .put("registrar", registrar)
+    .put("parent_status", "secure")
+    .put("ds", ds)
+    .put("keys", keys)
+    .finish()
 }
 
 // ## Accounts
@@ -52,5 +81,107 @@ test "a token works until the admin replaces or revokes it" {
     expect admin().delete("/accounts/2/token").status() == 204
     expect renewed.get("/accounts").status() == 401
     expect admin().post("/accounts/9/token", "").status() == 404
+  })
+}
+
+// ## Observations
+
+test "an observation is labelled, and is kept as it was posted" {
+  with_server(() => {
+    (probe, ann) = (add_account("probe", "probe"), add_account("ann", "operator"))
+    body = seen("Shop.Example.NET.", :bogus)
+    posted = probe.post("/observations", body)
+    expect posted.status() == 201 and posted.text_at("reason") == "orphaned_ds"
+
+    kill()
+    start([])
+    kept = ann.get("/observations/{posted.int_at("id")}")
+    expect kept.body == posted.body
+    expect kept.text_at("zone") == "shop.example.net" and kept.text_at("label") == "bogus"
+    expect kept.text_at("observed_at") == recently and kept.int_at("probe_id") == 2
+    expect body.contains(kept.json_at("ds")) and body.contains(kept.json_at("keys"))
+    expect ann.get("/observations/99").status() == 404
+  })
+}
+
+test "the parent's status decides before the child's records do" {
+  with_server(() => {
+    probe = add_account("probe", "probe")
+    for status in Label.all {
+      body = seen("a.net", :secure).replace(`"secure"`, json.quote(status.name))
+      expect probe.post("/observations", body).text_at("label") == status.name
+    }
+  })
+}
+
+test "a zone's history is listed newest first" {
+  with_server(() => {
+    (probe, ann) = (add_account("probe", "probe"), add_account("ann", "operator"))
+    _ = probe.post("/observations", seen("0/25.a.net", :secure, "2027-02-02T00:00:00Z"))
+    _ = probe.post("/observations", seen("0/25.a.net", :insecure, "2027-02-01T00:00:00Z"))
+    _ = probe.post("/observations", seen("b.net", :bogus))
+    first = ann.get("/observations?zone=0/25.A.net.&limit=1")
+    second = ann.get("/observations?zone=0/25.a.net&after={first.text_at("next")}")
+    expect first.text_at("items.0.label") == "secure"
+    expect second.text_at("items.0.label") == "insecure" and second.int_at("items.size") == 1
+  })
+}
+
+test "only probes post observations, and only operators read them" {
+  with_server(() => {
+    (probe, ann) = (add_account("probe", "probe"), add_account("ann", "operator"))
+    body = seen("a.net", :secure)
+    expect anonymous().post("/observations", body).status() == 401
+    for other in [ann, admin()] { expect other.post("/observations", body).status() == 403 }
+    expect probe.post("/observations", body).int_at("id") == 1
+    for other in [probe, admin()] { expect other.get("/observations/1").status() == 403 }
+  })
+}
+
+test "a malformed observation is refused, and nothing is guessed" {
+  with_server(() => {
+    (probe, good) = (add_account("probe", "probe"), seen("a.net", :insecure))
+    for body in [
+      good.replace(`"ds":[],`, ""),
+      good.replace(`"ds":[]`, `"ds":null`),
+      good.replace(
+        `"ds":[]`,
+        `"ds":[{"key_tag":65536,"algorithm":1,"digest_type":2,"digest":"00"}]`,
+      ),
+      good.replace(`"ds":[]`, `"ds":[{"key_tag":1,"algorithm":1,"digest_type":2,"digest":"0g"}]`),
+      good.replace(`,"signature":"verified"`, ""),
+      good.replace(`"parent_status":"secure",`, ""),
+      good.replace("a.net", "a..net"),
+      good.replace("north", ""),
+      good.replace("north", `no\u0000rth`),
+      good.replace("AQID", "not base64"),
+    ] {
+      expect body != good and probe.post("/observations", body).status() == 400
+    }
+
+    expect test_db.rows("select id from observation").is_empty()
+  })
+}
+
+test "an observation from the future is refused, beyond a little clock skew" {
+  with_server(() => {
+    probe = add_account("probe", "probe")
+    for (at, status) in [
+      ("2027-03-01T09:04:00Z", 201),
+      ("2027-03-01T09:06:00Z", 400),
+      ("9999-12-31T00:00:00Z", 400),
+      ("0001-01-01T00:00:00Z", 201),
+    ] {
+      expect probe.post("/observations", seen("a.net", :secure, at)).status() == status
+    }
+  })
+}
+
+test "a retry under the same key is stored once, even if a reply is lost" {
+  with_server(() => {
+    probe = add_account("probe", "probe").with_header("idempotency-key", "k")
+    _ = simulate(only: [:lost_reply], () => probe.post("/observations", seen("a.net", :secure)))
+    expect probe.post("/observations", seen("a.net", :secure)).status() == 201
+    expect test_db.rows("select id from observation").size == 1
   })
 }

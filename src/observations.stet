@@ -1,0 +1,87 @@
+// Probes post observations, which are labelled as they arrive and never changed. Operators read
+// them to see the evidence for a label.
+import error
+import json { Json }
+import sql { Row }
+import server/db { Page, Tx }
+import server/http { Created }
+import server/owned
+import server/row
+import server/row_ids { Id }
+import server/verbs { Verbs }
+import ./access { Observations, Operator, Probe }
+import ./dnssec { Ds, Key }
+import ./labels { Label, Link, Reason }
+import ./names { ZoneName }
+
+pub fn add_routes(edit router: http.Router<Text>) {
+  // There's room for a DS set and a key set that each fill a DNS message.
+  router.with(http.Options { max_body: 256 << 10 }, large => {
+    large.change("POST /observations", add_observation)
+  })
+
+  router.read("GET /observations", list_observations)
+  router.read("GET /observations/:id", show_observation)
+}
+
+type Registrar = Text where 1 <= it.char_count() <= 100
+
+// No field has a default. A probe that left out `ds` would turn a bogus zone into an insecure one.
+data NewObservation is Json {
+  zone: ZoneName,
+  observed_at: Moment,
+  registrar: Registrar,
+  parent_status: Label,
+  ds: List<Ds>,
+  keys: List<Key>,
+}
+
+data Observation is Json, Row {
+  id: Id<Observations>,
+  probe_id: Int,
+  received_at: Moment,
+  zone: ZoneName,
+  observed_at: Moment,
+  registrar: Text,
+  parent_status: Label,
+  ds: json.AsText<List<Ds>>,
+  keys: json.AsText<List<Key>>,
+  label: Label,
+  reason: Reason,
+  explanation: Text,
+}
+
+// An observation from the future would stay the latest, and hide all that came after it.
+const max_clock_skew = 5m
+
+fn add_observation(probe: Probe, edit tx: Tx, new: NewObservation) -> Created<Observation> {
+  if new.observed_at > Clock.now() + max_clock_skew {
+    fail error.with_field(error.bad_request("observed_at is in the future"), "observed_at")
+  }
+
+  verdict = Link(new.zone, new.parent_status, new.ds, new.keys).verdict()
+  Created(row.required(tx.execute_one<Observation>("""
+    insert into {access.observations_to_add(probe)}
+      (probe_id, zone, observed_at, registrar, parent_status, ds, keys, label, reason, explanation)
+    values (
+      {probe.account_id}, {new.zone}, {new.observed_at}, {new.registrar}, {new.parent_status},
+      {json.AsText(new.ds)}, {json.AsText(new.keys)},
+      {verdict.label}, {verdict.reason}, {verdict.explanation})
+    returning *
+    """)))
+}
+
+data OfZone is http.Query { zone: ZoneName }
+
+fn list_observations(
+  operator: Operator,
+  of: OfZone,
+  paging: owned.Wanted<20>,
+) -> Page<Observation> {
+  rows = access.observations(operator).where("zone = {of.zone}")
+  db.page<Observation>(rows, "observed_at desc, id desc", paging.page())
+}
+
+fn show_observation(operator: Operator, id: Id<Observations>) -> Observation {
+  error.found(db.find<Observation>(access.observations(operator), id))
+}
