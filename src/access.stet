@@ -89,3 +89,10 @@ pub fn observations(_: Operator) -> sql.Rows<Observations> { Observations.rows()
 pub fn observations_to_add(_: Probe) -> sql.Writable<Observations, sql.Everyone> {
   Observations.rows()
 }
+
+pub type Delegations {}
+Delegations is tables.Shared { name = "delegation" }
+
+pub fn delegations_to_update(_: Probe) -> sql.Writable<Delegations, sql.Everyone> {
+  Delegations.rows()
+}

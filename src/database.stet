@@ -41,5 +41,23 @@ pub Migrations is db.Schema {
         create index observation_by_zone on observation (zone, observed_at, id)
         """,
     ),
+    // Filters compare texts by their bytes, so only an index in the "C" collation can serve them.
+    db.step(
+      "create_delegation",
+      """
+        create table delegation (
+          tree_key text collate "C" primary key,
+          zone text collate "C" not null unique,
+          label text collate "C" not null,
+          reason text collate "C" not null,
+          explanation text not null,
+          registrar text collate "C" not null,
+          parent_status text collate "C" not null,
+          observed_at timestamptz not null,
+          observation_id bigint not null references observation);
+        create index delegation_by_label on delegation (label, tree_key);
+        create index delegation_by_registrar on delegation (registrar, tree_key)
+        """,
+    ),
   ]
 }

@@ -1,6 +1,7 @@
 // These tests run the real server beside an empty database, on a simulated network and clock.
 import json
 import keys { FakeKeys }
+import tasks
 import server/db { Schema }
 import server/scenarios { TestClient, anonymous, as_user, kill, start }
 import server/test_db
@@ -183,5 +184,75 @@ test "a retry under the same key is stored once, even if a reply is lost" {
     _ = simulate(only: [:lost_reply], () => probe.post("/observations", seen("a.net", :secure)))
     expect probe.post("/observations", seen("a.net", :secure)).status() == 201
     expect test_db.rows("select id from observation").size == 1
+  })
+}
+
+// ## The latest observation
+
+// Each zone's name, label and registrar, straight from the database.
+fn current_state() -> List<Text> {
+  test_db.rows("select zone || ' ' || label || ' ' || registrar from delegation order by tree_key")
+    .map(row => copy row[0] else panic("no column is null"))
+}
+
+fn at_minute(minute: Int) -> Text { "2027-03-01T08:{minute.zero_pad(2)}:00Z" }
+
+test "a later observation replaces a zone's label, and a delayed one doesn't" {
+  with_server(() => {
+    probe = add_account("probe", "probe")
+    _ = probe.post("/observations", seen("a.net", :bogus, at_minute(1)))
+    _ = probe.post("/observations", seen("A.NET.", :secure, at_minute(3), "south"))
+    expect current_state() == ["a.net secure south"]
+    expect probe.post("/observations", seen("a.net", :bogus, at_minute(2))).status() == 201
+    expect current_state() == ["a.net secure south"]
+
+    // That's earlier too, though it's written with a later hour.
+    _ = probe.post("/observations", seen("a.net", :bogus, "2027-03-01T10:02:00+02:00"))
+    expect current_state() == ["a.net secure south"]
+  })
+}
+
+test "of two observations at the same time, the worse wins, and then the last to arrive" {
+  with_server(() => {
+    probe = add_account("probe", "probe")
+    for body in [
+      seen("a.net", :bogus),
+      seen("a.net", :secure),
+      seen("b.net", :secure),
+      seen("b.net", :insecure),
+      seen("c.net", :secure),
+      seen("c.net", :secure, registrar: "south"),
+    ] {
+      expect probe.post("/observations", body).status() == 201
+    }
+
+    expect current_state() == ["a.net bogus north", "b.net insecure north", "c.net secure south"]
+  })
+}
+
+test "when probes post a new zone at once, all are stored and the latest wins" {
+  with_server(() => {
+    probes = [add_account("east", "probe"), add_account("west", "probe")]
+    minutes = [2, 6, 1, 5, 3, 4]
+    statuses = tasks.map_index(6, i => {
+      body = seen("a.net", if minutes[i] == 6 { :bogus } else { :secure }, at_minute(minutes[i]))
+      probes[i % 2].post("/observations", body).status()
+    })
+
+    expect statuses.all(status => status == 201)
+    expect test_db.rows("select id from observation").size == 6
+    expect current_state() == ["a.net bogus north"]
+  })
+}
+
+test "whatever fails, an observation and its zone's label are saved together" {
+  set_time_limit(5m)
+  with_server(() => {
+    probe = add_account("probe", "probe")
+    _ = probe.post("/observations", seen("a.net", :secure, at_minute(1)))
+    reply = simulate(() => probe.post("/observations", seen("a.net", :bogus, at_minute(2))))
+    is_stored = test_db.rows("select id from observation").size == 2
+    expect is_stored or reply.end is not :status(201)
+    expect current_state() == [if is_stored { "a.net bogus north" } else { "a.net secure north" }]
   })
 }

@@ -10,6 +10,7 @@ import server/row
 import server/row_ids { Id }
 import server/verbs { Verbs }
 import ./access { Observations, Operator, Probe }
+import ./delegations { Delegation }
 import ./dnssec { Ds, Key }
 import ./labels { Label, Link, Reason }
 import ./names { ZoneName }
@@ -51,6 +52,19 @@ data Observation is Json, Row {
   explanation: Text,
 }
 
+fn Observation.as_delegation(self) -> Delegation {
+  Delegation {
+    zone: @zone,
+    label: @label,
+    reason: @reason,
+    explanation: @explanation,
+    registrar: @registrar,
+    parent_status: @parent_status,
+    observed_at: @observed_at,
+    observation_id: @id.value,
+  }
+}
+
 // An observation from the future would stay the latest, and hide all that came after it.
 const max_clock_skew = 5m
 
@@ -60,7 +74,7 @@ fn add_observation(probe: Probe, edit tx: Tx, new: NewObservation) -> Created<Ob
   }
 
   verdict = Link(new.zone, new.parent_status, new.ds, new.keys).verdict()
-  Created(row.required(tx.execute_one<Observation>("""
+  added = row.required(tx.execute_one<Observation>("""
     insert into {access.observations_to_add(probe)}
       (probe_id, zone, observed_at, registrar, parent_status, ds, keys, label, reason, explanation)
     values (
@@ -68,7 +82,9 @@ fn add_observation(probe: Probe, edit tx: Tx, new: NewObservation) -> Created<Ob
       {json.AsText(new.ds)}, {json.AsText(new.keys)},
       {verdict.label}, {verdict.reason}, {verdict.explanation})
     returning *
-    """)))
+    """))
+  delegations.note_observation(probe, edit tx, added.as_delegation())
+  Created(added)
 }
 
 data OfZone is http.Query { zone: ZoneName }
