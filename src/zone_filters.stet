@@ -1,0 +1,63 @@
+// What an operator's filter means.
+//
+// `suffix` isn't one value, since a zone has a suffix for each of its labels. In the query that
+// name stands for the zone's tree key, and `parse` turns each test of it into a range of keys.
+import error
+import filters { Filter, Operand, Value }
+import ./labels { Label, Reason }
+import ./names { ZoneName }
+
+// Fails with a 400 that says what's wrong. Only a query checks the fields' names and types.
+pub fn parse(text: Str) -> Filter { translate(filters.parse(text)) }
+
+// The parser has limited the depth.
+fn translate(filter: Filter) -> Filter {
+  match filter {
+    :all_of(parts) => :all_of(parts.map(part => translate(part)))
+    :any_of(parts) => :any_of(parts.map(part => translate(part)))
+    :none_of(parts) => :none_of(parts.map(part => translate(part)))
+    :compare(:field(name), :equal, :value(value)) => equals(name.text, value)
+    :compare(:value(value), :equal, :field(name)) => equals(name.text, value)
+    :one_of(:field(name), values) => :any_of(values.map(value => equals(name.text, value)))
+    :compare(left, _, right) if is_suffix(left) or is_suffix(right) => fail misused_suffix()
+    :is_null(operand) if is_suffix(operand) => fail misused_suffix()
+    :compare(_, _, _) | :one_of(_, _) | :is_null(_) | :exists(_, _) => filter
+  }
+}
+
+fn is_suffix(operand: Operand) -> Bool { operand is :field(name) and name.text == "suffix" }
+
+fn misused_suffix() -> error.Error {
+  error.bad_request("suffix can only be compared with a domain name, by =, !=, in or not in")
+}
+
+// A value that no zone could have is refused, because a typo would otherwise look like a clean
+// audit.
+fn equals(field: Str, value: Value) -> Filter {
+  match field {
+    "suffix" => {
+      (first, after) = zone_name(value).subtree_range()
+      return :all_of([
+        filters.compare("suffix", :at_least, :text(first)),
+        filters.compare("suffix", :less, :text(after)),
+      ])
+    }
+    "zone" => return filters.compare("zone", :equal, :text("{zone_name(value)}"))
+    "label" | "parent_status" => error.check(
+      value is :text(word) and Label.from_name(word) is not none,
+      "a label or a parent_status is secure, insecure or bogus",
+    )
+    "reason" => error.check(
+      value is :text(word) and Reason.from_name(word) is not none,
+      "that isn't a reason that a label can have",
+    )
+    else => {}
+  }
+
+  filters.compare(field, :equal, value)
+}
+
+fn zone_name(value: Value) -> ZoneName {
+  if value is :text(text) and names.parse(text) is some(name) { return name }
+  fail error.bad_request("a zone or a suffix must be a domain name in ASCII, such as example.net")
+}

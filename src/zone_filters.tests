@@ -1,0 +1,60 @@
+fn selects(filter: Str, name: Str, registrar: Str = "north") -> Bool {
+  zone = zone_name(:text(name))
+  record: filters.Record = Map.of_pairs([
+    ("zone", Value.text("{zone}")),
+    ("suffix", Value.text(zone.tree_key())),
+    ("registrar", Value.text(registrar)),
+  ])
+  parse(filter).matches(record) else panic("the filter names another field")
+}
+
+test "the filter in SPEC.md" {
+  filter = "suffix = 'example.net' and registrar = 'north'"
+  expect selects(filter, "shop.example.net")
+  expect not selects(filter, "shop.example.net", "south")
+  expect not selects(filter, "shop.example.org")
+}
+
+test "a suffix is matched by whole labels, at any depth, however it's written" {
+  filter = each(
+    "suffix = 'example.net'",
+    "suffix = 'Example.NET.'",
+    "'example.net' = suffix",
+    "suffix in ('org', 'example.net')",
+    "not (suffix != 'example.net' or false)",
+  )
+  for name in ["example.net", "a.example.net", "a.b.example.net"] { expect selects(filter, name) }
+  for name in ["net", "badexample.net", "example-a.net", "example.net.uk"] {
+    expect not selects(filter, name)
+  }
+}
+
+test "a suffix can be left out" {
+  filter = "suffix = 'net' and suffix not in ('lab.net')"
+  expect selects(filter, "a.net") and not selects(filter, "a.lab.net")
+}
+
+test "a zone is matched however it's written" {
+  filter = each("zone = 'A.net.'", "zone in ('A.net.', 'b.net')", "zone like 'A.%'")
+  expect selects(filter, "a.net") and not selects(filter, "c.a.net")
+}
+
+test "a filter that can't mean what its author wanted is refused" {
+  filter = each(
+    "",
+    "suffix =",
+    "suffix = '*.net'",
+    "suffix = 5",
+    "suffix = null",
+    "suffix = zone",
+    "suffix like '%.net'",
+    "'net' < suffix",
+    "zone in ('a.net', 'a..net')",
+    "label = 'bogos'",
+    "parent_status != 'Secure'",
+    "reason = 'orphan'",
+  )
+  expect parse(filter) fails error.Error { status: 400, .. }
+}
+
+expect parse("{"not (".repeat(600)}true{")".repeat(600)}") fails error.Error { status: 400, .. }
