@@ -93,6 +93,24 @@ pub fn observations_to_add(_: Probe) -> sql.Writable<Observations, sql.Everyone>
 pub type Delegations {}
 Delegations is tables.Shared { name = "delegation" }
 
+pub fn delegations(_: Operator) -> sql.Rows<Delegations> { Delegations.rows().read_only() }
+
 pub fn delegations_to_update(_: Probe) -> sql.Writable<Delegations, sql.Everyone> {
   Delegations.rows()
+}
+
+pub type SavedFilters {}
+
+SavedFilters is tables.OfMember {
+  name = "saved_filter"
+  member_column = "operator_id"
+}
+
+pub SavedFilters is row_ids.Table {
+  Key = Int
+  fn column() -> row_ids.Column { SavedFilters.whole().ids_in("id") }
+}
+
+pub fn own_filters(operator: Operator) -> sql.Writable<SavedFilters> {
+  SavedFilters.writable(operator.caller.owner())
 }

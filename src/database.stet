@@ -59,5 +59,16 @@ pub Migrations is db.Schema {
         create index delegation_by_registrar on delegation (registrar, tree_key)
         """,
     ),
+    db.step(
+      "create_saved_filter",
+      """
+        create table saved_filter (
+          id bigserial primary key,
+          operator_id bigint not null references account,
+          name text not null,
+          expression text not null,
+          unique (operator_id, name))
+        """,
+    ),
   ]
 }

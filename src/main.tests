@@ -1,6 +1,7 @@
 // These tests run the real server beside an empty database, on a simulated network and clock.
 import json
 import keys { FakeKeys }
+import sql
 import tasks
 import server/db { Schema }
 import server/scenarios { TestClient, anonymous, as_user, kill, start }
@@ -55,6 +56,15 @@ fn seen(name: Str, label: Label, at: Str = recently, registrar: Str = "north") -
     .put("ds", ds)
     .put("keys", keys)
     .finish()
+}
+
+fn filter_body(name: Str, filter: Str) -> Text {
+  json.object().put("name", name).put("filter", filter).finish()
+}
+
+// Returns the new filter's path.
+fn save_filter(operator: TestClient, filter: Str, name: Str = "mine") -> Text {
+  "/filters/{operator.post("/filters", filter_body(name, filter)).int_at("id")}"
 }
 
 // ## Accounts
@@ -254,5 +264,84 @@ test "whatever fails, an observation and its zone's label are saved together" {
     is_stored = test_db.rows("select id from observation").size == 2
     expect is_stored or reply.end is not :status(201)
     expect current_state() == [if is_stored { "a.net bogus north" } else { "a.net secure north" }]
+  })
+}
+
+// ## Saved filters
+
+test "an operator saves, lists, replaces and deletes a filter" {
+  with_server(() => {
+    ann = add_account("ann", "operator")
+    path = save_filter(ann, "suffix = 'Example.net'")
+    expect ann.get("/filters").text_at("items.0.filter") == "suffix = 'Example.net'"
+    expect ann.put(path, filter_body("renamed", "true")).status() == 200
+    expect ann.get(path).body == `{"id":1,"name":"renamed","filter":"true"}`
+    expect ann.delete(path).status() == 204
+    expect ann.get(path).status() == 404 and ann.get("/filters").int_at("items.size") == 0
+  })
+}
+
+test "a filter that couldn't be applied is never saved" {
+  with_server(() => {
+    ann = add_account("ann", "operator")
+    path = save_filter(ann, "true")
+    for filter in [
+      "",
+      "suffix = ",
+      "suffix like 'net'",
+      "owner = 'ann'",
+      "tree_key = 'net.'",
+      "registrar = 5",
+      "registrar = 'a\u{0}'",
+      "observed_at contains 'x'",
+      "account.name = 'admin'",
+      "true; drop table delegation",
+      "true{" ".repeat(3997)}",
+    ] {
+      expect ann.post("/filters", filter_body("new", filter)).status() == 400
+      expect ann.put(path, filter_body("new", filter)).status() == 400
+    }
+
+    expect ann.get("/filters").json_at("items") == `[{"id":1,"name":"mine","filter":"true"}]`
+  })
+}
+
+test "a filter is its operator's alone" {
+  with_server(() => {
+    (ann, bo) = (add_account("ann", "operator"), add_account("bo", "operator"))
+    path = save_filter(ann, "true")
+    expect bo.get("/filters").int_at("items.size") == 0
+    for (other, status) in [(bo, 404), (add_account("probe", "probe"), 403), (admin(), 403)] {
+      expect other.get(path).status() == status and other.delete(path).status() == status
+      expect other.put(path, filter_body("mine", "false")).status() == status
+    }
+
+    expect ann.get(path).text_at("filter") == "true"
+  })
+}
+
+test "each operator can use a name once" {
+  with_server(() => {
+    (ann, bo) = (add_account("ann", "operator"), add_account("bo", "operator"))
+    body = filter_body("mine", "true")
+    statuses = tasks.map_index(2, _ => ann.post("/filters", body).status())
+    expect statuses.sorted() == [201, 409]
+    expect ann.put(save_filter(ann, "true", "other"), body).status() == 409
+    expect bo.post("/filters", body).status() == 201
+  })
+}
+
+test "an operator can't get past the quota, even with requests that race" {
+  nearly_full: Sql = """
+    insert into saved_filter (operator_id, name, expression)
+    select 2, 'filter ' || n, 'true' from generate_series(1, 999) n
+    """
+  inserts: [Sql] = ["insert into account (name, role) values ('ann', 'operator')", nearly_full]
+  test_db.run(main, database.Migrations.steps, inserts: inserts, () => {
+    ann = with_token("ann", admin().post("/accounts/2/token", "").text_at("token"))
+    statuses =
+      tasks.map_index(3, i => ann.post("/filters", filter_body("new {i}", "true")).status())
+    expect statuses.sorted() == [201, 409, 409]
+    expect add_account("bo", "operator").post("/filters", filter_body("a", "true")).status() == 201
   })
 }

@@ -1,14 +1,48 @@
-// What an operator's filter means.
+// What an operator's filter means, and the query that finds its zones.
 //
 // `suffix` isn't one value, since a zone has a suffix for each of its labels. In the query that
 // name stands for the zone's tree key, and `parse` turns each test of it into a range of keys.
 import error
 import filters { Filter, Operand, Value }
+import server/db_query
+import ./access { Operator }
 import ./labels { Label, Reason }
 import ./names { ZoneName }
 
-// Fails with a 400 that says what's wrong. Only a query checks the fields' names and types.
-pub fn parse(text: Str) -> Filter { translate(filters.parse(text)) }
+const max_filter_chars = 4000
+
+pub type FilterText = Text where 1 <= it.char_count() <= max_filter_chars
+
+// The zones that match, in tree order. It sends nothing to the database, and fails with a 400 that
+// says what's wrong with the filter.
+pub fn query(operator: Operator, text: FilterText) -> db_query.Query {
+  // Each term takes at least a character, so a filter's length is the only limit on them.
+  limits = db_query.Limits { max_terms: max_filter_chars }
+  db_query.build("zones", parse(text), [], _ => zone_table(operator), limits)
+}
+
+fn zone_table(operator: Operator) -> db_query.Table {
+  from constants
+
+  db_query.table(
+    access.delegations(operator),
+    fields: [
+      db_query.column("tree_key", :text, named: "suffix"),
+      db_query.column("zone", :text),
+      db_query.column("label", :text),
+      db_query.column("reason", :text),
+      db_query.column("explanation", :text),
+      db_query.column("registrar", :text),
+      db_query.column("parent_status", :text),
+      db_query.column("observed_at", :time),
+      db_query.column("observation_id", :int),
+    ],
+    rule: filters.everything(),
+    key: ["suffix"],
+  )
+}
+
+fn parse(text: Str) -> Filter { translate(filters.parse(text)) }
 
 // The parser has limited the depth.
 fn translate(filter: Filter) -> Filter {
