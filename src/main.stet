@@ -12,12 +12,14 @@ import ./access { Role }
 import ./accounts
 import ./database
 import ./observations
+import ./results
 import ./saved_filters
 
 fn add_routes(edit router: http.Router<Text>) {
   accounts.add_routes(edit router)
   observations.add_routes(edit router)
   saved_filters.add_routes(edit router)
+  results.add_routes(edit router)
   router.health("/healthz", () => true)
 }
 

@@ -1,6 +1,7 @@
 // These tests run the real server beside an empty database, on a simulated network and clock.
 import json
 import keys { FakeKeys }
+import random
 import sql
 import tasks
 import server/db { Schema }
@@ -343,5 +344,139 @@ test "an operator can't get past the quota, even with requests that race" {
       tasks.map_index(3, i => ann.post("/filters", filter_body("new {i}", "true")).status())
     expect statuses.sorted() == [201, 409, 409]
     expect add_account("bo", "operator").post("/filters", filter_body("a", "true")).status() == 201
+  })
+}
+
+// ## Results
+
+// Reads every page, and returns each zone with its label.
+fn results_of(operator: TestClient, path: Str, query: Str = "") -> List<Text> {
+  var found = List<Text>(), after = ""
+  loop {
+    page = json.parse(operator.get("{path}/results?limit=4&after={after}&{query}").body)
+    for item in page.at("items").items() {
+      found.push("{item.at("zone").text()} {item.at("label").text()}")
+    }
+
+    after = page.at("next").opt_text() else return found
+  }
+}
+
+test "the filter in SPEC.md labels and explains each child that matches" {
+  with_server(() => {
+    (probe, ann) = (add_account("probe", "probe"), add_account("ann", "operator"))
+    path = save_filter(ann, "suffix = 'example.net' and registrar = 'north'")
+    expect ann.get("{path}/summary").body == `{"secure":0,"insecure":0,"bogus":0}`
+    for body in [
+      seen("c.example.net", :secure),
+      seen("b.example.net", :insecure),
+      seen("a.example.net", :bogus),
+      seen("d.example.net", :bogus, registrar: "south"),
+      seen("a.example.org", :bogus),
+    ] {
+      expect probe.post("/observations", body).status() == 201
+    }
+
+    expect results_of(ann, path)
+      == ["a.example.net bogus", "b.example.net insecure", "c.example.net secure"]
+    expect results_of(ann, path, "label=bogus") == ["a.example.net bogus"]
+    expect ann.get("{path}/results?label=broken").status() == 400
+
+    first = ann.get("{path}/results")
+    expect first.text_at("items.0.reason") == "orphaned_ds"
+    expect first.text_at("items.0.explanation").contains("matches none of the child's keys")
+    expect first.int_at("items.0.observation_id") == 3
+
+    bo = add_account("bo", "operator")
+    for view in ["results", "summary"] { expect bo.get("{path}/{view}").status() == 404 }
+  })
+}
+
+test "a zone that changes between two pages is still listed once" {
+  with_server(() => {
+    (probe, ann) = (add_account("probe", "probe"), add_account("ann", "operator"))
+    path = save_filter(ann, "true")
+    for name in ["a.net", "b.net"] {
+      _ = probe.post("/observations", seen(name, :bogus, at_minute(1)))
+    }
+
+    next = ann.get("{path}/results?limit=1").text_at("next")
+    _ = probe.post("/observations", seen("a.net", :secure, at_minute(2), "south"))
+    rest = ann.get("{path}/results?after={next}")
+    expect rest.int_at("items.size") == 1 and rest.text_at("items.0.zone") == "b.net"
+  })
+}
+
+// A plain model, from the words of SPEC.md and NOTES.md.
+data Posted { name: Text, label: Label, minute: Int, registrar: Text }
+
+fn latest_of_each(all: [Posted]) -> List<Posted> {
+  var latest = Map<Text, Posted>()
+  for label in [Label.secure, Label.insecure, Label.bogus] {
+    for posted in all.filter(posted => posted.label == label) {
+      if posted.minute >= (latest.get(posted.name)?.minute else 0) { latest[posted.name] = posted }
+    }
+  }
+
+  latest.values()
+}
+
+fn Posted.is_under(self, top: Str) -> Bool { @name == top or @name.ends_with(".{top}") }
+
+fn expect_results(
+  operator: TestClient,
+  latest: [Posted],
+  filter: Str,
+  matches: fn(Posted) -> Bool,
+) {
+  (path, wanted) = (save_filter(operator, filter, filter), latest.filter(matches))
+  expect results_of(operator, path).sorted()
+    == wanted.map(zone => "{zone.name} {zone.label}").sorted()
+  summary = operator.get("{path}/summary")
+  for label in Label.all {
+    names = wanted.filter(zone => zone.label == label).map(zone => "{zone.name} {label}")
+    expect results_of(operator, path, "label={label}").sorted() == names.sorted()
+    expect summary.int_at(label.name) == names.size
+  }
+}
+
+test "after random observations, each filter's result agrees with a plain model" {
+  set_time_limit(2m)
+  var rng = random.new(each(1, 2, 3)), all = List<Posted>()
+  for _ in 0..70 {
+    all.push(Posted {
+      name: ["", "a.", "b.", "a.b."][rng.below(4)]
+        + ["a_b.net", "axb.net", "a_b-c.net", "a_b/c.net", "org"][rng.below(5)],
+      label: Label.all[rng.below(3)],
+      minute: rng.below(4),
+      registrar: ["north", "North", "o'south"][rng.below(3)],
+    })
+  }
+
+  with_server(() => {
+    (probe, ann) = (add_account("probe", "probe"), add_account("ann", "operator"))
+    for posted in all {
+      body = seen(posted.name, posted.label, at_minute(posted.minute), posted.registrar)
+      expect probe.post("/observations", body).status() == 201
+    }
+
+    latest = latest_of_each(all)
+    expect_results(ann, latest, "true", _ => true)
+    expect_results(ann, latest, "suffix = 'a_b.net'", zone => zone.is_under("a_b.net"))
+    expect_results(ann, latest, "suffix = 'NET.' and registrar = 'north'", zone => {
+      zone.is_under("net") and zone.registrar == "north"
+    })
+
+    expect_results(ann, latest, "suffix not in ('b.org', 'axb.net')", zone => {
+      not zone.is_under("b.org") and not zone.is_under("axb.net")
+    })
+
+    expect_results(ann, latest, `registrar = "o'south" or zone = 'A.org'`, zone => {
+      zone.registrar == "o'south" or zone.name == "a.org"
+    })
+
+    expect_results(ann, latest, "label != 'secure' and observed_at < {at_minute(3)}", zone => {
+      zone.label != :secure and zone.minute < 3
+    })
   })
 }

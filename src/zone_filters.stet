@@ -13,15 +13,16 @@ const max_filter_chars = 4000
 
 pub type FilterText = Text where 1 <= it.char_count() <= max_filter_chars
 
-// The zones that match, in tree order. It sends nothing to the database, and fails with a 400 that
-// says what's wrong with the filter.
-pub fn query(operator: Operator, text: FilterText) -> db_query.Query {
+// The zones that match, and have `label` if that's given, in tree order. It sends nothing to the
+// database, and fails with a 400 that says what's wrong with the filter.
+pub fn query(operator: Operator, text: FilterText, label: Label? = none) -> db_query.Query {
   // Each term takes at least a character, so a filter's length is the only limit on them.
   limits = db_query.Limits { max_terms: max_filter_chars }
-  db_query.build("zones", parse(text), [], _ => zone_table(operator), limits)
+  db_query.build("zones", parse(text), [], _ => zone_table(operator, label), limits)
 }
 
-fn zone_table(operator: Operator) -> db_query.Table {
+// The label is the table's rule, so that it doesn't count toward the limits on a saved filter.
+fn zone_table(operator: Operator, label: Label?) -> db_query.Table {
   from constants
 
   db_query.table(
@@ -37,7 +38,8 @@ fn zone_table(operator: Operator) -> db_query.Table {
       db_query.column("observed_at", :time),
       db_query.column("observation_id", :int),
     ],
-    rule: filters.everything(),
+    rule: label.map(wanted => filters.compare("label", :equal, :text(wanted.name)))
+      else filters.everything(),
     key: ["suffix"],
   )
 }
