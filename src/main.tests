@@ -1,4 +1,5 @@
 // These tests run the real server beside an empty database, on a simulated network and clock.
+import csv
 import json
 import keys { FakeKeys }
 import random
@@ -362,6 +363,12 @@ fn results_of(operator: TestClient, path: Str, query: Str = "") -> List<Text> {
   }
 }
 
+// The same, from the download.
+fn download_of(operator: TestClient, path: Str, query: Str = "") -> List<Text> {
+  sheet = operator.get("{path}/results.csv?{query}").body
+  csv.rows(sheet, ',')[1..].map(cells => "{cells[0]} {cells[1]}")
+}
+
 test "the filter in SPEC.md labels and explains each child that matches" {
   with_server(() => {
     (probe, ann) = (add_account("probe", "probe"), add_account("ann", "operator"))
@@ -388,7 +395,9 @@ test "the filter in SPEC.md labels and explains each child that matches" {
     expect first.int_at("items.0.observation_id") == 3
 
     bo = add_account("bo", "operator")
-    for view in ["results", "summary"] { expect bo.get("{path}/{view}").status() == 404 }
+    for view in ["results", "summary", "results.csv"] {
+      expect bo.get("{path}/{view}").status() == 404
+    }
   })
 }
 
@@ -404,6 +413,20 @@ test "a zone that changes between two pages is still listed once" {
     _ = probe.post("/observations", seen("a.net", :secure, at_minute(2), "south"))
     rest = ann.get("{path}/results?after={next}")
     expect rest.int_at("items.size") == 1 and rest.text_at("items.0.zone") == "b.net"
+  })
+}
+
+test "a download is a CSV file with a header, and a row for each zone" {
+  with_server(() => {
+    (probe, ann) = (add_account("probe", "probe"), add_account("ann", "operator"))
+    _ = probe.post("/observations", seen("a.net", :insecure))
+    sheet = ann.get("{save_filter(ann, "true")}/results.csv")
+    expect sheet.header("content-type") == "text/csv; charset=utf-8"
+    expect sheet.header("content-disposition").contains("filter-1.csv")
+    expect csv.rows(sheet.body, ',').map(cells => cells.join("|")) == [
+      "zone|label|reason|explanation|registrar|parent_status|observed_at|observation_id",
+      "a.net|insecure|no_ds|The parent is secure, but has no DS records for the child.|north|secure|{recently}|1",
+    ]
   })
 }
 
@@ -432,10 +455,12 @@ fn expect_results(
   (path, wanted) = (save_filter(operator, filter, filter), latest.filter(matches))
   expect results_of(operator, path).sorted()
     == wanted.map(zone => "{zone.name} {zone.label}").sorted()
+  expect download_of(operator, path) == results_of(operator, path)
   summary = operator.get("{path}/summary")
   for label in Label.all {
     names = wanted.filter(zone => zone.label == label).map(zone => "{zone.name} {label}")
     expect results_of(operator, path, "label={label}").sorted() == names.sorted()
+    expect download_of(operator, path, "label={label}").sorted() == names.sorted()
     expect summary.int_at(label.name) == names.size
   }
 }

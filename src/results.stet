@@ -1,4 +1,4 @@
-// A saved filter's labelled zones.
+// A saved filter's labelled zones: in pages, as counts, and as a download.
 import json { Json }
 import sql { Row }
 import server/db { Page }
@@ -7,16 +7,22 @@ import server/http
 import server/owned
 import server/row
 import server/row_ids { Id }
+import server/sheets
 import server/verbs { Verbs }
 import ./access { Operator, SavedFilters }
 import ./delegations { Delegation }
 import ./labels { Label }
 import ./saved_filters
 import ./zone_filters
+import ./zone_sheet
 
 pub fn add_routes(edit router: http.Router<Text>) {
   router.read("GET /filters/:id/results", list_results)
   router.read("GET /filters/:id/summary", summarize)
+
+  // A sheet is built in memory, and is copied as it grows and when it's sent.
+  roomy = http.Options { time_limit: 5m, memory: 4 * zone_sheet.max_bytes, priority: :low }
+  router.with(roomy, downloads => downloads.read("GET /filters/:id/results.csv", download))
 }
 
 // As in ?label=bogus.
@@ -48,4 +54,12 @@ fn summarize(operator: Operator, id: Id<SavedFilters>) -> Summary {
       count(*) filter (where label = 'bogus') as bogus
     from {zones}
     """))
+}
+
+// The batches all come from one snapshot.
+fn download(operator: Operator, id: Id<SavedFilters>, only: Only) -> http.Response {
+  var sheet = zone_sheet.new()
+  query = saved_query(operator, id, only.label)
+  db.each_batch(query.select<Delegation>(), zones => zone_sheet.add(edit sheet, zones))
+  sheets.download("filter-{id.value}.csv", sheet)
 }

@@ -1,0 +1,27 @@
+import ./names
+
+fn delegation(registrar: Str) -> Delegation {
+  Delegation {
+    zone: names.parse("a.net") else panic("that's a name"),
+    label: :insecure,
+    reason: :no_ds,
+    explanation: "It has none.",
+    registrar,
+    parent_status: :secure,
+    observed_at: Moment.epoch(),
+    observation_id: 7,
+  }
+}
+
+test "a probe's text can't run as a formula, or break out of its cell" {
+  var sheet = new()
+  add(edit sheet, [delegation("=1+1"), delegation("a \"b\",\nc"), delegation("007")])
+  expect csv.rows(sheet.take_text(), ',').map(cells => copy cells[4])
+    == ["registrar", "'=1+1", "a \"b\",\nc", "'007"]
+}
+
+test "a sheet that outgrows its limit is refused" {
+  var sheet = new()
+  add(edit sheet, [delegation("north")], limit: 200)
+  expect add(edit sheet, [delegation("north")], limit: 200) fails error.Error { status: 422, .. }
+}
