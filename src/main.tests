@@ -5,6 +5,7 @@ import keys { FakeKeys }
 import random
 import sql
 import tasks
+import server/access_test { Customer }
 import server/db { Schema }
 import server/scenarios { TestClient, anonymous, as_user, kill, start }
 import server/test_db
@@ -504,4 +505,34 @@ test "after random observations, each filter's result agrees with a plain model"
       zone.label != :secure and zone.minute < 3
     })
   })
+}
+
+// ## Every route
+
+fn set_up_operator(name: Str) -> Customer {
+  operator = add_account(name, "operator")
+  path = save_filter(operator, "registrar != '{name}'", "first of {name}")
+  _ = operator.put(path, filter_body("renamed by {name}", "registrar != '{name}'"))
+  _ = save_filter(operator, "true", "second of {name}")
+  for list in ["/filters", "{path}/results"] {
+    _ = operator.get("{list}?after={operator.get("{list}?limit=1").text_at("next")}")
+  }
+
+  Customer { people: [operator], staff: [admin()], staff_only: ["/accounts/*"] }
+}
+
+fn with_two_zones(scene: fn()) {
+  with_server(() => {
+    probe = add_account("probe", "probe")
+    for name in ["a.net", "b.net"] { _ = probe.post("/observations", seen(name, :bogus)) }
+    scene()
+  })
+}
+
+// This finds each route by itself, including any that's added later.
+test "each route keeps operators apart" {
+  set_time_limit(5m)
+  access_test.run(with_two_zones, set_up_operator, [
+    :untested("/observations/*"),  // These belong to no operator. Their roles are tested above.
+  ])
 }
