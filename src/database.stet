@@ -41,12 +41,13 @@ pub Migrations is db.Schema {
         create index observation_by_zone on observation (zone, observed_at, id)
         """,
     ),
-    // Filters compare texts by their bytes, so only an index in the "C" collation can serve them.
+    // server/db_query tests a range of texts in the collation ucs_basic. With any other on
+    // tree_key, even "C", a filter on a suffix reads the whole table.
     db.step(
       "create_delegation",
       """
         create table delegation (
-          tree_key text collate "C" primary key,
+          tree_key text collate ucs_basic primary key,
           zone text collate "C" not null unique,
           label text collate "C" not null,
           reason text collate "C" not null,

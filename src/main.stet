@@ -23,6 +23,13 @@ fn add_routes(edit router: http.Router<Text>) {
   router.health("/healthz", () => true)
 }
 
+// With JIT on, Postgres can spend minutes compiling a filter that lists hundreds of suffixes, and
+// can't be canceled while it does. Without it, the same query takes milliseconds.
+fn database_url() -> settings.Postgres {
+  url = settings.postgres("DATABASE_URL") else fail config.invalid("DATABASE_URL", "it isn't set")
+  url.with_setting("jit", "off")
+}
+
 // HOSTS lists the names that the server answers to, and DATABASE_URL names the database.
 fn main() {
   host = settings.host("HOST") else "127.0.0.1"
@@ -39,7 +46,8 @@ fn main() {
 
   // Transactions behave as if they ran one at a time, across all copies of the server. So what a
   // handler has checked is still true when it commits.
-  var opened = db.open_from_settings(db.all_serializable())
+  var opened = db.open(database_url(), db.all_serializable())
+  if settings.int("SQL_POOL", 1, 1024) is some(size) { opened.set_max_connections(size) }
   opened.migrate<database.Migrations>()
 
   // Up to four cores serve requests. They share what's created above, and the database's

@@ -294,6 +294,7 @@ test "a filter that couldn't be applied is never saved" {
       "suffix like 'net'",
       "owner = 'ann'",
       "tree_key = 'net.'",
+      "^suffix = 'net'",
       "registrar = 5",
       "registrar = 'a\u{0}'",
       "observed_at contains 'x'",

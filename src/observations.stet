@@ -16,8 +16,8 @@ import ./labels { Label, Link, Reason }
 import ./names { ZoneName }
 
 pub fn add_routes(edit router: http.Router<Text>) {
-  // There's room for a DS set and a key set that each fill a DNS message.
-  router.with(http.Options { max_body: 256 << 10 }, large => {
+  // There's room for a DS set and a key set that each fill a DNS message, and time to compare them.
+  router.with(http.Options { max_body: 256 << 10, cpu: 2s }, large => {
     large.change("POST /observations", add_observation)
   })
 

@@ -20,8 +20,15 @@ pub fn add_routes(edit router: http.Router<Text>) {
   router.read("GET /filters/:id/results", list_results)
   router.read("GET /filters/:id/summary", summarize)
 
-  // A sheet is built in memory, and is copied as it grows and when it's sent.
-  roomy = http.Options { time_limit: 5m, memory: 4 * zone_sheet.max_bytes, priority: :low }
+  // A sheet is built in memory, and is copied as it grows and when it's sent. For the largest,
+  // that takes longer than the usual CPU limit.
+  roomy = http.Options {
+    time_limit: 5m,
+    cpu: 10s,
+    memory: 4 * zone_sheet.max_bytes,
+    priority: :low,
+  }
+
   router.with(roomy, downloads => downloads.read("GET /filters/:id/results.csv", download))
 }
 

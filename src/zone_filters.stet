@@ -3,7 +3,7 @@
 // `suffix` isn't one value, since a zone has a suffix for each of its labels. In the query that
 // name stands for the zone's tree key, and `parse` turns each test of it into a range of keys.
 import error
-import filters { Filter, Operand, Value }
+import filters { Filter, Name, Operand, Value }
 import server/db_query
 import ./access { Operator }
 import ./labels { Label, Reason }
@@ -52,33 +52,44 @@ fn translate(filter: Filter) -> Filter {
     :all_of(parts) => :all_of(parts.map(part => translate(part)))
     :any_of(parts) => :any_of(parts.map(part => translate(part)))
     :none_of(parts) => :none_of(parts.map(part => translate(part)))
-    :compare(:field(name), :equal, :value(value)) => equals(name.text, value)
-    :compare(:value(value), :equal, :field(name)) => equals(name.text, value)
-    :one_of(:field(name), values) => :any_of(values.map(value => equals(name.text, value)))
+    :compare(:field(name), :equal, :value(value)) => one_of(name, [value])
+    :compare(:value(value), :equal, :field(name)) => one_of(name, [value])
+    :one_of(:field(name), values) => one_of(name, values)
     :compare(left, _, right) if is_suffix(left) or is_suffix(right) => fail misused_suffix()
     :is_null(operand) if is_suffix(operand) => fail misused_suffix()
     :compare(_, _, _) | :one_of(_, _) | :is_null(_) | :exists(_, _) => filter
   }
 }
 
-fn is_suffix(operand: Operand) -> Bool { operand is :field(name) and name.text == "suffix" }
+const suffix = Name { text: "suffix" }
+
+fn is_suffix(operand: Operand) -> Bool { operand is :field(name) and name == suffix }
 
 fn misused_suffix() -> error.Error {
   error.bad_request("suffix can only be compared with a domain name, by =, !=, in or not in")
 }
 
-// A value that no zone could have is refused, because a typo would otherwise look like a clean
-// audit.
-fn equals(field: Str, value: Value) -> Filter {
+// A list stays a list where it can, since Postgres tests that far faster than as many comparisons.
+fn one_of(field: Name, values: [Value]) -> Filter {
+  if field == suffix {
+    return :any_of(values.map(value => at_or_below(zone_name(value))))
+  }
+
+  :one_of(:field(field), values.map(value => as_stored(field.text, value)))
+}
+
+fn at_or_below(top: ZoneName) -> Filter {
+  (first, after) = top.subtree_range()
+  :all_of([
+    filters.compare(suffix.text, :at_least, :text(first)),
+    filters.compare(suffix.text, :less, :text(after)),
+  ])
+}
+
+// A value that no zone could have is refused, since a typo would look like a clean audit.
+fn as_stored(field: Str, value: Value) -> Value {
   match field {
-    "suffix" => {
-      (first, after) = zone_name(value).subtree_range()
-      return :all_of([
-        filters.compare("suffix", :at_least, :text(first)),
-        filters.compare("suffix", :less, :text(after)),
-      ])
-    }
-    "zone" => return filters.compare("zone", :equal, :text("{zone_name(value)}"))
+    "zone" => return :text("{zone_name(value)}")
     "label" | "parent_status" => error.check(
       value is :text(word) and Label.from_name(word) is not none,
       "a label or a parent_status is secure, insecure or bogus",
@@ -90,7 +101,7 @@ fn equals(field: Str, value: Value) -> Filter {
     else => {}
   }
 
-  filters.compare(field, :equal, value)
+  value
 }
 
 fn zone_name(value: Value) -> ZoneName {

@@ -1,0 +1,179 @@
+#!/usr/bin/env python3
+"""Drives the built server: racing probes against an independent model, and the largest inputs.
+
+ZONES sets how many zones the large result has.
+"""
+import base64
+import csv
+import hashlib
+import http.client
+import io
+import json
+import os
+import random
+import secrets
+import subprocess
+import time
+from concurrent.futures import ThreadPoolExecutor
+
+ADMIN = secrets.token_hex(16)
+ZONES = int(os.environ.get("ZONES", 100_000))
+MAX_BODY = 256 << 10
+HASHES = {1: hashlib.sha1, 2: hashlib.sha256, 4: hashlib.sha384}
+
+
+def send(token, method, path, body=None, status=200):
+    connection = http.client.HTTPConnection("127.0.0.1", int(os.environ["PORT"]), timeout=300)
+    headers = {"authorization": f"Bearer {token}", "content-type": "application/json"}
+    connection.request(method, path, None if body is None else encode(body), headers)
+    reply = connection.getresponse()
+    content = reply.read()
+    connection.close()
+    assert reply.status == status, (method, path, reply.status, content[:300])
+    return content
+
+
+def call(*args, **options):
+    return json.loads(send(*args, **options))
+
+
+def encode(body):
+    return json.dumps(body, separators=(",", ":"))
+
+
+def add_account(role):
+    number = call(ADMIN, "POST", "/accounts", {"name": role, "role": role}, status=201)["id"]
+    return call(ADMIN, "POST", f"/accounts/{number}/token", status=201)["token"]
+
+
+def save_filter(operator, text):
+    body = {"name": secrets.token_hex(8), "filter": text}
+    return f"/filters/{call(operator, 'POST', '/filters', body, status=201)['id']}"
+
+
+def download(operator, path):
+    text = send(operator, "GET", f"{path}/results.csv").decode("utf-8-sig")
+    return [(row["zone"], row["label"]) for row in csv.DictReader(io.StringIO(text))]
+
+
+def new_key(material, signature="verified"):
+    public_key = base64.b64encode(material).decode()
+    return {"flags": 257, "algorithm": 13, "public_key": public_key, "signature": signature}
+
+
+def ds_for(zone, key, digest_type):
+    data = bytes([1, 1, 3, 13]) + base64.b64decode(key["public_key"])
+    total = sum(data[0::2]) * 256 + sum(data[1::2])
+    owner = b"".join(bytes([len(label)]) + label.encode() for label in zone.split(".")) + b"\0"
+    return {
+        "key_tag": (total + (total >> 16)) & 0xFFFF,
+        "algorithm": 13,
+        "digest_type": digest_type,
+        "digest": HASHES[digest_type](owner + data).hexdigest(),
+    }
+
+
+def observation(zone, ds, keys, second=0, parent="secure"):
+    return {
+        "zone": zone,
+        "observed_at": f"2020-01-01T00:00:{second:02}Z",
+        "registrar": "north",
+        "parent_status": parent,
+        "ds": ds,
+        "keys": keys,
+    }
+
+
+def expected_label(seen):
+    if seen["parent_status"] != "secure":
+        return seen["parent_status"]
+    if not seen["ds"]:
+        return "insecure"
+    matched = [
+        [key["signature"] for key in seen["keys"] if ds_for(seen["zone"], key, ds["digest_type"]) == ds]
+        for ds in seen["ds"]
+    ]
+    return "secure" if all(matched) and any("verified" in each for each in matched) else "bogus"
+
+
+def racing_probes(probe, operator):
+    rng, posts = random.Random(1), []
+    for zone in [f"z{n}.race.test" for n in range(250)]:
+        for second in rng.sample(range(60), 4):
+            states = rng.choices(["verified", "failed", "unchecked"], [3, 1, 1], k=3)
+            keys = [new_key(rng.randbytes(rng.randrange(32, 520)), state) for state in states]
+            ds = [ds_for(zone, key, rng.choice([1, 2, 4])) for key in rng.sample(keys, rng.randrange(3))]
+            parent = rng.choices(["secure", "insecure", "bogus"], [8, 1, 1])[0]
+            posts.append(observation(zone, ds, keys[: rng.choice([2, 3, 3])], second, parent))
+
+    # A zone's observations are next to each other, so they race.
+    with ThreadPoolExecutor(16) as pool:
+        replies = list(pool.map(lambda seen: call(probe, "POST", "/observations", seen, status=201), posts))
+    assert [reply["label"] for reply in replies] == [expected_label(seen) for seen in posts]
+
+    latest = {seen["zone"]: expected_label(seen) for seen in sorted(posts, key=lambda s: s["observed_at"])}
+    assert set(latest.values()) == {"secure", "insecure", "bogus"}
+    assert sorted(download(operator, save_filter(operator, "suffix = 'race.test'"))) == sorted(latest.items())
+
+
+def largest_observations(probe, operator):
+    zone = ".".join(["a" * 63] * 3 + ["b" * 61])
+    huge = new_key(b"k" * 196_000)
+    one_key = observation(zone, [ds_for(zone, huge, 4)], [huge])
+
+    # Each DS record matches only the last of many keys that share a tag, as in the KeyTrap attack.
+    keys = [new_key(bytes([n % 40, n // 40, 40 - n % 40, 50 - n // 40]), "unchecked") for n in range(1700)]
+    many_keys = observation(zone, [ds_for(zone, keys[-1], 1)] * 1290, keys)
+
+    for seen, reason in [(one_key, "validated"), (many_keys, "signature_unchecked")]:
+        assert MAX_BODY * 0.97 < len(encode(seen)) <= MAX_BODY, len(encode(seen))
+        for _ in range(10):
+            assert call(probe, "POST", "/observations", seen, status=201)["reason"] == reason
+    assert len(call(operator, "GET", f"/observations?zone={zone}")["items"]) == 20
+
+
+def large_result(_probe, operator):
+    fill = f"""
+        insert into delegation
+        select 'test.large.z' || n || '.', 'z' || n || '.large.test', label, reason, explanation,
+          registrar, parent_status, observed_at, observation_id
+        from generate_series(1, {ZONES}) n, (select * from delegation where label = 'secure' limit 1) one;
+        analyze delegation"""
+    subprocess.run(["psql", "-q", os.environ["DATABASE_URL"], "-c", fill], check=True)
+
+    path = save_filter(operator, "suffix = 'large.test' and registrar = 'north'")
+    assert call(operator, "GET", f"{path}/summary") == {"secure": ZONES, "insecure": 0, "bogus": 0}
+    rows = download(operator, path)
+    assert len(rows) == len(set(rows)) == ZONES
+    page = call(operator, "GET", f"{path}/results")["items"]
+    assert [(item["zone"], item["label"]) for item in page] == rows[:1000]
+
+
+def longest_filters(_probe, operator):
+    for text, count in [
+        ("suffix in (" + "'a'," * 993 + "'race.test')", 250),
+        ("observation_id in (" + "0," * 1989 + "0)", 0),
+    ]:
+        assert 3990 < len(text) <= 4000
+        path = save_filter(operator, text)
+        assert sum(call(operator, "GET", f"{path}/summary").values()) == count
+        assert len(call(operator, "GET", f"{path}/results")["items"]) == count
+        assert len(download(operator, path)) == count
+
+
+def main():
+    settings = {**os.environ, "ADMIN_TOKEN": ADMIN}
+    server = subprocess.Popen([os.environ["PROGRAM"]], env=settings, stdout=subprocess.PIPE)
+    try:
+        assert server.stdout.readline().startswith(b"ready")
+        probe, operator = add_account("probe"), add_account("operator")
+        for check in [racing_probes, largest_observations, large_result, longest_filters]:
+            began = time.monotonic()
+            check(probe, operator)
+            print(f"{check.__name__}: {time.monotonic() - began:.1f} s", flush=True)
+    finally:
+        server.terminate()
+        server.wait()
+
+
+main()
