@@ -19,7 +19,9 @@
    it, at any depth, but not badexample.net.
 7. **Where the registrar comes from.** Filters need it, but SPEC.md doesn't list it in an
    observation. Every observation has to give it, and filters see the latest one's.
-8. **Who shares what.** All operators see all observations. A saved filter is its operator's alone.
+8. **Old observations.** Nothing expires, so a zone that's no longer probed keeps its last label.
+   Results show `observed_at`, and a filter can test it.
+9. **Who shares what.** All operators see all observations. A saved filter is its operator's alone.
 
 ## Rules that must always hold
 1. A zone is never called secure unless its parent is secure, and one of the parent's DS records
@@ -35,3 +37,18 @@
 ## Other rules
 - Observations are never changed or deleted. Each is labelled as it arrives, so a change to the rule
   needs a migration that labels the stored ones again.
+- An observation may have 256 KiB. One dated over five minutes ahead of the server's clock is refused.
+- A zone's name is ASCII (use the xn-- form), of letters, digits, `-`, `_` and `/`. Its case and a
+  final dot are ignored, and it's shown without them. The root can't be observed.
+- A registrar is compared exactly, so `north` isn't `North`. `contains`, `starts_with` and `like`
+  ignore the case of ASCII letters.
+- A filter that can't be applied is refused when it's saved. So is one that tests for equality with a
+  zone, suffix, label, parent status or reason that can't exist.
+- An operator may save 1,000 filters of 4,000 characters, each under a different name. A name or a
+  registrar may have 100 characters.
+- Results are in tree order: a zone, and then those below it. A download shows one moment. Pages may
+  show different moments, but never repeat a zone.
+- A download of over 256 MiB (more than a million zones) gets 422, and is never cut short. Pages
+  have no such limit.
+- In a download, a cell that a spreadsheet would run as a formula or change as a number begins with `'`.
+- A role does only its own job. The admin can't post observations or read results.

@@ -1,4 +1,98 @@
 # Delegation Security Audit
 
-An HTTP service that stores probes' observations of DNS delegations, and labels each child zone that
-matches an operator's saved filter as secure, insecure or bogus.
+An HTTP service on Postgres. Probes post observations of DNS delegations. Operators save zone
+filters, and the service labels each matching child as secure, insecure or bogus, explains the label,
+and offers the result as CSV. NOTES.md says how the gaps in SPEC.md were filled.
+
+## Running it
+Build it with `stet release`, and give it a Postgres database (14 or later, in UTF-8). It makes its
+own tables, and listens on `HOST` and `PORT`, which are 127.0.0.1 and 8080 by default. If it's called
+by a domain name, list that in `HOSTS`.
+
+    export DATABASE_URL=postgres://audit@localhost/audit
+    export ADMIN_TOKEN=$(openssl rand -hex 16)
+    out/main &
+
+Make an account for a probe and one for an operator, post an observation, and apply a filter:
+
+    api() { t=$1 p=$2; shift 2; curl -s -H "Authorization: Bearer $t" "127.0.0.1:8080$p" "$@"; }
+    api $ADMIN_TOKEN /accounts --json '{"name": "east", "role": "probe"}'      # {"id":2}
+    api $ADMIN_TOKEN /accounts --json '{"name": "ann", "role": "operator"}'    # {"id":3}
+    PROBE=$(api $ADMIN_TOKEN /accounts/2/token -X POST | cut -d'"' -f4)
+    ANN=$(api $ADMIN_TOKEN /accounts/3/token -X POST | cut -d'"' -f4)
+
+    api $PROBE /observations --json '{
+      "zone": "shop.example.net", "registrar": "north",
+      "observed_at": "2026-12-01T09:30:00Z", "parent_status": "secure",
+      "ds": [{"key_tag": 60485, "algorithm": 13, "digest_type": 1,
+              "digest": "2BB183AF5F22588179A53B0A98631FAD1A292118"}],
+      "keys": [{"flags": 257, "algorithm": 15, "signature": "verified",
+                "public_key": "l02Woi0iS8Aa25FQkUd9RMzZHJpBoRQwAQEX1SxZJA4="}]}'
+
+    api $ANN /filters --json "{\"name\": \"north\",
+      \"filter\": \"suffix = 'example.net' and registrar = 'north'\"}"
+    api $ANN /filters/1/summary        # {"secure":0,"insecure":0,"bogus":1}
+    api $ANN /filters/1/results.csv    # shop.example.net,bogus,orphaned_ds,…
+
+## Routes
+| Role | Route | What it does |
+|-|-|-|
+| admin | `POST /accounts`, `GET /accounts` | Adds a `probe`, `operator` or `admin`, or lists them |
+| admin | `POST` or `DELETE /accounts/:id/token` | Issues a token in place of the last, or revokes it |
+| probe | `POST /observations` | Stores an observation, and replies with it and its label |
+| operator | `GET /observations?zone=NAME`, `GET /observations/:id` | A zone's history, newest first, or one observation |
+| operator | `POST /filters`, `GET /filters` | Saves a `name` and a `filter`, or lists one's own |
+| operator | `GET`, `PUT` or `DELETE /filters/:id` | Shows, replaces or deletes one |
+| operator | `GET /filters/:id/results` | The matching zones, each with its label and explanation |
+| operator | `GET /filters/:id/results.csv` | The same, as a sheet |
+| operator | `GET /filters/:id/summary` | How many have each label |
+| anyone | `GET /healthz` | Whether the server is up |
+
+Both forms of the results take `?label=bogus`, or another label. A list comes in pages of `items`:
+pass its `next` as `?after=`, and `?limit=` for shorter ones. A write that's retried with the same
+`Idempotency-Key` header is done once, except that each request for a token gets a new one.
+
+**An observation** needs every field in the example. `parent_status` is a label. A `digest` is hex,
+a `public_key` is base64, and a key may also give its `protocol`, which is otherwise 3. Its
+`signature` is `verified`, `failed` or `unchecked`. The service computes which DS records match which
+keys, but takes the probe's word for signatures.
+
+**A filter** can use `suffix`, and any field of a result: `zone`, `label`, `reason`, `explanation`,
+`registrar`, `parent_status`, `observed_at` and `observation_id`. It has `and`, `or`, `not`,
+parentheses, `=`, `!=`, `<`, `<=`, `>`, `>=`, `in`, `not in`, `contains`, `starts_with` and `like`.
+`suffix` matches a zone and everything below it, and takes only `=`, `!=`, `in` and `not in`.
+
+    suffix in ('example.net', 'example.org') and suffix != 'lab.example.net'
+    label = 'secure' and observed_at < 2026-12-01
+    true
+
+## Labels
+The first row that fits the zone's latest observation decides.
+
+| If | `label` | `reason` |
+|-|-|-|
+| The parent is insecure | insecure | `parent_insecure` |
+| The parent is bogus | bogus | `parent_bogus` |
+| The parent has no DS records | insecure | `no_ds` |
+| Some DS record matches no key | bogus | `orphaned_ds` |
+| Some DS record matches a key whose signature verified | secure | `validated` |
+| Some DS record matches a key whose signature failed | bogus | `signature_failed` |
+| Otherwise | bogus | `signature_unchecked` |
+
+## What's proved, and what's tested
+**Proved,** for every observation, given which DS records match which keys:
+- A child is secure exactly when its parent is secure, some DS record matches a key whose signature
+  verified, and no DS record is orphaned.
+- It's insecure exactly when its parent is insecure, or is secure with no DS records.
+- It's bogus in every other case, and an orphan at a secure parent is always given as the reason.
+
+It's also proved that, of two observations, the later one is chosen, and at a tie the worse label.
+
+**Only tested:**
+- Which DS records match a key, against the RFCs' examples and Python's hashes.
+- The other reasons, and the explanations.
+- That the chosen observation is the one stored and shown, with races, crashes and lost replies.
+- Which zones a filter selects, and that pages, counts and downloads agree, against a plain model.
+- Who may call each route, and that operators' filters are kept apart.
+
+The database's keys allow only one current label for each zone.
