@@ -43,7 +43,7 @@ pub fn Link.new(zone: ZoneName, parent: Label, ds_records: [Ds], keys: [Key]) ->
 }
 
 // ## The rule
-// The claims' two terms are SPEC.md's, and share no code with what they check.
+// The claims' terms are SPEC.md's and README.md's, and share no code with what they check.
 
 spec fn some_ds_matches_a_verified_key(link: Link) -> Bool {
   any ds in link.ds_records {
@@ -57,6 +57,29 @@ spec fn some_ds_matches_no_key(link: Link) -> Bool {
   }
 }
 
+// What a reason tells an operator. Only one of these is true of any link.
+spec fn is_true_of(reason: Reason, link: Link) -> Bool {
+  is_signed = link.parent == :secure and link.ds_records.size > 0
+  every_ds_matches = is_signed and not some_ds_matches_no_key(link)
+  match reason {
+    :parent_insecure => link.parent == :insecure
+    :parent_bogus => link.parent == :bogus
+    :no_ds => link.parent == :secure and link.ds_records.size == 0
+    :orphaned_ds => is_signed and some_ds_matches_no_key(link)
+    :validated => every_ds_matches and some_ds_matches_a_verified_key(link)
+    :signature_failed => every_ds_matches
+      and not some_ds_matches_a_verified_key(link)
+      and any key in link.keys { is_matched(key, link) and key.signature == :failed }
+    :signature_unchecked => every_ds_matches and every key in link.keys {
+      if is_matched(key, link) { key.signature == :unchecked }
+    }
+  }
+}
+
+spec fn is_matched(key: ChildKey, link: Link) -> Bool {
+  any ds in link.ds_records { key.matching_ds.has(ds) }
+}
+
 pub fn Link.verdict(self) -> Verdict {
   claim (result.label == :secure)
     == (@parent == :secure
@@ -68,6 +91,8 @@ pub fn Link.verdict(self) -> Verdict {
     result.label == :bogus and result.reason == :orphaned_ds
   }
 
+  claim every reason: Reason { (result.reason == reason) == is_true_of(reason, self) }
+
   // The harm: a zone that resolvers would reject is left out of the bogus ones. They reject a zone
   // below a bogus parent, and one whose secure parent says it's signed when nothing verifies.
   claim if @parent == :bogus { result.label == :bogus }
@@ -76,6 +101,12 @@ pub fn Link.verdict(self) -> Verdict {
       and @keys.all(key => key.signature != :verified) {
     result.label == :bogus
   }
+
+  // The harm: an operator is sent to mend a signature, when the probe saw none fail.
+  claim if @keys.all(key => key.signature != :failed) { result.reason != :signature_failed }
+
+  // A panic would refuse the observation, and leave its zone with an old label.
+  claim never panics
 
   reason = @reason()
   Verdict { label: reason.label, reason, explanation: @explain(reason) }
@@ -106,6 +137,8 @@ fn Link.first_ds_with(self, signature: Signature) -> Ds? {
 // ## Explanations
 
 fn Link.explain(self, reason: Reason) -> Text {
+  proved require is_true_of(reason, self)
+
   match reason {
     :validated => "The parent is secure, and {@describe_match(:verified)} whose signature verified."
     :parent_insecure => "The parent is insecure, so no chain of trust reaches the child."
