@@ -76,9 +76,24 @@ fn Key.tag(self) -> u16 {
   u16.wrap(sum + (sum >> 16))
 }
 
+// What a DS record's digest covers (RFC 4034, 5.1.4).
+fn Key.digested(self, zone: ZoneName) -> List<u8> { zone.wire_form() + @record_data() }
+
+// NOTES.md's definition. The tag and the hashes themselves are only tested.
+pub spec fn matches(ds: Ds, key: Key, zone: ZoneName) -> Bool {
+  ds.key_tag == key.tag() and ds.algorithm == key.algorithm and match ds.digest_type {
+    1 => ds.digest.bytes == digests.sha1(key.digested(zone))
+    2 => ds.digest.bytes == sha256.sha256(key.digested(zone))[..]
+    4 => ds.digest.bytes == digests.sha384(key.digested(zone))
+    else => false
+  }
+}
+
 // Every DS record that matches this key of `zone`'s: one for each known digest type.
 pub fn Key.matching_ds(self, zone: ZoneName) -> List<Ds> {
-  (key_tag, message) = (@tag(), zone.wire_form() + @record_data())
+  claim every ds: Ds { result.has(ds) == matches(ds, self, zone) }
+
+  (key_tag, message) = (@tag(), @digested(zone))
   DigestType.all.map(kind => Ds {
     key_tag,
     algorithm: @algorithm,

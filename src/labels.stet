@@ -24,14 +24,40 @@ pub Reason is Row
 
 pub data Verdict { label: Label, reason: Reason, explanation: Text }
 
+// The verdict on the records that a probe posted.
+pub fn judge(zone: ZoneName, parent: Label, ds_records: [Ds], keys: [Key]) -> Verdict {
+  spec has_orphan = any ds in ds_records {
+    every key in keys { not dnssec.matches(ds, key, zone) }
+  }
+
+  spec has_good_ds = any ds in ds_records {
+    any key in keys { dnssec.matches(ds, key, zone) and key.signature == :verified }
+  }
+
+  claim (result.label == :secure) == (parent == :secure and has_good_ds and not has_orphan)
+  claim (result.label == :insecure)
+    == (parent == :insecure or (parent == :secure and ds_records.is_empty()))
+  claim (result.reason == :orphaned_ds) == (parent == :secure and has_orphan)
+  claim result.label == result.reason.label
+
+  Link(zone, parent, ds_records, keys).verdict()
+}
+
 // All that the rule needs to know of a key. Hashing each key once, up front, keeps the work small
 // even if many keys share a tag.
 data ChildKey { matching_ds: List<Ds>, signature: Signature }
 
 // The link in the chain of trust from a parent to its child.
-pub type Link { parent: Label, ds_records: List<Ds>, keys: List<ChildKey> }
+type Link { parent: Label, ds_records: List<Ds>, keys: List<ChildKey> }
 
-pub fn Link.new(zone: ZoneName, parent: Label, ds_records: [Ds], keys: [Key]) -> Link {
+fn Link.new(zone: ZoneName, parent: Label, ds_records: [Ds], keys: [Key]) -> Link {
+  claim result.parent == parent and result.ds_records == ds_records
+  claim result.keys.size == keys.size
+  claim every at, key in keys {
+    result.keys[at].signature == key.signature
+      and result.keys[at].matching_ds == key.matching_ds(zone)
+  }
+
   Link {
     parent,
     ds_records,
@@ -80,7 +106,7 @@ spec fn is_matched(key: ChildKey, link: Link) -> Bool {
   any ds in link.ds_records { key.matching_ds.has(ds) }
 }
 
-pub fn Link.verdict(self) -> Verdict {
+fn Link.verdict(self) -> Verdict {
   claim (result.label == :secure)
     == (@parent == :secure
       and some_ds_matches_a_verified_key(self)

@@ -12,7 +12,7 @@ import server/verbs { Verbs }
 import ./access { Observations, Operator, Probe }
 import ./delegations { Delegation }
 import ./dnssec { Ds, Key }
-import ./labels { Label, Link, Reason }
+import ./labels { Label, Reason }
 import ./names { ZoneName }
 
 pub fn add_routes(edit router: http.Router<Text>) {
@@ -73,7 +73,7 @@ fn add_observation(probe: Probe, edit tx: Tx, new: NewObservation) -> Created<Ob
     fail error.with_field(error.bad_request("observed_at is in the future"), "observed_at")
   }
 
-  verdict = Link(new.zone, new.parent_status, new.ds, new.keys).verdict()
+  verdict = labels.judge(new.zone, new.parent_status, new.ds, new.keys)
   added = row.required(tx.execute_one<Observation>("""
     insert into {access.observations_to_add(probe)}
       (probe_id, zone, observed_at, registrar, parent_status, ds, keys, label, reason, explanation)
