@@ -15,6 +15,9 @@ import ./observations
 import ./results
 import ./saved_filters
 
+// Nothing else writes an observation, so the claims on add_observation are about all of them.
+claim never uses access.observations_to_add except [observations.add_observation]
+
 fn add_routes(edit router: http.Router<Text>) {
   accounts.add_routes(edit router)
   observations.add_routes(edit router)

@@ -118,6 +118,18 @@ test "an observation is labelled, and is kept as it was posted" {
   })
 }
 
+test "the reply shows the stored time, however finely the probe gave it" {
+  with_server(() => {
+    (probe, ann) = (add_account("probe", "probe"), add_account("ann", "operator"))
+    for at in [
+      "2027-03-01T08:00:00.1234567Z", "1969-12-31T23:59:59.9999999Z", "0001-01-01T00:00:00Z",
+    ] {
+      posted = probe.post("/observations", seen("a.net", :secure, at))
+      expect ann.get("/observations/{posted.int_at("id")}").body == posted.body
+    }
+  })
+}
+
 test "the parent's status decides before the child's records do" {
   with_server(() => {
     probe = add_account("probe", "probe")

@@ -12,7 +12,7 @@ import server/verbs { Verbs }
 import ./access { Observations, Operator, Probe }
 import ./delegations { Delegation }
 import ./dnssec { Ds, Key }
-import ./labels { Label, Reason }
+import ./labels { Label, Reason, Verdict }
 import ./names { ZoneName }
 
 pub fn add_routes(edit router: http.Router<Text>) {
@@ -69,22 +69,61 @@ fn Observation.as_delegation(self) -> Delegation {
 const max_clock_skew = 5m
 
 fn add_observation(probe: Probe, edit tx: Tx, new: NewObservation) -> Created<Observation> {
+  // What's stored is what was posted, with its own verdict. The reply shows the same.
+  claim before db.Tx.insert<Observations, sql.Everyone, Observation>(_, _, stored) {
+    is_as_posted(stored, new) and stored.probe_id == probe.account_id
+  }
+
+  claim before db.Tx.insert<Observations, sql.Everyone, Observation>(_, _, stored) {
+    Verdict { label: stored.label, reason: stored.reason, explanation: stored.explanation }
+      == labels.judge(stored.zone, stored.parent_status, stored.ds.value, stored.keys.value)
+  }
+
+  claim if succeeds {
+    any db.Tx.insert<Observations, sql.Everyone, Observation>(_, _, stored) returned _ {
+      stored == result.value
+    }
+  }
+
   if new.observed_at > Clock.now() + max_clock_skew {
     fail error.with_field(error.bad_request("observed_at is in the future"), "observed_at")
   }
 
   verdict = labels.judge(new.zone, new.parent_status, new.ds, new.keys)
-  added = row.required(tx.execute_one<Observation>("""
-    insert into {access.observations_to_add(probe)}
-      (probe_id, zone, observed_at, registrar, parent_status, ds, keys, label, reason, explanation)
-    values (
-      {probe.account_id}, {new.zone}, {new.observed_at}, {new.registrar}, {new.parent_status},
-      {json.AsText(new.ds)}, {json.AsText(new.keys)},
-      {verdict.label}, {verdict.reason}, {verdict.explanation})
-    returning *
-    """))
+  arrival = row.required(
+    tx.execute_one<Arrival>("select nextval('observation_id_seq') as id, now() as received_at")
+  )
+  added = Observation {
+    id: arrival.id,
+    probe_id: probe.account_id,
+    received_at: arrival.received_at,
+    zone: new.zone,
+    observed_at: new.observed_at,
+    registrar: new.registrar,
+    parent_status: new.parent_status,
+    ds: json.AsText(new.ds),
+    keys: json.AsText(new.keys),
+    label: verdict.label,
+    reason: verdict.reason,
+    explanation: verdict.explanation,
+  }
+
+  tx.insert(access.observations_to_add(probe), added)
   delegations.note_observation(probe, edit tx, added.as_delegation())
   Created(added)
+}
+
+// The columns that the database chooses are asked for first, so that the row can be written as a
+// record. A claim can see a record's fields, but not which column a statement puts a value in.
+data Arrival is Row { id: Id<Observations>, received_at: Moment }
+
+spec fn is_as_posted(stored: Observation, posted: NewObservation) -> Bool {
+  stored.zone == posted.zone
+    and stored.observed_at == posted.observed_at
+    and stored.registrar == posted.registrar
+    and stored.parent_status == posted.parent_status
+    and stored.ds.value == posted.ds
+    and stored.keys.value == posted.keys
 }
 
 data OfZone is http.Query { zone: ZoneName }
