@@ -35,8 +35,9 @@
 6. Only a probe can post an observation, and nobody else can see or change my filters.
 
 ## Other rules
-- Observations are never changed or deleted. Each is labelled as it arrives, so a change to the rule
-  needs a migration that labels the stored ones again.
+- Observations are never changed or deleted, and the database refuses anyone who tries. Each is
+  labelled as it arrives, so a change to the rule needs a migration that lifts the database's rules,
+  labels the stored ones again, and puts the rules back.
 - An observation may have 256 KiB. One dated over five minutes ahead of the server's clock is refused.
 - A zone's name is ASCII (use the xn-- form), of letters, digits, `-`, `_` and `/`. Its case and a
   final dot are ignored, and it's shown without them. The root can't be observed.

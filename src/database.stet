@@ -1,5 +1,6 @@
 // The tables.
 import server/db
+import server/db_rules
 import server/idempotency_sql
 
 pub type Migrations {}
@@ -69,6 +70,68 @@ pub Migrations is db.Schema {
           name text not null,
           expression text not null,
           unique (operator_id, name))
+        """,
+    ),
+
+    // The next five steps keep each zone's row a copy of its latest observation, whoever writes.
+    db_rules.on_update("observation_never_changes", "observation", "false"),
+    db_rules.on_delete("observation_is_kept", "observation", "false"),
+    db_rules.on_delete("delegation_is_kept", "delegation", "false"),
+
+    // These two run at every post. As db_rules they'd more than halve its speed, since those take
+    // locks. None is needed, as an observation never changes and a zone's row never goes back.
+    // - They compare observations by time, then by how bad the label is, and then by id.
+    // - 23R01 is db_rules' code, so the log names the rule.
+    // - A function keeps its plan, so it mustn't choose a scan while the table is still small.
+    db.step(
+      "check_delegation_is_a_copy",
+      """
+        create function check_delegation() returns trigger
+        language plpgsql set enable_seqscan = off as $$
+        begin
+          if not exists (
+            select 1 from observation o
+            where o.id = new.observation_id
+              and (o.zone, o.observed_at, o.label, o.reason, o.explanation, o.registrar, o.parent_status)
+                = (new.zone, new.observed_at, new.label, new.reason, new.explanation, new.registrar,
+                  new.parent_status))
+          then
+            raise using errcode = '23R01', constraint = 'delegation_is_a_copy';
+          end if;
+
+          if tg_op = 'UPDATE' and not (
+            (new.zone, new.tree_key) = (old.zone, old.tree_key)
+              and (new.observed_at, new.label = 'bogus', new.label = 'insecure', new.observation_id)
+                >= (old.observed_at, old.label = 'bogus', old.label = 'insecure', old.observation_id))
+          then
+            raise using errcode = '23R01', constraint = 'delegation_only_advances';
+          end if;
+
+          return null;
+        end $$;
+        create trigger check_delegation after insert or update on delegation
+          for each row execute function check_delegation()
+        """,
+    ),
+    db.step(
+      "check_observation_is_noted",
+      """
+        create function check_observation() returns trigger
+        language plpgsql set enable_seqscan = off as $$
+        begin
+          if not exists (
+            select 1 from delegation d
+            where d.zone = new.zone
+              and (d.observed_at, d.label = 'bogus', d.label = 'insecure', d.observation_id)
+                >= (new.observed_at, new.label = 'bogus', new.label = 'insecure', new.id))
+          then
+            raise using errcode = '23R01', constraint = 'observation_is_noted';
+          end if;
+
+          return null;
+        end $$;
+        create constraint trigger check_observation after insert on observation
+          deferrable initially deferred for each row execute function check_observation()
         """,
     ),
   ]

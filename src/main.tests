@@ -282,6 +282,105 @@ test "whatever fails, an observation and its zone's label are saved together" {
   })
 }
 
+// Commits statements that no route would send. If the database refuses them, returns why.
+fn refusal_of(statements: [Sql]) -> Text? {
+  with db.Pool = db.new_pool(), db.Db = test_db.of_scene() {
+    db.transaction(
+      tx => for statement in statements { tx.execute(db.unchecked(statement)) }
+    ) catch e {
+      return "{e.code} {e}"
+    }
+  }
+
+  none
+}
+
+fn point_zone_at(id: Int) -> Sql {
+  """
+    update delegation
+    set (zone, observed_at, label, reason, explanation, registrar, parent_status, observation_id) = (
+      select zone, observed_at, label, reason, explanation, registrar, parent_status, id
+      from observation where id = {id})
+    """
+}
+
+fn add_observation_only(name: Str, minute: Int, label: Label) -> Sql {
+  """
+    insert into observation
+      (probe_id, zone, observed_at, registrar, parent_status, ds, keys, label, reason, explanation)
+    values (2, {name}, {at_minute(minute)}::text::timestamptz, 'north', 'secure', '[]', '[]', {label}, '', '')
+    """
+}
+
+test "the database refuses any write that parts a zone from its latest observation" {
+  with_server(() => {
+    probe = add_account("probe", "probe")
+    for (label, minute) in [(Label.bogus, 1), (:insecure, 2), (:insecure, 2), (:secure, 2)] {
+      _ = probe.post("/observations", seen("a.net", label, at_minute(minute)))
+    }
+
+    start_zone_as_secure: Sql = """
+      insert into delegation
+      select 'net.b.', zone, 'secure', reason, explanation, registrar, parent_status, observed_at, id
+      from observation where zone = 'b.net'
+      """
+    cases: List<(Text, List<Sql>)> = [
+      ("observation_never_changes", ["update observation set ds = '[]' where id = 1"]),
+      ("observation_is_kept", ["delete from observation where id = 1"]),
+      ("delegation_is_kept", ["delete from delegation"]),
+      ("55000", ["truncate delegation"]),  // That's db_rules' code for a truncation.
+      ("55000", ["truncate observation cascade"]),
+      ("delegation_is_a_copy", ["update delegation set zone = 'b.net'"]),
+      ("delegation_is_a_copy", ["update delegation set observed_at = now()"]),
+      ("delegation_is_a_copy", ["update delegation set label = 'bogus'"]),
+      ("delegation_is_a_copy", ["update delegation set reason = 'parent_insecure'"]),
+      ("delegation_is_a_copy", ["update delegation set explanation = ''"]),
+      ("delegation_is_a_copy", ["update delegation set registrar = 'south'"]),
+      ("delegation_is_a_copy", ["update delegation set parent_status = 'insecure'"]),
+      ("delegation_is_a_copy", ["update delegation set observation_id = 4"]),
+      ("delegation_is_a_copy", [add_observation_only("b.net", 1, :bogus), start_zone_as_secure]),
+      ("delegation_only_advances", [point_zone_at(1)]),  // It's older,
+      ("delegation_only_advances", [point_zone_at(2)]),  // or arrived first,
+      ("delegation_only_advances", [point_zone_at(4)]),  // or has a better label.
+      ("delegation_only_advances", ["update delegation set tree_key = 'net.b.'"]),
+      ("observation_is_noted", [add_observation_only("b.net", 1, :secure)]),
+      ("observation_is_noted", [add_observation_only("a.net", 3, :secure)]),
+      ("observation_is_noted", [add_observation_only("a.net", 2, :bogus)]),
+      ("observation_is_noted", [add_observation_only("a.net", 2, :insecure)]),
+    ]
+    for (rule, statements) in cases {
+      why = refusal_of(statements) else "it was committed"
+      expect why.contains(rule)
+    }
+
+    expect refusal_of([point_zone_at(3), add_observation_only("a.net", 1, :bogus)]) is none
+    expect current_state() == ["a.net insecure north"]
+  })
+}
+
+test "a database from before those rules keeps its zones, and takes new observations" {
+  inserts: [Sql] = [
+    "insert into account (name, role) values ('old probe', 'probe')",
+    """
+      insert into observation
+        (probe_id, zone, observed_at, registrar, parent_status, ds, keys, label, reason, explanation)
+      values (2, 'a.net', '2027-03-01T08:02:00Z', 'east', 'bogus', '[]', '[]', 'bogus', 'parent_bogus', '');
+      insert into delegation
+      select 'net.a.', zone, label, reason, explanation, registrar, parent_status, observed_at, id
+      from observation
+      """,
+  ]
+  test_db.run(main, database.Migrations.steps[..6], inserts: inserts, () => {
+    probe = add_account("probe", "probe")
+    for (minute, state) in [(1, "a.net bogus east"), (3, "a.net secure north")] {
+      expect probe.post("/observations", seen("a.net", :secure, at_minute(minute))).status() == 201
+      expect current_state() == [state]
+    }
+
+    expect refusal_of(["delete from delegation"]) is not none
+  })
+}
+
 // ## Saved filters
 
 test "an operator saves, lists, replaces and deletes a filter" {

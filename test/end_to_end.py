@@ -116,6 +116,18 @@ def racing_probes(probe, operator):
     assert sorted(download(operator, save_filter(operator, "suffix = 'race.test'"))) == sorted(latest.items())
 
 
+def racing_ties(probe, operator):
+    """The server lets the last of a tie win, and the database wants the highest id. They must agree."""
+    posts = [observation(f"z{n // 16}.tie.test", [], []) for n in range(480)]
+    with ThreadPoolExecutor(16) as pool:
+        replies = list(pool.map(lambda seen: call(probe, "POST", "/observations", seen, status=201), posts))
+
+    last = {reply["zone"]: reply["id"] for reply in sorted(replies, key=lambda reply: reply["id"])}
+    path = save_filter(operator, "suffix = 'tie.test'")
+    results = call(operator, "GET", f"{path}/results")["items"]
+    assert {item["zone"]: item["observation_id"] for item in results} == last
+
+
 def largest_observations(probe, operator):
     zone = ".".join(["a" * 63] * 3 + ["b" * 61])
     huge = new_key(b"k" * 196_000)
@@ -134,10 +146,17 @@ def largest_observations(probe, operator):
 
 def large_result(_probe, operator):
     fill = f"""
+        with added as (
+          insert into observation
+            (probe_id, zone, observed_at, registrar, parent_status, ds, keys, label, reason, explanation)
+          select probe_id, 'z' || n || '.large.test', observed_at, registrar, parent_status, '[]', '[]',
+            label, reason, explanation
+          from generate_series(1, {ZONES}) n, (select * from observation where label = 'secure' limit 1) one
+          returning *)
         insert into delegation
-        select 'test.large.z' || n || '.', 'z' || n || '.large.test', label, reason, explanation,
-          registrar, parent_status, observed_at, observation_id
-        from generate_series(1, {ZONES}) n, (select * from delegation where label = 'secure' limit 1) one;
+        select 'test.large.' || split_part(zone, '.', 1) || '.', zone, label, reason, explanation,
+          registrar, parent_status, observed_at, id
+        from added;
         analyze delegation"""
     subprocess.run(["psql", "-q", os.environ["DATABASE_URL"], "-c", fill], check=True)
 
@@ -167,7 +186,7 @@ def main():
     try:
         assert server.stdout.readline().startswith(b"ready")
         probe, operator = add_account("probe"), add_account("operator")
-        for check in [racing_probes, largest_observations, large_result, longest_filters]:
+        for check in [racing_probes, racing_ties, largest_observations, large_result, longest_filters]:
             began = time.monotonic()
             check(probe, operator)
             print(f"{check.__name__}: {time.monotonic() - began:.1f} s", flush=True)
