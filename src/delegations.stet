@@ -3,7 +3,7 @@
 import json { Json }
 import sql { Row }
 import server/db { Tx }
-import ./access { Probe }
+import ./access { Delegations, Probe }
 import ./labels { Label, Reason }
 import ./names { ZoneName }
 
@@ -42,6 +42,12 @@ fn supersedes(new: Delegation, current: Delegation) -> Bool {
 
 // Transactions are serializable, so of two that race for a zone, one runs again and sees the other.
 pub fn note_observation(probe: Probe, edit tx: Tx, take new: Delegation) {
+  // A zone's row is filed under its own key, or a filter on its suffix would miss it. The database
+  // sees that the key then stays the same.
+  claim before db.Tx.insert<Delegations, sql.Everyone, Stored>(_, _, first) {
+    first.tree_key == first.delegation.zone.tree_key()
+  }
+
   rows = access.delegations_to_update(probe)
   stored = Stored { tree_key: new.zone.tree_key(), delegation: new }
   current = tx.find_for_update<Stored>(rows, stored.tree_key) else return tx.insert(rows, stored)

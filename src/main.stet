@@ -14,9 +14,11 @@ import ./database
 import ./observations
 import ./results
 import ./saved_filters
+import ./delegations
 
-// Nothing else writes an observation, so the claims on add_observation are about all of them.
+// Nothing else writes these tables, so the claims on these two functions are about every row.
 claim never uses access.observations_to_add except [observations.add_observation]
+claim never uses access.delegations_to_update except [delegations.note_observation]
 
 fn add_routes(edit router: http.Router<Text>) {
   accounts.add_routes(edit router)

@@ -1,4 +1,5 @@
 // Zone names. There's one spelling of each, so that two probes can't make two zones out of one.
+part proofs/names
 
 // In lower case, and without a final dot. The root isn't anyone's child, so it has no ZoneName.
 pub type ZoneName { text: Text }
@@ -47,14 +48,39 @@ pub fn ZoneName.wire_form(self) -> List<u8> {
 // The labels from the top down, each followed by a dot, as in "net.example.shop.". Sorted by their
 // bytes, the keys of a zone and of everything below it are next to each other.
 pub fn ZoneName.tree_key(self) -> Text {
-  var key = ""
-  for label in reverse @text.split('.').list() { key.add("{label}.") }
-  key
+  claim result.bytes == flipped(@text) + ['.']
+
+  "{@text.split('.').list().reversed().join(".")}."
 }
+
+spec fn flipped(name: [u8]) -> [u8] { name.parts('.').reversed().join(".") }
 
 // A zone is this one, or is below it, exactly when its tree key is at least the first of these and
 // less than the second. That's because '/' is the byte after '.'.
 pub fn ZoneName.subtree_range(self) -> (Text, Text) {
+  claim result.0.bytes == flipped(@text) + ['.'] and result.1.bytes == flipped(@text) + ['/']
+
   first = @tree_key()
   (copy first, "{first.trim_suffix(".")}/")
+}
+
+// NOTES.md's meaning of a suffix.
+pub spec fn ZoneName.is_at_or_below(self, top: ZoneName) -> Bool {
+  @text == top.text or @text.bytes.ends_with(['.'] + top.text.bytes)
+}
+
+// Two zones with one key would share a row, and one would hide the other.
+pub proof fn tree_keys_are_unique(a: ZoneName, b: ZoneName) {
+  claim (a.tree_key() == b.tree_key()) == (a == b)
+
+  flipping_twice(a.text)
+  flipping_twice(b.text)
+}
+
+pub proof fn range_has_just_the_subtree(top: ZoneName, zone: ZoneName) {
+  claim (top.subtree_range().0 <= zone.tree_key() < top.subtree_range().1)
+    == zone.is_at_or_below(top)
+
+  range_is_a_prefix(flipped(top.text), flipped(zone.text) + ['.'])
+  prefix_is_a_suffix(top.text, zone.text)
 }
