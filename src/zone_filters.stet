@@ -71,6 +71,15 @@ fn misused_suffix() -> error.Error {
 
 // A list stays a list where it can, since Postgres tests that far faster than as many comparisons.
 fn one_of(field: Name, values: [Value]) -> Filter {
+  // No suffix in a list is dropped or changed.
+  claim if field == suffix and succeeds {
+    result is :any_of(parts) and parts.size == values.size and every at, value in values {
+      value is :text(written)
+        and names.parse(written) is some(top)
+        and identical(parts[at], at_or_below(top))
+    }
+  }
+
   if field == suffix {
     return :any_of(values.map(value => at_or_below(zone_name(value))))
   }
@@ -78,7 +87,22 @@ fn one_of(field: Name, values: [Value]) -> Filter {
   :one_of(:field(field), values.map(value => as_stored(field.text, value)))
 }
 
+// Whether a filter on `suffix` alone selects the zone whose row has this tree key.
+spec fn passes(filter: Filter, tree_key: Text) -> Bool? {
+  filters.meaning(
+    filter,
+    name => if name == suffix { some(Value.text(tree_key)) } else { none },
+    (_, _) => none,
+  )
+}
+
 fn at_or_below(top: ZoneName) -> Filter {
+  claim every zone: ZoneName {
+    if zone.tree_key() returns key { passes(result, key) == some(zone.is_at_or_below(top)) }
+  } by {
+    names.range_has_just_the_subtree(top, zone)
+  }
+
   (first, after) = top.subtree_range()
   :all_of([
     filters.compare(suffix.text, :at_least, :text(first)),
