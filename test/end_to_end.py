@@ -4,6 +4,7 @@
 ZONES sets how many zones the large result has.
 """
 import base64
+import contextlib
 import csv
 import hashlib
 import http.client
@@ -39,6 +40,23 @@ def call(*args, **options):
 
 def encode(body):
     return json.dumps(body, separators=(",", ":"))
+
+
+def psql(statement):
+    command = ["psql", "-qAt", os.environ["DATABASE_URL"], "-c", statement]
+    return subprocess.run(command, check=True, stdout=subprocess.PIPE, text=True).stdout
+
+
+@contextlib.contextmanager
+def running_server(**settings):
+    settings = {**os.environ, "ADMIN_TOKEN": ADMIN, **settings}
+    server = subprocess.Popen([os.environ["PROGRAM"]], env=settings, stdout=subprocess.PIPE)
+    try:
+        assert server.stdout.readline().startswith(b"ready")
+        yield
+    finally:
+        server.terminate()
+        server.wait()
 
 
 def add_account(role):
@@ -158,7 +176,7 @@ def large_result(_probe, operator):
           registrar, parent_status, observed_at, id
         from added;
         analyze delegation"""
-    subprocess.run(["psql", "-q", os.environ["DATABASE_URL"], "-c", fill], check=True)
+    psql(fill)
 
     path = save_filter(operator, "suffix = 'large.test' and registrar = 'north'")
     assert call(operator, "GET", f"{path}/summary") == {"secure": ZONES, "insecure": 0, "bogus": 0}
@@ -180,19 +198,54 @@ def longest_filters(_probe, operator):
         assert len(download(operator, path)) == count
 
 
+def zones_read_so_far():
+    """Postgres counts the rows that a connection has read, at the latest when it ends."""
+    others = """
+        select count(*) from pg_stat_activity
+        where datname = current_database() and backend_type = 'client backend' and pid <> pg_backend_pid()"""
+    deadline = time.monotonic() + 60
+    while int(psql(others)) > 0:
+        assert time.monotonic() < deadline, "the server's connections are still open"
+        time.sleep(0.05)
+    if int(psql("show server_version_num")) < 150000:
+        time.sleep(1)  # Its counts go through another process.
+    return int(psql("""
+        select seq_tup_read + (select sum(idx_tup_read) from pg_stat_user_indexes where relid = t.relid)
+        from pg_stat_user_tables t where relname = 'delegation'"""))
+
+
+def narrow_suffixes_use_the_index(operator):
+    """These lie in the middle of the large result and after it, so a scan from either end would show."""
+    for text, count in [
+        ("suffix = 'z5.large.test'", 1),
+        ("suffix = 'tie.test' and registrar = 'north'", 30),
+        ("suffix in ('z5.large.test', 'tie.test')", 31),
+    ]:
+        before = zones_read_so_far()
+
+        # After five runs on one connection, Postgres may settle on another plan.
+        rounds = 8
+        with running_server(SQL_POOL="1"):
+            path = save_filter(operator, text)
+            for _ in range(rounds):
+                assert sum(call(operator, "GET", f"{path}/summary").values()) == count
+                assert len(call(operator, "GET", f"{path}/results")["items"]) == count
+                assert len(download(operator, path)) == count
+
+        # The planner also looks at an index's ends.
+        per_request = (zones_read_so_far() - before) / (3 * rounds)
+        assert count <= per_request <= count + 20, (text, per_request)
+
+
 def main():
-    settings = {**os.environ, "ADMIN_TOKEN": ADMIN}
-    server = subprocess.Popen([os.environ["PROGRAM"]], env=settings, stdout=subprocess.PIPE)
-    try:
-        assert server.stdout.readline().startswith(b"ready")
+    with running_server():
         probe, operator = add_account("probe"), add_account("operator")
         for check in [racing_probes, racing_ties, largest_observations, large_result, longest_filters]:
             began = time.monotonic()
             check(probe, operator)
             print(f"{check.__name__}: {time.monotonic() - began:.1f} s", flush=True)
-    finally:
-        server.terminate()
-        server.wait()
+
+    narrow_suffixes_use_the_index(operator)
 
 
 main()
