@@ -46,6 +46,8 @@ pub Probe is verbs.Caller<Text> {
   checks = ["probe"]
 
   fn admit(take by: SignedIn<Text>, _given: (), edit _tx: verbs.NoDatabase) -> Probe {
+    claim succeeds == (by.role == Int(Role.probe))
+
     if by.role != Int(Role.probe) { fail error.forbidden("only a probe may do that") }
     Probe { account_id: by.id.to_int() else panic("sign_in gives an account's number") }
   }
@@ -57,6 +59,8 @@ pub Operator is verbs.Caller<Text> {
   checks = ["operator"]
 
   fn admit(take by: SignedIn<Text>, _given: (), edit _tx: verbs.NoDatabase) -> Operator {
+    claim succeeds == (by.role == Int(Role.operator))
+
     if by.role != Int(Role.operator) { fail error.forbidden("only an operator may do that") }
     Operator { caller: by }
   }

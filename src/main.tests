@@ -621,30 +621,72 @@ test "after random observations, each filter's result agrees with a plain model"
 
 // ## Every route
 
-fn set_up_operator(name: Str) -> Customer {
-  operator = add_account(name, "operator")
-  path = save_filter(operator, "registrar != '{name}'", "first of {name}")
-  _ = operator.put(path, filter_body("renamed by {name}", "registrar != '{name}'"))
-  _ = save_filter(operator, "true", "second of {name}")
-  for list in ["/filters", "{path}/results"] {
-    _ = operator.get("{list}?after={operator.get("{list}?limit=1").text_at("next")}")
-  }
-
-  Customer { people: [operator], staff: [admin()], staff_only: ["/accounts/*"] }
+test "only an operator reads a zone's history, or a filter and its results" {
+  with_server(() => {
+    (probe, ann) = (add_account("probe", "probe"), add_account("ann", "operator"))
+    _ = probe.post("/observations", seen("a.net", :bogus))
+    filter = save_filter(ann, "true")
+    for path in [
+      "/observations?zone=a.net",
+      "/observations/1",
+      "/filters",
+      filter,
+      "{filter}/results",
+      "{filter}/results.csv",
+      "{filter}/summary",
+    ] {
+      statuses = [ann, probe, admin(), anonymous()].map(client => client.get(path).status())
+      expect (path, statuses) == (path, [200, 403, 403, 401])
+    }
+  })
 }
 
-fn with_two_zones(scene: fn()) {
+fn set_up_operator(name: Str) -> Customer {
+  (operator, probe) = (add_account(name, "operator"), add_account("probe of {name}", "probe"))
+  _ = probe.post("/observations", seen("a.net", :secure, at_minute(1)))  // It's not the latest.
+
+  // The two operators' filters have different counts, so a summary shows whose filter it's of.
+  label = if name == access_test.names[0] { "bogus" } else { "insecure" }
+  filter = "registrar != '{name}' and label = '{label}'"
+  path = save_filter(operator, filter, "first of {name}")
+  _ = operator.put(path, filter_body("renamed by {name}", filter))
+  _ = save_filter(operator, "true", "second of {name}")
+  for list in ["/filters?", "{path}/results?", "/observations?zone=a.net&"] {
+    _ = operator.get("{list}after={operator.get("{list}limit=1").text_at("next")}")
+  }
+
+  Customer {
+    people: [operator, probe],
+    staff: [admin()],
+    staff_only: ["/accounts/*"],
+    refused: [
+      (operator, "POST PUT PATCH DELETE /* except /filters/*"),
+      (probe, "GET PUT PATCH DELETE /* except /healthz"),
+      (probe, "POST /* except /observations"),
+      (admin(), "/* except /accounts/* /healthz"),
+    ],
+    never_changes: [
+      ([operator, admin()], "select * from observation"),
+      ([operator, admin()], "select * from delegation"),
+      ([probe, admin()], "select * from saved_filter"),
+    ],
+    never_sees: [([probe, admin()], "select name, expression from saved_filter")],
+  }
+}
+
+fn with_four_zones(scene: fn()) {
   with_server(() => {
     probe = add_account("probe", "probe")
     for name in ["a.net", "b.net"] { _ = probe.post("/observations", seen(name, :bogus)) }
+    for name in ["c.net", "d.net"] { _ = probe.post("/observations", seen(name, :insecure)) }
     scene()
   })
 }
 
 // This finds each route by itself, including any that's added later.
-test "each route keeps operators apart" {
+test "each route keeps operators apart, and each role to its own job" {
   set_time_limit(5m)
-  access_test.run(with_two_zones, set_up_operator, [
-    :untested("/observations/*"),  // These belong to no operator. Their roles are tested above.
+  access_test.run(with_four_zones, set_up_operator, read_rows: test_db.rows, except: [
+    :shared("/observations/*"),  // These belong to no operator.
   ])
 }
