@@ -7,8 +7,10 @@ import sql
 import tasks
 import server/access_test { Customer }
 import server/db { Schema }
+import server/request_search
 import server/scenarios { TestClient, anonymous, as_user, kill, start }
 import server/test_db
+import server/two_worlds
 import ./dnssec { Ds, Key }
 import ./labels { Label }
 import ./names
@@ -689,4 +691,30 @@ test "each route keeps operators apart, and each role to its own job" {
   access_test.run(with_four_zones, set_up_operator, read_rows: test_db.rows, except: [
     :shared("/observations/*"),  // These belong to no operator.
   ])
+}
+
+// Filters take their ids from one counter, so others can tell that one was saved, but not what it
+// is.
+test "nobody else can tell what an operator's filter says, or what it's called" {
+  set_time_limit(5m)
+  two_worlds.run(with_four_zones, worlds => {
+    (ann, bo) = (add_account("ann", "operator"), add_account("bo", "operator"))
+    _ = save_filter(bo, "true", "watch")
+    _ = worlds.secretly_either(
+      owner: ann,
+      outsiders: [bo, add_account("west", "probe"), admin(), anonymous()],
+      () => ann.post("/filters", filter_body("takeover", "suffix = 'a.net'")),
+      () => ann.post("/filters", filter_body("routine", "label = 'insecure'")),
+    )
+
+    expect bo.post("/filters", filter_body("takeover", "suffix = 'a.net'")).status() == 201
+    worlds.also_get(["/observations?zone=a.net"])
+  })
+}
+
+test "no sequence of requests breaks one of the database's rules, or gets a 500" (
+  seed: request_search.Seed,
+) {
+  set_time_limit(5m)
+  request_search.run(with_four_zones, seed, set_up_operator)
 }
