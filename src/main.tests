@@ -516,6 +516,16 @@ test "the filter in SPEC.md labels and explains each child that matches" {
   })
 }
 
+test "results list a zone, and then all those below it" {
+  with_server(() => {
+    (probe, ann) = (add_account("probe", "probe"), add_account("ann", "operator"))
+    in_order = ["net", "a-b.net", "a.net", "z.a.net", "a.z.a.net", "a0.net", "a.org"]
+    for name in in_order.sorted() { _ = probe.post("/observations", seen(name, :secure)) }
+    (path, wanted) = (save_filter(ann, "true"), in_order.map(name => "{name} secure"))
+    expect results_of(ann, path) == wanted and download_of(ann, path) == wanted
+  })
+}
+
 test "a zone that changes between two pages is still listed once" {
   with_server(() => {
     (probe, ann) = (add_account("probe", "probe"), add_account("ann", "operator"))
