@@ -40,6 +40,9 @@ pub fn judge(zone: ZoneName, parent: Label, ds_records: [Ds], keys: [Key]) -> Ve
   claim (result.reason == :orphaned_ds) == (parent == :secure and has_orphan)
   claim result.label == result.reason.label
 
+  // So the claims about a link's reason are about this one too.
+  claim result == Link(zone, parent, ds_records, keys).verdict()
+
   Link(zone, parent, ds_records, keys).verdict()
 }
 
