@@ -53,6 +53,7 @@ pub fn ZoneName.tree_key(self) -> Text {
   "{@text.split('.').list().reversed().join(".")}."
 }
 
+// The name with its labels in the opposite order.
 spec fn flipped(name: [u8]) -> [u8] { name.parts('.').reversed().join(".") }
 
 // A zone is this one, or is below it, exactly when its tree key is at least the first of these and
@@ -73,8 +74,8 @@ pub spec fn ZoneName.is_at_or_below(self, top: ZoneName) -> Bool {
 pub proof fn tree_keys_are_unique(a: ZoneName, b: ZoneName) {
   claim (a.tree_key() == b.tree_key()) == (a == b)
 
-  flipping_twice(a.text)
-  flipping_twice(b.text)
+  flipping_twice(a.text)  // A name can be read back from its key,
+  flipping_twice(b.text)  // and so can the other.
 }
 
 pub proof fn range_has_just_the_subtree(top: ZoneName, zone: ZoneName) {
