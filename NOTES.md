@@ -22,6 +22,8 @@
 8. **Old observations.** Nothing expires, so a zone that's no longer probed keeps its last label.
    Results show `observed_at`, and a filter can test it.
 9. **Who shares what.** All operators see all observations. A saved filter is its operator's alone.
+   Filters are numbered from one counter, so an operator can tell from the gaps roughly how many
+   others have been saved, though not by whom or what they say.
 
 ## Rules that must always hold
 1. A zone is never called secure unless its parent is secure, and one of the parent's DS records

@@ -80,19 +80,50 @@ The first row that fits the zone's latest observation decides.
 | Otherwise | bogus | `signature_unchecked` |
 
 ## What's proved, and what's tested
-**Proved,** for every observation, given which DS records match which keys:
+### Proved
+**Labels,** for any records that a probe posts:
 - A child is secure exactly when its parent is secure, some DS record matches a key whose signature
   verified, and no DS record is orphaned.
-- It's insecure exactly when its parent is insecure, or is secure with no DS records.
-- It's bogus in every other case, and an orphan at a secure parent is always given as the reason.
+- It's insecure exactly when its parent is insecure, or is secure with no DS records. It's bogus in
+  every other case.
+- Each of the seven reasons is given exactly when the table above says so.
+- A DS record matches a key exactly when it has the key's tag, algorithm and digest, of type 1, 2 or
+  4. Computing the tag, the bytes to digest and the hashes is only tested.
 
-It's also proved that, of two observations, the later one is chosen, and at a tie the worse label.
+**What's stored:**
+- Only `POST /observations` writes observations. The record that it inserts has what was posted, and
+  the label, reason and explanation for just that. Its reply is the same record. The proof starts
+  once the JSON has been read, and stops where the record is handed to the database library.
+- Of two observations, the later one is chosen, and at a tie the worse label. That the chosen one is
+  stored is checked by the database, as below.
 
-**Only tested:**
-- Which DS records match a key, against the RFCs' examples and Python's hashes.
-- The other reasons, and the explanations.
-- That the chosen observation is the one stored and shown, with races, crashes and lost replies.
-- Which zones a filter selects, and that pages, counts and downloads agree, against a plain model.
-- Who may call each route, and that operators' filters are kept apart.
+**Suffixes:**
+- Two zones never share a tree key, and a zone's row is inserted under its own.
+- A suffix becomes a range of keys that holds exactly the zones at or below it, and a list of
+  suffixes has a range for each. Reading the filter's text, combining its parts and turning them into
+  SQL are only tested.
 
-The database's keys allow only one current label for each zone.
+**Roles:** the check for a probe admits just those who signed in as probes, and likewise for an
+operator. Signing in, and which check each route makes, are only tested.
+
+### Checked by the database
+It refuses a write or a commit that would break one of these, whichever program sends it:
+- An observation is never changed or deleted.
+- Every observed zone has exactly one current row, which is never deleted.
+- That row is a copy of the zone's latest observation, with ties settled as NOTES.md says.
+
+Rows that were stored before these checks were added aren't checked again. The database doesn't check
+that an observation's label fits its records, or that a new row's tree key fits its zone, so another
+program could write those wrongly.
+
+### Only tested
+- Key tags and digests, against the RFCs' examples and Python's hashes.
+- The wording of the explanations, and that a zone's name has one spelling.
+- That a valid observation is accepted, with races, crashes and lost replies, and that each of the
+  database's checks refuses a bad write.
+- Which zones a whole filter selects, and that pages, counts and downloads agree, against a plain
+  model. That they're in tree order.
+- That a narrow suffix reads only about as many rows as it matches, out of 100,000.
+- That every route keeps each role to its own job, and operators' filters apart.
+- That no reply to anyone else depends on a filter's name or text. Timing isn't tested.
+- That generated sequences of requests never get a 500.
