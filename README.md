@@ -91,9 +91,10 @@ The first row that fits the zone's latest observation decides.
   4. Computing the tag, the bytes to digest and the hashes is only tested.
 
 **What's stored:**
-- Only `POST /observations` writes observations. The record that it inserts has what was posted, and
-  the label, reason and explanation for just that. Its reply is the same record. The proof starts
-  once the JSON has been read, and stops where the record is handed to the database library.
+- The record that `POST /observations` inserts has what was posted, and the label, reason and
+  explanation for just that. Its reply is the same record. The proof starts once the JSON has been
+  read, and stops where the record is handed to the database library. No other route uses the
+  function in src/access.stet that lets it write observations.
 - Of two observations, the later one is chosen, and at a tie the worse label. That the chosen one is
   stored is checked by the database, as below.
 
