@@ -100,6 +100,14 @@ test "a token works until the admin replaces or revokes it" {
   })
 }
 
+test "the first admin's token is a setting, so no route claims to replace or revoke it" {
+  with_server(() => {
+    for reply in [admin().delete("/accounts/1/token"), admin().post("/accounts/1/token", "")] {
+      expect reply.status() == 409 and reply.contains("ADMIN_TOKEN")
+    }
+  })
+}
+
 // ## Observations
 
 test "an observation is labelled, and is kept as it was posted" {
