@@ -108,6 +108,18 @@ test "the first admin's token is a setting, so no route claims to replace or rev
   })
 }
 
+test "once the admin is told that a token is replaced or revoked, it no longer signs in" {
+  (id, is_revoking) = (each(1..=4), each(false, true))
+  with_server(() => {
+    var holders: List<TestClient> = [admin()]
+    for role in Role.all { holders.push(add_account("other {role}", role.name)) }
+    (holder, path) = (holders[id - 1], "/accounts/{id}/token")
+    reply = if is_revoking { admin().delete(path) } else { admin().post(path, "") }
+    expect (holder.get("/accounts").status() == 401) == (reply.status() < 300)
+    expect reply.status() < 300 or id == 1
+  })
+}
+
 // ## Observations
 
 test "an observation is labelled, and is kept as it was posted" {
