@@ -48,6 +48,9 @@ Make an account for a probe and one for an operator, post an observation, and ap
 | operator | `GET /filters/:id/summary` | How many have each label |
 | anyone | `GET /healthz` | Whether the server is up |
 
+Account 1 is the first admin, whose token is `ADMIN_TOKEN`. To replace that, restart with another
+value. The token routes answer 409 for that account.
+
 Both forms of the results take `?label=bogus`, or another label. A list comes in pages of `items`:
 pass its `next` as `?after=`, and `?limit=` for shorter ones. A write that's retried with the same
 `Idempotency-Key` header is done once, except that each request for a token gets a new one.

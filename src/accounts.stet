@@ -1,4 +1,5 @@
 // The admin adds accounts for probes and operators, and hands out their tokens.
+import error
 import json { Json }
 import sql { Row }
 import server/auth
@@ -38,11 +39,19 @@ fn list_accounts(admin: Staff<Text>, paging: owned.Wanted<100>) -> Page<Account>
 
 // The account's last token stops working.
 fn replace_token(admin: Staff<Text>, edit tx: Tx, id: Int) -> http.Response {
+  check_token_is_stored(id)
   token = auth.new_token()
   tx.must_change("update {access.accounts(admin)} set token_hash = {token.hash} where id = {id}")
   http.json_with_token(201, "token", token)
 }
 
 fn revoke_token(admin: Staff<Text>, edit tx: Tx, id: Int) {
+  check_token_is_stored(id)
   tx.must_change("update {access.accounts(admin)} set token_hash = null where id = {id}")
+}
+
+fn check_token_is_stored(id: Int) {
+  if id == access.first_admin_id {
+    fail error.conflict("that account's token is the setting ADMIN_TOKEN, so change it there")
+  }
 }

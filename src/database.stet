@@ -134,5 +134,15 @@ pub Migrations is db.Schema {
           deferrable initially deferred for each row execute function check_observation()
         """,
     ),
+
+    // A stored token would still sign in as the first admin after ADMIN_TOKEN had been changed.
+    db.step(
+      "first_admin_has_no_stored_token",
+      """
+        update account set token_hash = null where id = 1;
+        alter table account
+          add constraint first_admin_has_no_stored_token check (id <> 1 or token_hash is null)
+        """,
+    ).ignorable(),
   ]
 }

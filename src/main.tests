@@ -120,6 +120,18 @@ test "once the admin is told that a token is replaced or revoked, it no longer s
   })
 }
 
+test "an upgrade ends a token that was issued to the first admin, and no other" {
+  inserts: [Sql] = [
+    "update account set token_hash = sha256('first') where id = 1",
+    "insert into account (name, role, token_hash) values ('second', 'admin', sha256('second'))",
+  ]
+  test_db.run(main, database.Migrations.steps[..11], inserts: inserts, () => {
+    expect with_token("first", "first").get("/accounts").status() == 401
+    expect with_token("second", "second").get("/accounts").status() == 200
+    expect admin().get("/accounts").status() == 200
+  })
+}
+
 // ## Observations
 
 test "an observation is labelled, and is kept as it was posted" {
