@@ -13,6 +13,7 @@ import json
 import os
 import random
 import secrets
+import select
 import subprocess
 import time
 from concurrent.futures import ThreadPoolExecutor
@@ -23,10 +24,15 @@ MAX_BODY = 256 << 10
 HASHES = {1: hashlib.sha1, 2: hashlib.sha256, 4: hashlib.sha384}
 
 
-def send(token, method, path, body=None, status=200):
+def begin(token, method, path, body=None):
     connection = http.client.HTTPConnection("127.0.0.1", int(os.environ["PORT"]), timeout=300)
     headers = {"authorization": f"Bearer {token}", "content-type": "application/json"}
     connection.request(method, path, None if body is None else encode(body), headers)
+    return connection
+
+
+def send(token, method, path, body=None, status=200):
+    connection = begin(token, method, path, body)
     reply = connection.getresponse()
     content = reply.read()
     connection.close()
@@ -198,15 +204,43 @@ def longest_filters(_probe, operator):
         assert len(download(operator, path)) == count
 
 
+def wait_for_connections(condition, is_enough):
+    others = f"""
+        select count(*) from pg_stat_activity
+        where datname = current_database() and backend_type = 'client backend' and pid <> pg_backend_pid()
+          and {condition}"""
+    deadline = time.monotonic() + 60
+    while not is_enough(int(psql(others))):
+        assert time.monotonic() < deadline, f"waited a minute on the connections where {condition}"
+        time.sleep(0.05)
+
+
+@contextlib.contextmanager
+def slow_requests(operators, view):
+    """Each operator asks for 20 results that take many seconds. The block has to end before any does."""
+    waiting = []
+    try:
+        for operator in operators:
+            path = save_filter(operator, " or ".join(f"explanation like '%q{n}%'" for n in range(130)))
+            waiting += [begin(operator, "GET", f"{path}/{view}") for _ in range(20)]
+        wait_for_connections("state = 'active' and query_start < now() - interval '0.5 s'", lambda n: n > 0)
+        yield
+        answered, _, _ = select.select([connection.sock for connection in waiting], [], [], 0)
+        assert not answered, f"a caller had to wait for someone else's {view}"
+    finally:
+        for connection in waiting:
+            connection.close()
+    wait_for_connections("state <> 'idle'", lambda n: n == 0)
+
+
+def slow_filters_hold_up_nobody_else(probe, operator):
+    with slow_requests([operator], "summary"):
+        call(probe, "POST", "/observations", observation("busy.test", [], []), status=201)
+
+
 def zones_read_so_far():
     """Postgres counts the rows that a connection has read, at the latest when it ends."""
-    others = """
-        select count(*) from pg_stat_activity
-        where datname = current_database() and backend_type = 'client backend' and pid <> pg_backend_pid()"""
-    deadline = time.monotonic() + 60
-    while int(psql(others)) > 0:
-        assert time.monotonic() < deadline, "the server's connections are still open"
-        time.sleep(0.05)
+    wait_for_connections("true", lambda n: n == 0)
     if int(psql("show server_version_num")) < 150000:
         time.sleep(1)  # Its counts go through another process.
     return int(psql("""
@@ -240,7 +274,14 @@ def narrow_suffixes_use_the_index(operator):
 def main():
     with running_server():
         probe, operator = add_account("probe"), add_account("operator")
-        for check in [racing_probes, racing_ties, largest_observations, large_result, longest_filters]:
+        for check in [
+            racing_probes,
+            racing_ties,
+            largest_observations,
+            large_result,
+            longest_filters,
+            slow_filters_hold_up_nobody_else,
+        ]:
             began = time.monotonic()
             check(probe, operator)
             print(f"{check.__name__}: {time.monotonic() - began:.1f} s", flush=True)
