@@ -217,13 +217,12 @@ def wait_for_connections(condition, is_enough):
 
 @contextlib.contextmanager
 def slow_requests(operators, view):
-    """Each operator asks for 20 results that take many seconds. The block has to end before any does."""
-    waiting = []
+    """Each operator asks for 20 results that take seconds. The block has to end before any does."""
+    slow = " or ".join(f"explanation like '%q{n}%'" for n in range(130))
+    paths = {operator: f"{save_filter(operator, slow)}/{view}" for operator in operators}
+    waiting = [begin(operator, "GET", path) for operator, path in paths.items() for _ in range(20)]
     try:
-        for operator in operators:
-            path = save_filter(operator, " or ".join(f"explanation like '%q{n}%'" for n in range(130)))
-            waiting += [begin(operator, "GET", f"{path}/{view}") for _ in range(20)]
-        wait_for_connections("state = 'active' and query_start < now() - interval '0.5 s'", lambda n: n > 0)
+        wait_for_connections("state = 'active' and query_start < now() - interval '0.2 s'", lambda n: n > 0)
         yield
         answered, _, _ = select.select([connection.sock for connection in waiting], [], [], 0)
         assert not answered, f"a caller had to wait for someone else's {view}"
@@ -234,8 +233,19 @@ def slow_requests(operators, view):
 
 
 def slow_filters_hold_up_nobody_else(probe, operator):
-    with slow_requests([operator], "summary"):
-        call(probe, "POST", "/observations", observation("busy.test", [], []), status=201)
+    views, busy = ["summary", "results", "results.csv"], [add_account("operator") for _ in range(9)]
+    quick = save_filter(operator, "suffix = 'tie.test'")
+    for slow_view in views:
+        # One operator leaves room for the others' results.
+        with slow_requests(busy[:1], slow_view):
+            for view in views:
+                send(operator, "GET", f"{quick}/{view}")
+
+        # However many are busy, there's room for everything else.
+        with slow_requests(busy, slow_view):
+            send(probe, "POST", "/observations", observation("busy.test", [], []), status=201)
+            send(operator, "GET", "/observations?zone=busy.test")
+            add_account("probe")
 
 
 def zones_read_so_far():
