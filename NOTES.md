@@ -53,5 +53,8 @@
   show different moments, but never repeat a zone.
 - A download of over 256 MiB (more than a million zones) gets 422, and is never cut short. Pages
   have no such limit.
+- Pages, summaries and downloads take turns. They use at most half of a server's database
+  connections, and one operator's use at most an eighth (but at least one). The rest wait. A page or
+  a summary gives up (503 or 504) after 30 seconds in all, and a download after five minutes.
 - In a download, a cell that a spreadsheet would run as a formula or change as a number begins with `'`.
 - A role does only its own job. The admin can't post observations or read results.

@@ -7,7 +7,7 @@ and offers the result as CSV. NOTES.md says how the gaps in SPEC.md were filled.
 ## Running it
 Build it with `stet release`, and give it a Postgres database (14 or later, in UTF-8). It makes its
 own tables, and listens on `HOST` and `PORT`, which are 127.0.0.1 and 8080 by default. If it's called
-by a domain name, list that in `HOSTS`.
+by a domain name, list that in `HOSTS`. It uses 16 database connections, unless you set `SQL_POOL`.
 
     export DATABASE_URL=postgres://audit@localhost/audit
     export ADMIN_TOKEN=$(openssl rand -hex 16)
@@ -128,6 +128,7 @@ program could write those wrongly. The checks cost about a fifth of the peak rat
 - Which zones a whole filter selects, and that pages, counts and downloads agree, against a plain
   model. That they're in tree order.
 - That a narrow suffix reads only about as many rows as it matches, out of 100,000.
+- That one operator's slow filters don't hold up another's, and that nobody's hold up a probe.
 - That every route keeps each role to its own job, and operators' filters apart.
 - That no reply to anyone else depends on a filter's name or text. Timing isn't tested.
 - That generated sequences of requests never get a 500.

@@ -8,6 +8,7 @@ import settings
 import server/config
 import server/db { Db }
 import server/http
+import server/slots { Slots }
 import ./access { Role }
 import ./accounts
 import ./database
@@ -52,21 +53,25 @@ fn main() {
   // Transactions behave as if they ran one at a time, across all copies of the server. So what a
   // handler has checked is still true when it commits.
   var opened = db.open(database_url(), db.all_serializable())
-  if settings.int("SQL_POOL", 1, 1024) is some(size) { opened.set_max_connections(size) }
+  connections = settings.int("SQL_POOL", 1, 1024) else 16
+  opened.set_max_connections(connections)
   opened.migrate<database.Migrations>()
 
   // Up to four cores serve requests. They share what's created above, and the database's
   // connections.
-  cores.each(config.core_count(port), _ => {
-    with Db = opened {
-      http.serve(
-        host,
-        port,
-        http_config,
-        request => access.sign_in(request, admin_token),
-        http.json_errors,
-        add_routes,
-      )
-    }
-  })
+  with Slots = slots.SlotTable.new(),
+      settings.Given = settings.give(results.Turns.of(connections)) {
+    cores.each(config.core_count(port), _ => {
+      with Db = opened {
+        http.serve(
+          host,
+          port,
+          http_config,
+          request => access.sign_in(request, admin_token),
+          http.json_errors,
+          add_routes,
+        )
+      }
+    })
+  }
 }

@@ -1,5 +1,7 @@
 // A saved filter's labelled zones: in pages, as counts, and as a download.
+import error
 import json { Json }
+import settings
 import sql { Row }
 import server/db { Page }
 import server/db_query
@@ -8,6 +10,7 @@ import server/owned
 import server/row
 import server/row_ids { Id }
 import server/sheets
+import server/slots
 import server/verbs { Verbs }
 import ./access { Operator, SavedFilters }
 import ./delegations { Delegation }
@@ -35,8 +38,31 @@ pub fn add_routes(edit router: http.Router<Text>) {
 // As in ?label=bogus.
 data Only is http.Query { label: Label? = none }
 
-fn saved_query(operator: Operator, id: Id<SavedFilters>, label: Label?) -> db_query.Query {
-  zone_filters.query(operator, saved_filters.show_filter(operator, id).filter, label)
+// How many filters may be running at once, in all and for one operator.
+pub data Turns { in_all: Int, per_operator: Int }
+
+// Any filter may be slow. So filters leave half of the database's connections for probes and for
+// signing in, and one operator leaves room for the others, even in the quarter that downloads get.
+pub fn Turns.of(connections: Int) -> Turns {
+  Turns { in_all: max(connections / 2, 1), per_operator: max(connections / 8, 1) }
+}
+
+// Waits for the operator's turn, for as long as the request may take, and then calls `read_rows`.
+fn with_saved_query<R: Owned>(
+  operator: Operator,
+  id: Id<SavedFilters>,
+  label: Label?,
+  read_rows: fn(db_query.Query) -> R fails error.Error,
+) -> R {
+  query = zone_filters.query(operator, saved_filters.show_filter(operator, id).filter, label)
+  turns = settings.Given<Turns>.get()
+  slots.run_when_free(
+    "filters",
+    () => turns.in_all,
+    forever,
+    turns.per_operator,
+    () => read_rows(query),
+  ) else fail error.unavailable("too many filters are running", code: "busy")
 }
 
 // A zone's place in the order never changes, so it can't be on two pages.
@@ -46,27 +72,30 @@ fn list_results(
   only: Only,
   paging: owned.Wanted<1000>,
 ) -> Page<Delegation> {
-  saved_query(operator, id, only.label).page<Delegation>(paging.page())
+  with_saved_query(operator, id, only.label, query => query.page<Delegation>(paging.page()))
 }
 
 data Labelled is Row { label: Label }
 data Summary is Json, Row { secure: Int, insecure: Int, bogus: Int }
 
 fn summarize(operator: Operator, id: Id<SavedFilters>) -> Summary {
-  zones = saved_query(operator, id, none).rows<Labelled>()
-  row.required(db.one<Summary>("""
-    select
-      count(*) filter (where label = 'secure') as secure,
-      count(*) filter (where label = 'insecure') as insecure,
-      count(*) filter (where label = 'bogus') as bogus
-    from {zones}
-    """))
+  with_saved_query(operator, id, none, query => {
+    row.required(db.one<Summary>("""
+      select
+        count(*) filter (where label = 'secure') as secure,
+        count(*) filter (where label = 'insecure') as insecure,
+        count(*) filter (where label = 'bogus') as bogus
+      from {query.rows<Labelled>()}
+      """))
+  })
 }
 
 // The batches all come from one snapshot.
 fn download(operator: Operator, id: Id<SavedFilters>, only: Only) -> http.Response {
   var sheet = zone_sheet.new()
-  query = saved_query(operator, id, only.label)
-  db.each_batch(query.select<Delegation>(), zones => zone_sheet.add(edit sheet, zones))
+  with_saved_query(operator, id, only.label, query => {
+    db.each_batch(query.select<Delegation>(), zones => zone_sheet.add(edit sheet, zones))
+  })
+
   sheets.download("filter-{id.value}.csv", sheet)
 }

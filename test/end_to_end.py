@@ -248,6 +248,13 @@ def slow_filters_hold_up_nobody_else(probe, operator):
             add_account("probe")
 
 
+def a_burst_waits_its_turn(_probe, operator):
+    path = save_filter(operator, "suffix = 'tie.test'")
+    with ThreadPoolExecutor(100) as pool:
+        summaries = list(pool.map(lambda _: call(operator, "GET", f"{path}/summary"), range(1000)))
+    assert summaries == [{"secure": 0, "insecure": 30, "bogus": 0}] * 1000
+
+
 def zones_read_so_far():
     """Postgres counts the rows that a connection has read, at the latest when it ends."""
     wait_for_connections("true", lambda n: n == 0)
@@ -291,6 +298,7 @@ def main():
             large_result,
             longest_filters,
             slow_filters_hold_up_nobody_else,
+            a_burst_waits_its_turn,
         ]:
             began = time.monotonic()
             check(probe, operator)
