@@ -288,6 +288,24 @@ def narrow_suffixes_use_the_index(operator):
         assert count <= per_request <= count + 20, (text, per_request)
 
 
+def broad_filters_read_a_page_at_a_time(operator):
+    left_out = [f"'z{n}.large.test'" for n in range(2, 1000, 7)[:130]]
+    for text in [
+        f"suffix not in ({','.join(left_out)})",
+    ]:
+        before = zones_read_so_far()
+        pages, after = 8, ""
+        with running_server(SQL_POOL="1"):
+            path = save_filter(operator, text)
+            for _ in range(pages):
+                page = call(operator, "GET", f"{path}/results?after={after}")
+                assert len(page["items"]) == 1000
+                after = page["next"]
+
+        per_page = (zones_read_so_far() - before) / pages
+        assert 1000 <= per_page <= 2000, (text[:40], per_page)
+
+
 def main():
     with running_server():
         probe, operator = add_account("probe"), add_account("operator")
@@ -305,6 +323,7 @@ def main():
             print(f"{check.__name__}: {time.monotonic() - began:.1f} s", flush=True)
 
     narrow_suffixes_use_the_index(operator)
+    broad_filters_read_a_page_at_a_time(operator)
 
 
 main()
