@@ -289,9 +289,17 @@ def narrow_suffixes_use_the_index(operator):
 
 
 def broad_filters_read_a_page_at_a_time(operator):
-    left_out = [f"'z{n}.large.test'" for n in range(2, 1000, 7)[:130]]
+    """Each of these selects nearly every zone, however it's put."""
+    some = [f"'z{n}.large.test'" for n in range(2, 1000, 14)]
+    listed = ",".join(some)
     for text in [
-        f"suffix not in ({','.join(left_out)})",
+        "suffix = 'large.test'",
+        "not (suffix != 'large.test' or registrar != 'north')",
+        f"suffix in ('large.test',{listed})",
+        f"suffix not in ({listed})",
+        f"suffix = 'test' and not (registrar = 'south' or suffix in ({listed}))",
+        " and ".join(f"suffix != {name}" for name in some),
+        " and ".join(f"not ({name} = suffix and label = 'secure')" for name in some),
     ]:
         before = zones_read_so_far()
         pages, after = 8, ""
