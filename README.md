@@ -127,7 +127,8 @@ program could write those wrongly. The checks cost about a fifth of the peak rat
   database's checks refuses a bad write.
 - Which zones a whole filter selects, and that pages, counts and downloads agree, against a plain
   model. That they're in tree order.
-- That a narrow suffix reads only about as many rows as it matches, out of 100,000.
+- That a narrow suffix reads only about as many rows as it matches, out of 100,000, and that a page
+  of a broad filter on suffixes reads about a page.
 - That one operator's slow filters don't hold up another's, and that nobody's hold up a probe.
 - That every route keeps each role to its own job, and operators' filters apart.
 - That no reply to anyone else depends on a filter's name or text. Timing isn't tested.

@@ -47,14 +47,14 @@ fn zone_table(operator: Operator, label: Label?) -> db_query.Table {
 fn parse(text: Str) -> Filter { translate(filters.parse(text)) }
 
 // The parser has limited the depth.
-fn translate(filter: Filter) -> Filter {
+fn translate(filter: Filter, is_negated: Bool = false) -> Filter {
   match filter {
-    :all_of(parts) => :all_of(parts.map(part => translate(part)))
-    :any_of(parts) => :any_of(parts.map(part => translate(part)))
-    :none_of(parts) => :none_of(parts.map(part => translate(part)))
-    :compare(:field(name), :equal, :value(value)) => one_of(name, [value])
-    :compare(:value(value), :equal, :field(name)) => one_of(name, [value])
-    :one_of(:field(name), values) => one_of(name, values)
+    :all_of(parts) => :all_of(parts.map(part => translate(part, is_negated)))
+    :any_of(parts) => :any_of(parts.map(part => translate(part, is_negated)))
+    :none_of(parts) => :none_of(parts.map(part => translate(part, not is_negated)))
+    :compare(:field(name), :equal, :value(value)) => one_of(name, [value], is_negated)
+    :compare(:value(value), :equal, :field(name)) => one_of(name, [value], is_negated)
+    :one_of(:field(name), values) => one_of(name, values, is_negated)
     :compare(left, _, right) if is_suffix(left) or is_suffix(right) => fail misused_suffix()
     :is_null(operand) if is_suffix(operand) => fail misused_suffix()
     :compare(_, _, _) | :one_of(_, _) | :is_null(_) | :exists(_, _) => filter
@@ -70,18 +70,18 @@ fn misused_suffix() -> error.Error {
 }
 
 // A list stays a list where it can, since Postgres tests that far faster than as many comparisons.
-fn one_of(field: Name, values: [Value]) -> Filter {
+fn one_of(field: Name, values: [Value], is_negated: Bool) -> Filter {
   // No suffix in a list is dropped or changed.
   claim if field == suffix and succeeds {
     result is :any_of(parts) and parts.size == values.size and every at, value in values {
       value is :text(written)
         and names.parse(written) is some(top)
-        and identical(parts[at], at_or_below(top))
+        and identical(parts[at], at_or_below(top, is_negated))
     }
   }
 
   if field == suffix {
-    return :any_of(values.map(value => at_or_below(zone_name(value))))
+    return :any_of(values.map(value => at_or_below(zone_name(value), is_negated)))
   }
 
   :one_of(:field(field), values.map(value => as_stored(field.text, value)))
@@ -96,7 +96,7 @@ spec fn passes(filter: Filter, tree_key: Text) -> Bool? {
   )
 }
 
-fn at_or_below(top: ZoneName) -> Filter {
+fn at_or_below(top: ZoneName, is_negated: Bool) -> Filter {
   claim every zone: ZoneName {
     if zone.tree_key() returns key { passes(result, key) == some(zone.is_at_or_below(top)) }
   } by {
@@ -104,10 +104,23 @@ fn at_or_below(top: ZoneName) -> Filter {
   }
 
   (first, after) = top.subtree_range()
-  :all_of([
-    filters.compare(suffix.text, :at_least, :text(first)),
-    filters.compare(suffix.text, :less, :text(after)),
-  ])
+  lower = filters.compare(suffix.text, :at_least, :text(first))
+  upper = filters.compare(suffix.text, :less, :text(after))
+  if not is_negated { return :all_of([lower, upper]) }
+
+  // Under a `not`, Postgres takes the bounds to be unrelated, and guesses that a range has up to a
+  // quarter of the zones. After dozens it expects none to be left, and sorts the whole table for
+  // each page. The third test is always true, but Postgres guesses that few rows pass it.
+  hint: Filter = :compare(:field(suffix), :equal, :field(suffix))
+  prove every key: Text { passes(hint, key) == some(true) }
+  prove every key: Text { passes(lower, key) == some(top.subtree_range().0 <= key) }
+  prove every key: Text { passes(upper, key) == some(key < top.subtree_range().1) }
+  hinted: Filter = :all_of([lower, upper, hint])
+  prove every key: Text {
+    passes(hinted, key) == some(top.subtree_range().0 <= key < top.subtree_range().1)
+  }
+
+  hinted
 }
 
 // A value that no zone could have is refused, since a typo would look like a clean audit.

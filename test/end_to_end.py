@@ -195,6 +195,7 @@ def large_result(_probe, operator):
 def longest_filters(_probe, operator):
     for text, count in [
         ("suffix in (" + "'a'," * 993 + "'race.test')", 250),
+        ("suffix='tie.test' and suffix not in (" + "'a'," * 989 + "'b')", 30),
         ("observation_id in (" + "0," * 1989 + "0)", 0),
     ]:
         assert 3990 < len(text) <= 4000
@@ -299,7 +300,7 @@ def broad_filters_read_a_page_at_a_time(operator):
         f"suffix not in ({listed})",
         f"suffix = 'test' and not (registrar = 'south' or suffix in ({listed}))",
         " and ".join(f"suffix != {name}" for name in some),
-        " and ".join(f"not ({name} = suffix and label = 'secure')" for name in some),
+        " and ".join(f"not ({name}=suffix and label='secure')" for name in some),
     ]:
         before = zones_read_so_far()
         pages, after = 8, ""
