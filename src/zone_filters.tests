@@ -39,6 +39,10 @@ test "a zone is matched however it's written" {
   expect selects(filter, "a.net") and not selects(filter, "c.a.net")
 }
 
+test "a pattern for zones may end with a dot" {
+  expect selects("zone like '%.example.net.'", "shop.example.net")
+}
+
 test "a filter that can't mean what its author wanted is refused" {
   filter = each(
     "",
