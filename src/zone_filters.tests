@@ -43,6 +43,22 @@ test "a pattern for zones may end with a dot" {
   expect selects("zone like '%.example.net.'", "shop.example.net")
 }
 
+test "no comparison of whole names depends on their case or a final dot" {
+  comparison = each("=", "!=", "<", "<=", ">", ">=", "like", "not like")
+  (plain, spelled) = ("b.net", each("b.net.", "B.net", "B.NET."))
+  for name in ["a.net", "b.net", "b.net-a", "b.net.a", "c.net"] {
+    expect selects("zone {comparison} '{spelled}'", name)
+      == selects("zone {comparison} '{plain}'", name)
+    expect selects("'{spelled}' {comparison} zone", name)
+      == selects("'{plain}' {comparison} zone", name)
+  }
+}
+
+test "a dot at the end of a part of a name marks the end of a label" {
+  filter = each("zone starts_with 'Shop.'", "zone contains 'Shop.'")
+  expect selects(filter, "shop.net") and not selects(filter, "shopping.net")
+}
+
 test "a filter that can't mean what its author wanted is refused" {
   filter = each(
     "",
