@@ -43,6 +43,8 @@
 - An observation may have 256 KiB. One dated over five minutes ahead of the server's clock is refused.
 - A zone's name is ASCII (use the xn-- form), of letters, digits, `-`, `_` and `/`. Its case and a
   final dot are ignored, and it's shown without them. The root can't be observed.
+  But `contains` and `starts_with` look in the name as it's shown, and keep a final dot, so
+  `zone starts_with 'shop.'` doesn't match shopping.net.
 - A registrar is compared exactly, so `north` isn't `North`. `contains`, `starts_with` and `like`
   ignore the case of ASCII letters.
 - A filter that can't be applied is refused when it's saved. So is one that tests for equality with a

@@ -26,9 +26,12 @@ fn is_label(label: Str) -> Bool {
   1 <= label.size <= max_label_size and label.bytes.all(byte => label_bytes.has(byte))
 }
 
+// A name, or a pattern for names, as a ZoneName would be spelled.
+pub fn respelled(written: Str) -> Text { written.trim_suffix(".").lower_ascii() }
+
 // Accepts any case, with or without a final dot.
 pub fn parse(written: Str) -> ZoneName? {
-  text = written.trim_suffix(".").lower_ascii()
+  text = respelled(written)
   if text.size > max_name_size or not text.split('.').all(is_label) { return none }
   ZoneName { text }
 }

@@ -57,8 +57,22 @@ fn translate(filter: Filter, is_negated: Bool = false) -> Filter {
     :one_of(:field(name), values) => one_of(name, values, is_negated)
     :compare(left, _, right) if is_suffix(left) or is_suffix(right) => fail misused_suffix()
     :is_null(operand) if is_suffix(operand) => fail misused_suffix()
-    :compare(_, _, _) | :one_of(_, _) | :is_null(_) | :exists(_, _) => filter
+
+    // These take part of a name, in which a final dot marks the end of a label.
+    :compare(_, :contains | :starts_with, _) => filter
+    :compare(left, comparison, right) =>
+      :compare(spelled_for(right, left), comparison, spelled_for(left, right))
+    :one_of(_, _) | :is_null(_) | :exists(_, _) => filter
   }
+}
+
+// A bound or a pattern for `zone` needn't be a valid name, but has to be spelled as one is.
+fn spelled_for(other_side: Operand, operand: Operand) -> Operand {
+  if other_side is :field(name) and name.text == "zone" and operand is :value(:text(written)) {
+    return :value(:text(names.respelled(written)))
+  }
+
+  operand
 }
 
 const suffix = Name { text: "suffix" }
