@@ -73,6 +73,7 @@ test "a filter that can't mean what its author wanted is refused" {
     "label = 'bogos'",
     "parent_status != 'Secure'",
     "reason = 'orphan'",
+    "label = null",
   )
   expect parse(filter) fails error.Error { status: 400, .. }
 }
