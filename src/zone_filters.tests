@@ -78,4 +78,18 @@ test "a filter that can't mean what its author wanted is refused" {
   expect parse(filter) fails error.Error { status: 400, .. }
 }
 
+test "no way of testing for equality takes a value that can't exist" {
+  field = each("zone", "suffix", "label", "parent_status", "reason")
+  value = each("'no such'", "''", "5", "true", "2026-12-01", "null")
+  for filter in [
+    "{field} = {value}",
+    "{field} != {value}",
+    "{value} = {field}",
+    "{field} in ({value})",
+    "{field} not in ({value})",
+  ] {
+    expect parse(filter) fails error.Error { status: 400, .. }
+  }
+}
+
 expect parse("{"not (".repeat(600)}true{")".repeat(600)}") fails error.Error { status: 400, .. }
