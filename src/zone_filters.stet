@@ -57,6 +57,10 @@ fn translate(filter: Filter, is_negated: Bool = false) -> Filter {
     :one_of(:field(name), values) => one_of(name, values, is_negated)
     :compare(left, _, right) if is_suffix(left) or is_suffix(right) => fail misused_suffix()
     :is_null(operand) if is_suffix(operand) => fail misused_suffix()
+    :is_null(:field(name)) => {
+      _ = as_stored(name.text, :null)
+      filter
+    }
 
     // These take part of a name, in which a final dot marks the end of a label.
     :compare(_, :contains | :starts_with, _) => filter
