@@ -315,6 +315,17 @@ def broad_filters_read_a_page_at_a_time(operator):
         assert 1000 <= per_page <= 2000, (text[:40], per_page)
 
 
+def jit_stays_off():
+    """A column's default is worked out on the server's own connection."""
+    psql("""
+        do $$ begin execute format('alter database %I set jit = on', current_database()); end $$;
+        alter table account add column jit text default current_setting('jit')""")
+    assert psql("show jit") == "on\n"
+    with running_server():
+        add_account("probe")
+    assert psql("select jit from account order by id desc limit 1") == "off\n"
+
+
 def main():
     with running_server():
         probe, operator = add_account("probe"), add_account("operator")
@@ -333,6 +344,7 @@ def main():
 
     narrow_suffixes_use_the_index(operator)
     broad_filters_read_a_page_at_a_time(operator)
+    jit_stays_off()
 
 
 main()
