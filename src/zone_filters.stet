@@ -130,6 +130,8 @@ fn at_or_below(top: ZoneName, is_negated: Bool) -> Filter {
   // quarter of the zones. After dozens it expects none to be left, and sorts the whole table for
   // each page. The third test is always true, but Postgres guesses that few rows pass it.
   hint: Filter = :compare(:field(suffix), :equal, :field(suffix))
+
+  // The hint adds nothing, so the three together mean just what the bounds do.
   prove every key: Text { passes(hint, key) == some(true) }
   prove every key: Text { passes(lower, key) == some(top.subtree_range().0 <= key) }
   prove every key: Text { passes(upper, key) == some(key < top.subtree_range().1) }
