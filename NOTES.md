@@ -24,6 +24,15 @@
 9. **Who shares what.** All operators see all observations. A saved filter is its operator's alone.
    Filters are numbered from one counter, so an operator can tell from the gaps roughly how many
    others have been saved, though not by whom or what they say.
+10. **An admin can take over an account.** A token goes to the admin who issues it, who can then use
+    it to read that operator's filters or post as that probe. The owner's old token stops working, and
+    the log has the request. To rule that out, people would have to choose their own secrets.
+11. **A key that resolvers won't use.** If a matching key is revoked, lacks the zone key flag or has a
+    protocol other than 3, the child is still secure when the probe says `verified`. Resolvers would
+    reject it. Either probes must never say `verified` of such a key, or the rule should refuse it.
+12. **A probe whose clock is fast.** An observation may be dated five minutes ahead, and then outranks
+    any that's really made in those minutes. So a zone that breaks then stays secure until it's next
+    probed. The alternative is to count a time in the future as the time of arrival.
 
 ## Rules that must always hold
 1. A zone is never called secure unless its parent is secure, and one of the parent's DS records
@@ -34,7 +43,9 @@
 4. My filter's result has every zone that matches it, once, and no other. The download says the same.
 5. A zone's label comes from its latest observation, however late, often or simultaneously the
    probes post.
-6. Only a probe can post an observation, and nobody else can see or change my filters.
+6. Only a probe can post an observation, and nobody can see or change my filters without my
+   account's token.
+7. Once the admin is told that a token is replaced or revoked, it no longer signs in.
 
 ## Other rules
 - Observations are never changed or deleted, and the database refuses anyone who tries. Each is

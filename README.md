@@ -53,7 +53,8 @@ value. The token routes answer 409 for that account.
 
 Both forms of the results take `?label=bogus`, or another label. A list comes in pages of `items`:
 pass its `next` as `?after=`, and `?limit=` for shorter ones. A write that's retried with the same
-`Idempotency-Key` header is done once, except that each request for a token gets a new one.
+`Idempotency-Key` header within a day is done once, except that each request for a token gets a new
+one.
 
 **An observation** needs every field in the example. `parent_status` is a label. A `digest` is hex,
 a `public_key` is base64, and a key may also give its `protocol`, which is otherwise 3. Its
@@ -118,18 +119,21 @@ It refuses a write or a commit that would break one of these, whichever program 
 
 Rows that were stored before these checks were added aren't checked again. The database doesn't check
 that an observation's label fits its records, or that a new row's tree key fits its zone, so another
-program could write those wrongly. The checks cost about a fifth of the peak rate of posts.
+program could write those wrongly. With a wrong key, filters on the zone's suffix miss it, and posts
+for it get 409. The checks cost about a fifth of the peak rate of posts.
 
 ### Only tested
 - Key tags and digests, against the RFCs' examples and Python's hashes.
-- The wording of the explanations, and that a zone's name has one spelling.
+- The wording of the explanations, and that a zone's name has one spelling, in filters too.
 - That a valid observation is accepted, with races, crashes and lost replies, and that each of the
   database's checks refuses a bad write.
 - Which zones a whole filter selects, and that pages, counts and downloads agree, against a plain
   model. That they're in tree order.
 - That a narrow suffix reads only about as many rows as it matches, out of 100,000, and that a page
   of a broad filter on suffixes reads about a page.
-- That one operator's slow filters don't hold up another's, and that nobody's hold up a probe.
+- That one operator's slow filters leave room for another's, and that probes can post however many
+  are running. Several busy operators can still make the others wait.
+- That a token which is replaced or revoked stops working.
 - That every route keeps each role to its own job, and operators' filters apart.
 - That no reply to anyone else depends on a filter's name or text. Timing isn't tested.
 - That generated sequences of requests never get a 500.
