@@ -25,8 +25,8 @@
    Filters are numbered from one counter, so an operator can tell from the gaps roughly how many
    others have been saved, though not by whom or what they say.
 10. **An admin can take over an account.** A token goes to the admin who issues it, who can then use
-    it to read that operator's filters or post as that probe. The owner's old token stops working, and
-    the log has the request. To rule that out, people would have to choose their own secrets.
+    it to read that operator's filters or post as that probe. The owner's old token stops working, but
+    the log doesn't name the account. To rule this out, people would have to choose their own secrets.
 11. **A key that resolvers won't use.** If a matching key is revoked, lacks the zone key flag or has a
     protocol other than 3, the child is still secure when the probe says `verified`. Resolvers would
     reject it. Either probes must never say `verified` of such a key, or the rule should refuse it.
