@@ -246,6 +246,44 @@ test "a retry under the same key is stored once, even if a reply is lost" {
   })
 }
 
+// ## Keys that resolvers won't use
+
+const revoked_key: Str = `{"flags":385,"protocol":3,"algorithm":15,"public_key":"l02Woi0iS8Aa25FQkUd9RMzZHJpBoRQwAQEX1SxZJA4=","signature":"verified"}`
+
+fn ds_json(tag: Int, digest: Str) -> Text {
+  json.object()
+    .put("key_tag", tag)
+    .put("algorithm", 15)
+    .put("digest_type", 2)
+    .put("digest", digest)
+    .finish()
+}
+
+fn revoked_ds() -> Text {
+  ds_json(3741, "46642280d5286055932ca86b5adfb891e49a4c3e1b0af67f44745637a42e9f35")
+}
+
+// The body of an observation of example.com, whose records are given as JSON.
+fn example_com(ds: [Text], keys: [Text], parent: Label = :secure) -> Text {
+  json.object()
+    .put("zone", "example.com")
+    .put("observed_at", recently)
+    .put("registrar", "north")
+    .put("parent_status", parent.name)
+    .put("ds", json.parse("[{ds.join(",")}]").root().tree())
+    .put("keys", json.parse("[{keys.join(",")}]").root().tree())
+    .finish()
+}
+
+test "a zone whose only DS record matches a revoked key is bogus" {
+  with_server(() => {
+    probe = add_account("probe", "probe")
+    posted = probe.post("/observations", example_com([revoked_ds()], [revoked_key]))
+    expect posted.status() == 201
+    expect posted.text_at("label") == "bogus" and posted.text_at("reason") == "key_unusable"
+  })
+}
+
 // ## The latest observation
 
 // Each zone's name, label and registrar, straight from the database.
