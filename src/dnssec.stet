@@ -34,6 +34,14 @@ pub data Key is Json {
   signature: Signature,
 }
 
+// README.md's definition of a key that resolvers will use.
+pub spec fn is_usable(key: Key) -> Bool {
+  (key.flags & 256) != 0
+    and (key.flags & 128) == 0
+    and key.protocol == 3
+    and key.public_key.size > 0
+}
+
 // The digest types that can be computed here, with IANA's numbers.
 table DigestType | number: u8 {
   sha1           | 1

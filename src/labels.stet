@@ -40,6 +40,15 @@ pub fn judge(zone: ZoneName, parent: Label, ds_records: [Ds], keys: [Key]) -> Ve
   claim (result.reason == :orphaned_ds) == (parent == :secure and has_orphan)
   claim result.label == result.reason.label
 
+  // The harm: a zone passes the audit on the strength of a key that resolvers won't use.
+  claim if result.label == :secure {
+    any key in keys {
+      dnssec.is_usable(key)
+        and key.signature == :verified
+        and any ds in ds_records { dnssec.matches(ds, key, zone) }
+    }
+  }
+
   // So the claims about a link's reason are about this one too.
   claim result == Link(zone, parent, ds_records, keys).verdict()
 

@@ -90,3 +90,31 @@ test "a link is made from a zone's real keys" (key: Key) {
   other = Key { ..key, public_key: key.public_key + [0] }
   expect Link(zone, :secure, records, [other]).reason() == :orphaned_ds
 }
+
+// Whether the operator is told that the zone validates, or that it may despite its orphans.
+fn is_vouched_for(key: Key, orphans: [Ds]) -> Bool {
+  zone = names.parse("a.net") else panic("that's a name")
+  verdict = judge(zone, :secure, key.matching_ds(zone) + orphans, [key])
+  verdict.label == :secure or verdict.explanation.contains("may still validate")
+}
+
+test "a key vouches for its zone only if resolvers will use it, whatever its other flags" (
+  drawn: Key,
+) {
+  usable = Key {
+    ..drawn,
+    flags: (drawn.flags | 256) & ~128,
+    protocol: 3,
+    public_key: drawn.public_key + [0],
+    signature: :verified,
+  }
+
+  unusable = each(
+    Key { ..usable, flags: usable.flags - 256 },
+    Key { ..usable, flags: usable.flags + 128 },
+    Key { ..usable, protocol: if drawn.protocol == 3 { 2 } else { drawn.protocol } },
+    Key { ..usable, public_key: [] },
+  )
+  orphans: List<Ds> = if each(false, true) { [ds(1)] } else { [] }
+  expect is_vouched_for(usable, orphans) and not is_vouched_for(unusable, orphans)
+}
