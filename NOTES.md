@@ -27,19 +27,16 @@
 10. **An admin can take over an account.** A token goes to the admin who issues it, who can then use
     it to read that operator's filters or post as that probe. The owner's old token stops working, but
     the log doesn't name the account. To rule this out, people would have to choose their own secrets.
-11. **A key that resolvers won't use.** If a matching key is revoked, lacks the zone key flag or has a
-    protocol other than 3, the child is still secure when the probe says `verified`. Resolvers would
-    reject it. Either probes must never say `verified` of such a key, or the rule should refuse it.
-12. **A probe whose clock is fast.** An observation may be dated five minutes ahead, and then outranks
+11. **A probe whose clock is fast.** An observation may be dated five minutes ahead, and then outranks
     any that's really made in those minutes. So a zone that breaks then stays secure until it's next
     probed. The alternative is to count a time in the future as the time of arrival.
 
 ## Rules that must always hold
 1. A zone is never called secure unless its parent is secure, and one of the parent's DS records
-   matches a key of the zone's whose signature verified.
+   matches a usable key of the zone's whose signature verified. README.md says which keys are usable.
 2. One orphaned DS record at a secure parent makes the zone bogus, whatever else matches.
 3. A zone is called insecure exactly when its parent is insecure, or is secure and has no DS records
-   for it. So a broken zone is never passed off as merely unsigned.
+   for it. So a broken zone, or one with an unusable key, is never passed off as merely unsigned.
 4. My filter's result has every zone that matches it, once, and no other. The download says the same.
 5. A zone's label comes from its latest observation, however late, often or simultaneously the
    probes post.
@@ -49,8 +46,8 @@
 
 ## Other rules
 - Observations are never changed or deleted, and the database refuses anyone who tries. Each is
-  labelled as it arrives, so a change to the rule needs a migration that lifts the database's rules,
-  labels the stored ones again, and puts the rules back.
+  labelled as it arrives, and keeps that label if the rule changes. So rules 1 to 3 are about the
+  labels that are given now, and a zone is judged by a new rule when it's next observed.
 - An observation may have 256 KiB. One dated over five minutes ahead of the server's clock is refused.
 - A zone's name is ASCII (use the xn-- form), of letters, digits, `-`, `_` and `/`. Its case and a
   final dot are ignored, and it's shown without them. The root can't be observed.

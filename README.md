@@ -79,18 +79,27 @@ The first row that fits the zone's latest observation decides.
 | The parent is bogus | bogus | `parent_bogus` |
 | The parent has no DS records | insecure | `no_ds` |
 | Some DS record matches no key | bogus | `orphaned_ds` |
-| Some DS record matches a key whose signature verified | secure | `validated` |
-| Some DS record matches a key whose signature failed | bogus | `signature_failed` |
+| Every key that a DS record matches is unusable | bogus | `key_unusable` |
+| Some DS record matches a usable key whose signature verified | secure | `validated` |
+| Some DS record matches a usable key whose signature failed | bogus | `signature_failed` |
 | Otherwise | bogus | `signature_unchecked` |
+
+A key is **unusable** if it lacks the zone key flag (256), has the revoke flag (128), has a protocol
+other than 3, or has an empty public key. Resolvers won't use such a key. It can still be posted, and
+a DS record that matches it isn't orphaned.
+
+A stored observation keeps its label, since that records what the service said at the time. So a zone
+that an earlier version called secure by an unusable key stays secure until it's next observed.
+Those versions can't read the reason `key_unusable`, so stop them before this one takes posts.
 
 ## What's proved, and what's tested
 ### Proved
 **Labels,** for any records that a probe posts:
-- A child is secure exactly when its parent is secure, some DS record matches a key whose signature
-  verified, and no DS record is orphaned.
+- A child is secure exactly when its parent is secure, some DS record matches a usable key whose
+  signature verified, and no DS record is orphaned.
 - It's insecure exactly when its parent is insecure, or is secure with no DS records. It's bogus in
   every other case.
-- Each of the seven reasons is given exactly when the table above says so.
+- Each of the eight reasons is given exactly when the table above says so.
 - A DS record matches a key exactly when it has the key's tag, algorithm and digest, of type 1, 2 or
   4. Computing the tag, the bytes to digest and the hashes is only tested.
 
@@ -124,7 +133,8 @@ for it get 409. The checks cost about a fifth of the peak rate of posts.
 
 ### Only tested
 - Key tags and digests, against the RFCs' examples and Python's hashes.
-- The wording of the explanations, and that a zone's name has one spelling, in filters too.
+- The wording of the explanations, including which DS record and which of a key's flaws they name.
+- That a zone's name has one spelling, in filters too.
 - That a valid observation is accepted, with races, crashes and lost replies, and that each of the
   database's checks refuses a bad write.
 - Which zones a whole filter selects, and that pages, counts and downloads agree, against a plain

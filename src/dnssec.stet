@@ -42,6 +42,23 @@ pub spec fn is_usable(key: Key) -> Bool {
     and key.public_key.size > 0
 }
 
+// What keeps resolvers from using a key (RFC 4034, 2.1, and RFC 5011, 2.1).
+pub type Flaw = not_a_zone_key | revoked | wrong_protocol | empty
+
+const zone_key_flag: u16 = 256
+const revoke_flag: u16 = 128
+
+pub fn Key.flaws(self) -> List<Flaw> {
+  claim result.is_empty() == is_usable(self)
+
+  Flaw.all.filter(flaw => match flaw {
+    :not_a_zone_key => (@flags & zone_key_flag) == 0
+    :revoked => (@flags & revoke_flag) != 0
+    :wrong_protocol => @protocol != 3
+    :empty => @public_key.is_empty()
+  })
+}
+
 // The digest types that can be computed here, with IANA's numbers.
 table DigestType | number: u8 {
   sha1           | 1

@@ -1,7 +1,7 @@
 // The rule that labels a child from a single observation, and the words that explain it.
 import json { Json }
 import sql { Row }
-import ./dnssec { Ds, Key, Signature }
+import ./dnssec { Ds, Flaw, Key, Signature }
 import ./names { ZoneName }
 
 // From best to worst. A parent's own status is one of these too.
@@ -17,6 +17,7 @@ pub table Reason      | label: Label {
   orphaned_ds         | :bogus
   signature_failed    | :bogus
   signature_unchecked | :bogus
+  key_unusable        | :bogus
 }
 
 pub Reason is Json
@@ -31,7 +32,9 @@ pub fn judge(zone: ZoneName, parent: Label, ds_records: [Ds], keys: [Key]) -> Ve
   }
 
   spec has_good_ds = any ds in ds_records {
-    any key in keys { dnssec.matches(ds, key, zone) and key.signature == :verified }
+    any key in keys {
+      dnssec.matches(ds, key, zone) and dnssec.is_usable(key) and key.signature == :verified
+    }
   }
 
   claim (result.label == :secure) == (parent == :secure and has_good_ds and not has_orphan)
@@ -57,7 +60,7 @@ pub fn judge(zone: ZoneName, parent: Label, ds_records: [Ds], keys: [Key]) -> Ve
 
 // All that the rule needs to know of a key. Hashing each key once, up front, keeps the work small
 // even if many keys share a tag.
-data ChildKey { matching_ds: List<Ds>, signature: Signature }
+data ChildKey { matching_ds: List<Ds>, signature: Signature, flaws: List<Flaw> }
 
 // The link in the chain of trust from a parent to its child.
 type Link { parent: Label, ds_records: List<Ds>, keys: List<ChildKey> }
@@ -68,6 +71,7 @@ fn Link.new(zone: ZoneName, parent: Label, ds_records: [Ds], keys: [Key]) -> Lin
   claim every at, key in keys {
     result.keys[at].signature == key.signature
       and result.keys[at].matching_ds == key.matching_ds(zone)
+      and result.keys[at].flaws.is_empty() == dnssec.is_usable(key)
   }
 
   Link {
@@ -76,6 +80,7 @@ fn Link.new(zone: ZoneName, parent: Label, ds_records: [Ds], keys: [Key]) -> Lin
     keys: keys.map(key => ChildKey {
       matching_ds: key.matching_ds(zone),
       signature: key.signature,
+      flaws: key.flaws(),
     }),
   }
 }
@@ -83,9 +88,12 @@ fn Link.new(zone: ZoneName, parent: Label, ds_records: [Ds], keys: [Key]) -> Lin
 // ## The rule
 // The claims' terms are SPEC.md's and README.md's, and share no code with what they check.
 
-spec fn some_ds_matches_a_verified_key(link: Link) -> Bool {
+// A good key is usable, and its signature verified.
+spec fn some_ds_matches_a_good_key(link: Link) -> Bool {
   any ds in link.ds_records {
-    any key in link.keys { key.matching_ds.has(ds) and key.signature == :verified }
+    any key in link.keys {
+      key.matching_ds.has(ds) and key.flaws.size == 0 and key.signature == :verified
+    }
   }
 }
 
@@ -104,24 +112,28 @@ spec fn is_true_of(reason: Reason, link: Link) -> Bool {
     :parent_bogus => link.parent == :bogus
     :no_ds => link.parent == :secure and link.ds_records.size == 0
     :orphaned_ds => is_signed and some_ds_matches_no_key(link)
-    :validated => every_ds_matches and some_ds_matches_a_verified_key(link)
+    :key_unusable => every_ds_matches and every key in link.keys { not counts(key, link) }
+    :validated => every_ds_matches and some_ds_matches_a_good_key(link)
     :signature_failed => every_ds_matches
-      and not some_ds_matches_a_verified_key(link)
-      and any key in link.keys { is_matched(key, link) and key.signature == :failed }
-    :signature_unchecked => every_ds_matches and every key in link.keys {
-      if is_matched(key, link) { key.signature == :unchecked }
-    }
+      and not some_ds_matches_a_good_key(link)
+      and any key in link.keys { counts(key, link) and key.signature == :failed }
+    :signature_unchecked => every_ds_matches
+      and (any key in link.keys { counts(key, link) })
+      and every key in link.keys {
+        if counts(key, link) { key.signature == :unchecked }
+      }
   }
 }
 
-spec fn is_matched(key: ChildKey, link: Link) -> Bool {
-  any ds in link.ds_records { key.matching_ds.has(ds) }
+// A key's signature counts if the key is usable, and a DS record matches it.
+spec fn counts(key: ChildKey, link: Link) -> Bool {
+  key.flaws.size == 0 and any ds in link.ds_records { key.matching_ds.has(ds) }
 }
 
 fn Link.verdict(self) -> Verdict {
   claim (result.label == :secure)
     == (@parent == :secure
-      and some_ds_matches_a_verified_key(self)
+      and some_ds_matches_a_good_key(self)
       and not some_ds_matches_no_key(self))
   claim (result.label == :insecure)
     == (@parent == :insecure or (@parent == :secure and @ds_records.is_empty()))
@@ -160,15 +172,18 @@ fn Link.reason(self) -> Reason {
   if @ds_records.is_empty() { return :no_ds }
   if @ds_records.any(ds => @is_orphaned(ds)) { return :orphaned_ds }
   if @first_ds_with(:verified) is not none { return :validated }
-  if @first_ds_with(:failed) is not none { :signature_failed } else { :signature_unchecked }
+  if @first_ds_with(:failed) is not none { return :signature_failed }
+  if @first_ds_with(:unchecked) is not none { :signature_unchecked } else { :key_unusable }
 }
 
 fn Link.is_orphaned(self, ds: Ds) -> Bool { not @keys.any(key => key.matching_ds.has(ds)) }
 
-// The first DS record that matches a key whose signature is in this state.
+// The first DS record that matches a usable key whose signature is in this state.
 fn Link.first_ds_with(self, signature: Signature) -> Ds? {
   @ds_records.first_where(
-    ds => @keys.any(key => key.signature == signature and key.matching_ds.has(ds))
+    ds => @keys.any(
+      key => key.flaws.is_empty() and key.signature == signature and key.matching_ds.has(ds)
+    )
   )
 }
 
@@ -183,9 +198,10 @@ fn Link.explain(self, reason: Reason) -> Text {
     :no_ds => "The parent is secure, but has no DS records for the child."
     :parent_bogus => "The parent is bogus, so nothing below it can validate."
     :orphaned_ds => @explain_orphans()
-    :signature_failed =>
-      "No matching key's signature verified: {@describe_match(:failed)} whose signature failed."
-    :signature_unchecked => "No matching key's signature verified: {@describe_match(:unchecked)} whose signature wasn't checked."
+    :key_unusable => @explain_unusable()
+    :signature_failed => "{@none_verified()}: {@describe_match(:failed)} whose signature failed."
+    :signature_unchecked =>
+      "{@none_verified()}: {@describe_match(:unchecked)} whose signature wasn't checked."
   }
 }
 
@@ -196,6 +212,31 @@ fn describe(ds: Ds) -> Text {
 fn Link.describe_match(self, signature: Signature) -> Text {
   ds = @first_ds_with(signature) else panic("the reason says that there's such a record")
   "{describe(ds)} matches a key"
+}
+
+// The signature of an unusable key may have verified, though it doesn't count.
+fn Link.none_verified(self) -> Str {
+  if @keys.any(
+    key => key.signature == :verified and @ds_records.any(ds => key.matching_ds.has(ds))
+  ) {
+    return "No usable matching key's signature verified"
+  }
+
+  "No matching key's signature verified"
+}
+
+table describe_flaw(flaw: Flaw) -> Str {
+  :not_a_zone_key => "lacks the zone key flag"
+  :revoked        => "is revoked"
+  :wrong_protocol => "has a protocol other than 3"
+  :empty          => "has an empty public key"
+}
+
+fn Link.explain_unusable(self) -> Text {
+  ds = @ds_records.first() else panic("the reason says that there's a DS record")
+  key = @keys.first_where(key => key.matching_ds.has(ds)) else panic("it isn't orphaned")
+  flaws = key.flaws.map(describe_flaw).join(" and ")
+  "No matching key is usable: {describe(ds)} matches a key that {flaws}."
 }
 
 fn Link.explain_orphans(self) -> Text {

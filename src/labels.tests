@@ -7,7 +7,7 @@ fn link(parent: Label, ds_tags: [u16], keys: [(u16, Signature)]) -> Link {
   Link {
     parent,
     ds_records: ds_tags.map(tag => ds(tag)),
-    keys: keys.map(((tag, signature)) => ChildKey { matching_ds: [ds(tag)], signature }),
+    keys: keys.map(((tag, signature)) => ChildKey { matching_ds: [ds(tag)], signature, flaws: [] }),
   }
 }
 
@@ -62,6 +62,49 @@ test "a verified key that no DS record matches doesn't help" {
   }
 }
 
+fn Link.with_flaws(take self, at: Int, flaws: [Flaw]) -> Link {
+  var changed = self
+  changed.keys[at].flaws = flaws
+  changed
+}
+
+test "if every matched key is unusable, the explanation says all that's wrong with one" {
+  expect link(:secure, [1], [(2, :verified), (1, each(Signature.all))])
+      .with_flaws(1, Flaw.all)
+      .verdict()
+    == Verdict {
+      label: :bogus,
+      reason: :key_unusable,
+      explanation: "No matching key is usable: DS 1 (algorithm 13, digest type 2) matches a key "
+        + "that lacks the zone key flag and is revoked and has a protocol other than 3 and has an "
+        + "empty public key.",
+    }
+}
+
+test "beside a usable key, an unusable one's signature doesn't count and isn't denied" {
+  for (signature, reason, ending) in [
+    (Signature.failed, Reason.signature_failed, "failed"),
+    (:unchecked, :signature_unchecked, "wasn't checked"),
+  ] {
+    for ignored in Signature.all {
+      verdict =
+        link(:secure, [1, 2], [(1, ignored), (2, signature)]).with_flaws(0, [:revoked]).verdict()
+      which = if ignored == :verified { "usable matching" } else { "matching" }
+      expect verdict.reason == reason
+      expect verdict.explanation
+        == "No {which} key's signature verified: "
+          + "DS 2 (algorithm 13, digest type 2) matches a key whose signature {ending}."
+    }
+  }
+}
+
+test "an orphan's explanation passes over an unusable key for a good one" {
+  expect link(:secure, [1, 2, 3], [(1, :verified), (2, :verified)])
+    .with_flaws(0, [:revoked])
+    .verdict().explanation
+    .ends_with("Resolvers may still validate the child by DS 2 (algorithm 13, digest type 2).")
+}
+
 test "without DS records, or a secure parent, the keys don't matter" {
   keys: List<(u16, Signature)> = [(1, each(Signature.all))]
   expect link(:secure, [], keys).reason() == :no_ds
@@ -86,7 +129,7 @@ test "a link is made from a zone's real keys" (key: Key) {
   zone = names.parse("a.net") else panic("that's a name")
   records = key.matching_ds(zone)
   expect (Link(zone, :secure, records, [key]).reason() == :validated)
-    == (key.signature == :verified)
+    == (key.signature == :verified and key.flaws().is_empty())
   other = Key { ..key, public_key: key.public_key + [0] }
   expect Link(zone, :secure, records, [other]).reason() == :orphaned_ds
 }

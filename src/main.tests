@@ -249,6 +249,7 @@ test "a retry under the same key is stored once, even if a reply is lost" {
 // ## Keys that resolvers won't use
 
 const revoked_key: Str = `{"flags":385,"protocol":3,"algorithm":15,"public_key":"l02Woi0iS8Aa25FQkUd9RMzZHJpBoRQwAQEX1SxZJA4=","signature":"verified"}`
+const good_key: Str = `{"flags":257,"protocol":3,"algorithm":15,"public_key":"zPnZ/QwEe7S8C5SPz2OfS5RR40ATk2/rYnE9xHIEijs=","signature":"verified"}`
 
 fn ds_json(tag: Int, digest: Str) -> Text {
   json.object()
@@ -263,6 +264,10 @@ fn revoked_ds() -> Text {
   ds_json(3741, "46642280d5286055932ca86b5adfb891e49a4c3e1b0af67f44745637a42e9f35")
 }
 
+fn good_ds() -> Text {
+  ds_json(35217, "401781b934e392de492ec77ae2e15d70f6575a1c0bc59c5275c04ebe80c6614c")
+}
+
 // The body of an observation of example.com, whose records are given as JSON.
 fn example_com(ds: [Text], keys: [Text], parent: Label = :secure) -> Text {
   json.object()
@@ -275,12 +280,134 @@ fn example_com(ds: [Text], keys: [Text], parent: Label = :secure) -> Text {
     .finish()
 }
 
+// Posts an observation, and returns its label, reason and explanation.
+fn verdict_on(probe: TestClient, ds: [Text], keys: [Text], parent: Label = :secure) -> Text {
+  posted = probe.post("/observations", example_com(ds, keys, parent))
+  expect posted.status() == 201
+  "{posted.text_at("label")} {posted.text_at("reason")}: {posted.text_at("explanation")}"
+}
+
 test "a zone whose only DS record matches a revoked key is bogus" {
   with_server(() => {
     probe = add_account("probe", "probe")
-    posted = probe.post("/observations", example_com([revoked_ds()], [revoked_key]))
-    expect posted.status() == 201
-    expect posted.text_at("label") == "bogus" and posted.text_at("reason") == "key_unusable"
+    for signature in ["verified", "failed", "unchecked"] {
+      key: Text = revoked_key.replace("verified", signature)
+      expected = "bogus key_unusable: No matching key is usable: "
+        + "DS 3741 (algorithm 15, digest type 2) matches a key that is revoked."
+      expect verdict_on(probe, [revoked_ds()], [key]) == expected
+      expect verdict_on(probe, [revoked_ds()], [key, good_key]) == expected
+    }
+  })
+}
+
+test "a filter finds the zones whose keys are unusable" {
+  with_server(() => {
+    (probe, ann) = (add_account("probe", "probe"), add_account("ann", "operator"))
+    _ = verdict_on(probe, [revoked_ds()], [revoked_key])
+    _ = probe.post("/observations", seen("a.net", :bogus))
+    path = save_filter(ann, "reason = 'key_unusable'")
+    expect results_of(ann, path) == ["example.com bogus"]
+    expect download_of(ann, path) == ["example.com bogus"]
+    expect ann.get("{path}/summary").body == `{"secure":0,"insecure":0,"bogus":1}`
+  })
+}
+
+test "a key needs the zone key flag, protocol 3 and a public key, and no other flag" {
+  with_server(() => {
+    (probe, key) = (add_account("probe", "probe"), revoked_key.replace("385", "257"))
+    for (part, changed, ds, flaw) in [
+      (
+        "257",
+        "1",
+        ds_json(3357, "f9777a1475cbd952985ee9271ee6f2e5edba00ddda197457037aafe315683f25"),
+        "lacks the zone key flag",
+      ),
+      (
+        `"protocol":3`,
+        `"protocol":2`,
+        ds_json(3357, "cfeda812ff30ebd5a36ff5380d49b57d9e62e808dcdc6c67c18c35ef2b476e70"),
+        "has a protocol other than 3",
+      ),
+      (
+        "l02Woi0iS8Aa25FQkUd9RMzZHJpBoRQwAQEX1SxZJA4=",
+        "",
+        ds_json(1040, "184f6aa80414c9478ab2131ba1e6bf766f18c45fffa47113c458e5ef527e8c44"),
+        "has an empty public key",
+      ),
+    ] {
+      verdict = verdict_on(probe, [ds], [key.replace(part, changed)])
+      expect verdict.starts_with("bogus key_unusable:") and verdict.ends_with("a key that {flaw}.")
+    }
+
+    for (flags, ds) in [
+      ("256", ds_json(3612, "98c8f7b354d3ec98d8c63fc11e8c7d64e596a7c017f64c0a00e6e407abc7e3b7")),
+      ("259", ds_json(3615, "dc471be1b7e393319a77135b1de144b778069792ebc6de84c4a8259a1016c776")),
+    ] {
+      expect verdict_on(probe, [ds], [key.replace("257", flags)]).starts_with("secure validated:")
+    }
+  })
+}
+
+test "beside a revoked key, the usable one decides" {
+  with_server(() => {
+    probe = add_account("probe", "probe")
+    for (signature, expected) in [
+      ("verified", "secure validated:"),
+      ("failed", "bogus signature_failed:"),
+      ("unchecked", "bogus signature_unchecked:"),
+    ] {
+      verdict = verdict_on(
+        probe,
+        [revoked_ds(), good_ds()],
+        [revoked_key, good_key.replace("verified", signature)],
+      )
+      expect verdict.starts_with(expected)
+      expect verdict.contains("DS 35217") and not verdict.contains("DS 3741")
+    }
+  })
+}
+
+test "an orphan, no DS records or an insecure parent decides before a revoked key does" {
+  with_server(() => {
+    probe = add_account("probe", "probe")
+    expect verdict_on(probe, [revoked_ds(), good_ds()], [revoked_key])
+      == "bogus orphaned_ds: The parent's DS 35217 (algorithm 15, digest type 2) matches none of the child's keys."
+    expect verdict_on(probe, [], [revoked_key]).starts_with("insecure no_ds:")
+    expect verdict_on(probe, [revoked_ds()], [revoked_key], :insecure)
+      .starts_with("insecure parent_insecure:")
+  })
+}
+
+test "a zone that was called secure by a revoked key keeps that label until it's next observed" {
+  inserts: [Sql] = [
+    "insert into account (name, role) values ('old probe', 'probe')",
+    """
+      with added as (
+        insert into observation
+          (probe_id, zone, observed_at, registrar, parent_status, ds, keys, label, reason, explanation)
+        values (2, 'example.com', '2027-03-01T08:00:00Z', 'north', 'secure',
+          '[\{"key_tag":3741,"algorithm":15,"digest_type":2,
+            "digest":"46642280d5286055932ca86b5adfb891e49a4c3e1b0af67f44745637a42e9f35"}]',
+          '[\{"flags":385,"protocol":3,"algorithm":15,"signature":"verified",
+            "public_key":"l02Woi0iS8Aa25FQkUd9RMzZHJpBoRQwAQEX1SxZJA4="}]',
+          'secure', 'validated', 'The parent is secure, and DS 3741 matches a key.')
+        returning *)
+      insert into delegation
+      select 'com.example.', zone, label, reason, explanation, registrar, parent_status, observed_at, id
+      from added
+      """,
+  ]
+  test_db.run(main, database.Migrations.steps[..12], inserts: inserts, () => {
+    (probe, ann) = (add_account("probe", "probe"), add_account("ann", "operator"))
+    path = save_filter(ann, "true")
+    expect results_of(ann, path) == ["example.com secure"]
+
+    _ = verdict_on(probe, [revoked_ds()], [revoked_key])
+    expect results_of(ann, path) == ["example.com bogus"]
+    history = ann.get("/observations?zone=example.com")
+    expect history.int_at("items.size") == 2
+    expect history.text_at("items.0.label") == "bogus"
+      and history.text_at("items.1.label") == "secure"
   })
 }
 

@@ -85,8 +85,13 @@ def new_key(material, signature="verified"):
     return {"flags": 257, "algorithm": 13, "public_key": public_key, "signature": signature}
 
 
+def is_usable(key):
+    return key["flags"] & (256 | 128) == 256 and key.get("protocol", 3) == 3 and key["public_key"] != ""
+
+
 def ds_for(zone, key, digest_type):
-    data = bytes([1, 1, 3, 13]) + base64.b64decode(key["public_key"])
+    header = key["flags"].to_bytes(2, "big") + bytes([key.get("protocol", 3), 13])
+    data = header + base64.b64decode(key["public_key"])
     total = sum(data[0::2]) * 256 + sum(data[1::2])
     owner = b"".join(bytes([len(label)]) + label.encode() for label in zone.split(".")) + b"\0"
     return {
@@ -114,10 +119,11 @@ def expected_label(seen):
     if not seen["ds"]:
         return "insecure"
     matched = [
-        [key["signature"] for key in seen["keys"] if ds_for(seen["zone"], key, ds["digest_type"]) == ds]
+        [key for key in seen["keys"] if ds_for(seen["zone"], key, ds["digest_type"]) == ds]
         for ds in seen["ds"]
     ]
-    return "secure" if all(matched) and any("verified" in each for each in matched) else "bogus"
+    signatures = [key["signature"] for keys in matched for key in keys if is_usable(key)]
+    return "secure" if all(matched) and "verified" in signatures else "bogus"
 
 
 def racing_probes(probe, operator):
@@ -126,6 +132,8 @@ def racing_probes(probe, operator):
         for second in rng.sample(range(60), 4):
             states = rng.choices(["verified", "failed", "unchecked"], [3, 1, 1], k=3)
             keys = [new_key(rng.randbytes(rng.randrange(32, 520)), state) for state in states]
+            changes = [{"flags": rng.getrandbits(16)}, {"protocol": rng.randrange(5)}, {"public_key": ""}]
+            rng.choice(keys).update(rng.choice(changes))
             ds = [ds_for(zone, key, rng.choice([1, 2, 4])) for key in rng.sample(keys, rng.randrange(3))]
             parent = rng.choices(["secure", "insecure", "bogus"], [8, 1, 1])[0]
             posts.append(observation(zone, ds, keys[: rng.choice([2, 3, 3])], second, parent))
@@ -161,7 +169,18 @@ def largest_observations(probe, operator):
     keys = [new_key(bytes([n % 40, n // 40, 40 - n % 40, 50 - n // 40]), "unchecked") for n in range(1700)]
     many_keys = observation(zone, [ds_for(zone, keys[-1], 1)] * 1290, keys)
 
-    for seen, reason in [(one_key, "validated"), (many_keys, "signature_unchecked")]:
+    # Keys whose signatures verified are searched more often than the rest.
+    others = [{**key, "signature": "verified"} for key in keys[:-1]]
+    one_unchecked = observation(zone, many_keys["ds"], others + keys[-1:])
+    revoked = {**keys[-1], "flags": 385}
+    one_revoked = observation(zone, [ds_for(zone, revoked, 1)] * 1290, others + [revoked])
+
+    for seen, reason in [
+        (one_key, "validated"),
+        (many_keys, "signature_unchecked"),
+        (one_unchecked, "signature_unchecked"),
+        (one_revoked, "key_unusable"),
+    ]:
         assert MAX_BODY * 0.97 < len(encode(seen)) <= MAX_BODY, len(encode(seen))
         for _ in range(10):
             assert call(probe, "POST", "/observations", seen, status=201)["reason"] == reason
