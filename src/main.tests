@@ -1,14 +1,16 @@
 // These tests run the real server beside an empty database, on a simulated network and clock.
+import codec
 import csv
 import json
 import keys { FakeKeys }
 import random
+import sha256
 import sql
 import tasks
 import server/access_test { Customer }
 import server/db { Schema }
 import server/request_search
-import server/scenarios { TestClient, anonymous, as_user, kill, start }
+import server/scenarios { TestClient, anonymous, as_user, checkpoint, kill, start, wait }
 import server/test_db
 import server/two_worlds
 import ./dnssec { Ds, Key }
@@ -129,6 +131,34 @@ test "an upgrade ends a token that was issued to the first admin, and no other" 
     expect with_token("first", "first").get("/accounts").status() == 401
     expect with_token("second", "second").get("/accounts").status() == 200
     expect admin().get("/accounts").status() == 200
+  })
+}
+
+// ## The log of changes to tokens
+
+// The library's own lines about a route are left out. They only say that it was called.
+fn token_lines(since: scenarios.Checkpoint) -> List<Text> {
+  since.log_lines().filter_map(line => line.cut_text("token: ").1.map(said => Text(said)))
+}
+
+// Account 2 is a probe, 3 an operator and 4 an admin.
+fn add_three_accounts() -> List<TestClient> {
+  Role.all.map(role => add_account("a {role}", role.name))
+}
+
+test "the log says which admin issued or revoked whose token, and holds no token" {
+  with_server(() => {
+    other_admin = add_three_accounts()[2]
+    since = checkpoint()
+    token = admin().post("/accounts/3/token", "").text_at("token")
+    expect with_token("ann", token).get("/filters").status() == 200
+    expect other_admin.delete("/accounts/3/token").status() == 204
+    wait(2m)
+    expect token_lines(since)
+      == ["account 1 issued a token for account 3", "account 4 revoked account 3's token"]
+    for secret in [token, codec.hex(sha256.sha256(token)), Text(admin_token)] {
+      expect not since.was_logged(secret)
+    }
   })
 }
 
