@@ -162,6 +162,109 @@ test "the log says which admin issued or revoked whose token, and holds no token
   })
 }
 
+fn change_token(caller: TestClient, id: Int, is_revoking: Bool) -> scenarios.Reply {
+  path = "/accounts/{id}/token"
+  if is_revoking { caller.delete(path) } else { caller.post(path, "") }
+}
+
+fn line_for(by: Int, id: Int, is_revoking: Bool) -> Text {
+  if is_revoking { return "account {by} revoked account {id}'s token" }
+  "account {by} issued a token for account {id}"
+}
+
+test "whoever asks about whichever token, there's one line if it's done and none if it's refused" {
+  (by, id, is_revoking) = (each(1..=5), each(1, 3, 4, 999), each(false, true))
+  with_server(() => {
+    callers = [admin()] + add_three_accounts() + [anonymous()]
+    since = checkpoint()
+    expected = if by == 5 {
+      401
+    } else if by is 2 | 3 {
+      403
+    } else {
+      match id {
+        1 => 409
+        999 => 404
+        else => if is_revoking { 204 } else { 201 }
+      }
+    }
+
+    expect change_token(callers[by - 1], id, is_revoking).status() == expected
+    lines: List<Text> = if expected < 300 { [line_for(by, id, is_revoking)] } else { [] }
+    expect token_lines(since) == lines
+  })
+}
+
+test "when admins change one token at once, each change gets one line" {
+  with_server(() => {
+    admins = [(1, admin()), (4, add_three_accounts()[2])]
+    since = checkpoint()
+    lines = tasks.map_index(6, i => {
+      ((by, caller), is_revoking) = (admins[i % 2], i >= 3)
+      expect change_token(caller, 3, is_revoking).status() < 300
+      line_for(by, 3, is_revoking)
+    })
+
+    expect token_lines(since).sorted() == lines.sorted()
+  })
+}
+
+test "whatever fails, an admin who is told of a change to a token is named in the log" {
+  set_time_limit(5m)
+  is_revoking = each(false, true)
+  with_server(() => {
+    [_, ann, other_admin] = add_three_accounts() else panic("there are three")
+    (caller, since) = (other_admin.with_header("idempotency-key", "k"), checkpoint())
+    first = simulate(() => change_token(caller, 3, is_revoking))
+    if first.end is :status(201 | 204) {
+      expect token_lines(since) == [line_for(4, 3, is_revoking)]
+    }
+
+    if not token_lines(since).is_empty() { expect ann.get("/filters").status() == 401 }
+
+    // The first try may have been saved without a reply or a line.
+    expect change_token(caller, 3, is_revoking).status() < 300
+    said = token_lines(since).last() else "nothing"
+    expect said == line_for(4, 3, is_revoking) or (is_revoking and said == retry_line)
+  })
+}
+
+test "an admin can't keep a change out of the log by hanging up" {
+  set_time_limit(5m)
+  is_revoking = each(false, true)
+  with_server(() => {
+    [_, ann, other_admin] = add_three_accounts() else panic("there are three")
+    since = checkpoint()
+    _ = simulate(only: [:cancel], () => change_token(other_admin, 3, is_revoking))
+    wait(1m)
+    is_changed = ann.get("/filters").status() == 401
+    lines: List<Text> = if is_changed { [line_for(4, 3, is_revoking)] } else { [] }
+    expect token_lines(since) == lines
+  })
+}
+
+const retry_line: Str = "account 4 had already revoked account 3's token, and asked again"
+
+test "a revocation that's retried under the same key is done once" {
+  with_server(() => {
+    caller = add_three_accounts()[2].with_header("idempotency-key", "k")
+    expect caller.delete("/accounts/3/token").status() == 204
+    ann = with_token("ann", admin().post("/accounts/3/token", "").text_at("token"))
+
+    since = checkpoint()
+    expect caller.delete("/accounts/3/token").status() == 204
+    expect ann.get("/filters").status() == 200
+    for reused in [
+      caller.delete("/accounts/2/token"),
+      caller.post("/accounts", `{"name":"bo","role":"probe"}`),
+    ] {
+      expect reused.status() == 409 and reused.contains("key_reused")
+    }
+
+    expect token_lines(since) == [retry_line]
+  })
+}
+
 // ## Observations
 
 test "an observation is labelled, and is kept as it was posted" {

@@ -54,9 +54,9 @@ def psql(statement):
 
 
 @contextlib.contextmanager
-def running_server(**settings):
+def running_server(log=None, **settings):
     settings = {**os.environ, "ADMIN_TOKEN": ADMIN, **settings}
-    server = subprocess.Popen([os.environ["PROGRAM"]], env=settings, stdout=subprocess.PIPE)
+    server = subprocess.Popen([os.environ["PROGRAM"]], env=settings, stdout=subprocess.PIPE, stderr=log)
     try:
         assert server.stdout.readline().startswith(b"ready")
         yield
@@ -345,6 +345,19 @@ def jit_stays_off():
     assert psql("select jit from account order by id desc limit 1") == "off\n"
 
 
+def no_token_is_handed_out_unlogged(probe):
+    """The log's disk is full. An admin isn't told of a change, but a revocation still takes effect."""
+    with running_server():
+        leaked = add_account("operator")
+    path = f"/accounts/{psql('select max(id) from account').strip()}/token"
+    with open("/dev/full", "w") as full, running_server(log=full):
+        send(leaked, "GET", "/filters")
+        send(ADMIN, "DELETE", path, status=500)
+        send(leaked, "GET", "/filters", status=401)
+        assert "token" not in call(ADMIN, "POST", path, status=500)
+        send(probe, "POST", "/observations", observation("unlogged.test", [], []), status=201)
+
+
 def main():
     with running_server():
         probe, operator = add_account("probe"), add_account("operator")
@@ -364,6 +377,7 @@ def main():
     narrow_suffixes_use_the_index(operator)
     broad_filters_read_a_page_at_a_time(operator)
     jit_stays_off()
+    no_token_is_handed_out_unlogged(probe)
 
 
 main()
