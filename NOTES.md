@@ -24,10 +24,7 @@
 9. **Who shares what.** All operators see all observations. A saved filter is its operator's alone.
    Filters are numbered from one counter, so an operator can tell from the gaps roughly how many
    others have been saved, though not by whom or what they say.
-10. **An admin can take over an account.** A token goes to the admin who issues it, who can then use
-    it to read that operator's filters or post as that probe. The owner's old token stops working, but
-    the log doesn't name the account. To rule this out, people would have to choose their own secrets.
-11. **A probe whose clock is fast.** An observation may be dated five minutes ahead, and then outranks
+10. **A probe whose clock is fast.** An observation may be dated five minutes ahead, and then outranks
     any that's really made in those minutes. So a zone that breaks then stays secure until it's next
     probed. The alternative is to count a time in the future as the time of arrival.
 
@@ -40,9 +37,12 @@
 4. My filter's result has every zone that matches it, once, and no other. The download says the same.
 5. A zone's label comes from its latest observation, however late, often or simultaneously the
    probes post.
-6. Only a probe can post an observation, and nobody can see or change my filters without my
-   account's token.
+6. Only a probe can post an observation. No other account's token, even an admin's, shows or changes
+   my filters. If an admin issues a token for my account, my old one stops working and the log says
+   who did it.
 7. Once the admin is told that a token is replaced or revoked, it no longer signs in.
+8. Whenever an admin is told that a token was issued or revoked, the log says who did it, and to which
+   account. A refused request gets no such line, and no line holds a token or its hash.
 
 ## Other rules
 - Observations are never changed or deleted, and the database refuses anyone who tries. Each is

@@ -70,6 +70,20 @@ parentheses, `=`, `!=`, `<`, `<=`, `>`, `>=`, `in`, `not in`, `contains`, `start
     label = 'secure' and observed_at < 2026-12-01
     true
 
+## The log
+The log goes to standard error. Before an admin is told that a token was issued or revoked, it gets
+one of these lines. The last is for a retry under the same `Idempotency-Key`, which changes nothing.
+
+    token: account 1 issued a token for account 3
+    token: account 4 revoked account 3's token
+    token: account 4 had already revoked account 3's token, and asked again
+
+If the log can't take the line, as when its disk is full, the admin gets 500 and no token, though
+the old token has stopped working. A crash or a lost connection to the database can also end an old
+token with no line, and then too the admin gets no token and no confirmation. If the log is a pipe
+whose reader has fallen behind, up to 1 MB of lines wait in memory, and are lost if the server ends
+first. A file has no such gap.
+
 ## Labels
 The first row that fits the zone's latest observation decides.
 
@@ -144,6 +158,8 @@ for it get 409. The checks cost about a fifth of the peak rate of posts.
 - That one operator's slow filters leave room for another's, and that probes can post however many
   are running. Several busy operators can still make the others wait.
 - That a token which is replaced or revoked stops working.
+- That the log names the admin and the account, with races, crashes, retries and a full disk, and has
+  no such line for a refusal. That it doesn't hold the token or its whole hash.
 - That every route keeps each role to its own job, and operators' filters apart.
 - That no reply to anyone else depends on a filter's name or text. Timing isn't tested.
 - That generated sequences of requests never get a 500.

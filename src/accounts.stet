@@ -14,6 +14,7 @@ pub fn add_routes(edit router: http.Router<Text>) {
   router.change("POST /accounts", add_account)
   router.read("GET /accounts", list_accounts)
 
+  // src/token_log.stet knows these two by their path, and logs what they've done.
   // A token is never stored, so a retry can't be sent the same one. It gets a new one.
   router.change("POST /accounts/:id/token", replace_token, key: :ignored)
   router.change("DELETE /accounts/:id/token", revoke_token)

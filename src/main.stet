@@ -15,6 +15,7 @@ import ./database
 import ./observations
 import ./results
 import ./saved_filters
+import ./token_log
 import ./delegations
 
 // Nothing else writes these tables, so the claims on these two functions are about every row.
@@ -70,6 +71,7 @@ fn main() {
           request => access.sign_in(request, admin_token),
           http.json_errors,
           add_routes,
+          order: token_log.BeforeReply {},
         )
       }
     })

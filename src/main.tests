@@ -195,6 +195,18 @@ test "whoever asks about whichever token, there's one line if it's done and none
   })
 }
 
+test "the line has the account's number, however the path spells it" {
+  with_server(() => {
+    _ = add_three_accounts()
+    for id in ["03", "+3", "%33", "%2B3", "3%20", "3.0", "3e0", "0x3"] {
+      since = checkpoint()
+      status = admin().post("/accounts/{id}/token", "").status()
+      lines: List<Text> = if status == 201 { [line_for(1, 3, false)] } else { [] }
+      expect status is 201 | 404 and token_lines(since) == lines
+    }
+  })
+}
+
 test "when admins change one token at once, each change gets one line" {
   with_server(() => {
     admins = [(1, admin()), (4, add_three_accounts()[2])]
