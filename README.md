@@ -61,6 +61,12 @@ a `public_key` is base64, and a key may also give its `protocol`, which is other
 `signature` is `verified`, `failed` or `unchecked`. The service computes which DS records match which
 keys, but takes the probe's word for signatures.
 
+**Probes need true clocks.** `observed_at` decides which observation is the latest, and may be up to
+five minutes ahead of the server's clock. So a probe whose clock is fast can hide a newer observation,
+and a zone that breaks in those minutes keeps its old label until it's next probed.
+
+**Downloads** are built in memory, so several large ones at once may be refused, with 507 or 503.
+
 **A filter** can use `suffix`, and any field of a result: `zone`, `label`, `reason`, `explanation`,
 `registrar`, `parent_status`, `observed_at` and `observation_id`. It has `and`, `or`, `not`,
 parentheses, `=`, `!=`, `<`, `<=`, `>`, `>=`, `in`, `not in`, `contains`, `starts_with` and `like`.
