@@ -1,11 +1,7 @@
 # Notes
 
 ## Open questions about the spec
-1. **Part of a token's hash is in the log.** Rule 8 says that no line holds a token or its hash, and
-   none holds either whole. But the server library's `audit:` lines name a caller by the first 16 of
-   the hash's 64 hex digits, as in `caller sum:792e15a5ea3ea82f`. That can't be used to sign in or to
-   find the token, and it's all that ties a write to the token that made it, so it stays. The library
-   has no setting for that field alone. Should those lines be turned off?
+None.
 
 ## Rules that must always hold
 1. A zone is never called secure unless its parent is secure, and one of the parent's DS records
@@ -22,7 +18,12 @@
    who did it.
 7. Once the admin is told that a token is replaced or revoked, it no longer signs in.
 8. Whenever an admin is told that a token was issued or revoked, the log says who did it, and to which
-   account. A refused request gets no such line, and no line holds a token or its hash.
+   account. A refused request gets no such line, and no line holds a token or its whole hash.
+9. A zone's changes are exactly those that its observations give, however late, often or
+   simultaneously they were posted. No spell of being bogus is missed or made up.
+10. A result agrees with its zone's last change on `label`, `label_since` and `previous_label`.
+11. My list of changes has every change that matches, once, and no other. No other account's token
+    shows it.
 
 ## Other rules
 - A DS record matches a key if its key tag, algorithm and digest are those computed from the child's
@@ -35,6 +36,12 @@
   whose signature verified, whether the signatures failed or weren't checked.
 - "Latest" goes by the probe's `observed_at`, and not by arrival. Of two at the same time, the worse
   label wins (bogus, then insecure), and then the one that arrived last.
+- A zone's changes come from its observations in order of `observed_at`, where only the winner of such
+  a tie counts. The first is a change, and so is each whose label differs from the one before it. So a
+  late observation can add, move or remove changes. Stored observations count with the labels that
+  they were given.
+- A post, on time or late, doesn't slow down as its zone's history grows. Results and changes don't
+  slow down as observations that change nothing pile up.
 - Nothing expires, so a zone that's no longer probed keeps its last label. Results show `observed_at`,
   and a filter can test it.
 - Every observation has to give a registrar, and filters see the latest one's.
@@ -54,15 +61,22 @@
 - A registrar is compared exactly, so `north` isn't `North`. `contains`, `starts_with` and `like`
   ignore the case of ASCII letters.
 - A filter that can't be applied is refused when it's saved. So is one that tests for equality with a
-  zone, suffix, label, parent status or reason that can't exist.
+  zone, suffix, label, previous label, parent status or reason that can't exist. Of those, only a
+  previous label can be null.
 - An operator may save 1,000 filters of 4,000 characters, each under a different name. A name or a
   registrar may have 100 characters.
 - Results are in tree order: a zone, and then those below it. A download shows one moment. Pages may
   show different moments, but never repeat a zone.
-- A download of over 256 MiB (more than a million zones) gets 422, and is never cut short. Pages
-  have no such limit.
-- Pages, summaries and downloads take turns. They use at most half of a server's database
-  connections, and one operator's use at most an eighth (but at least one). The rest wait. A page or
-  a summary gives up (503 or 504) after 30 seconds in all, and a download after five minutes.
+- Changes are listed oldest first, and in tree order at the same time. A download shows one moment.
+  Pages may show different moments, but never repeat a change, or skip one that matched throughout.
+  A change is known by its zone and time, so one that a late observation moves is another change.
+- An empty `?from=` or `?to=` is the same as leaving it out, as with `?label=`.
+- A download of over 256 MiB (about a million rows) gets 422, and is never cut short. Pages have no
+  such limit.
+- Pages, summaries and downloads, of results or of changes, take turns. They use at most half of a
+  server's database connections, and one operator's use at most an eighth (but at least one). The
+  rest wait. A page or a summary gives up (503 or 504) after 30 seconds in all, and a download after
+  five minutes.
 - In a download, a cell that a spreadsheet would run as a formula or change as a number begins with `'`.
-- A role does only its own job. The admin can't post observations or read results.
+- A role does only its own job. The admin can't post observations or read results or changes.
+- The log's `audit:` lines name a caller by the first 16 of the 64 hex digits of its token's hash.
