@@ -94,6 +94,10 @@ pub fn observations_to_add(_: Probe) -> sql.Writable<Observations, sql.Everyone>
   Observations.rows()
 }
 
+pub fn observations_to_compare(_: Probe) -> sql.Rows<Observations> {
+  Observations.rows().read_only()
+}
+
 pub type Delegations {}
 Delegations is tables.Shared { name = "delegation" }
 
@@ -102,6 +106,11 @@ pub fn delegations(_: Operator) -> sql.Rows<Delegations> { Delegations.rows().re
 pub fn delegations_to_update(_: Probe) -> sql.Writable<Delegations, sql.Everyone> {
   Delegations.rows()
 }
+
+pub type Changes {}
+Changes is tables.Shared { name = "label_change" }
+
+pub fn changes_to_update(_: Probe) -> sql.Writable<Changes, sql.Everyone> { Changes.rows() }
 
 pub type SavedFilters {}
 

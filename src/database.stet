@@ -144,5 +144,60 @@ pub Migrations is db.Schema {
           add constraint first_admin_has_no_stored_token check (id <> 1 or token_hash is null)
         """,
     ).ignorable(),
+
+    // Of a zone's observations at one time, this has the one that counts first.
+    db.step(
+      "index_observation_by_rank",
+      """
+        create index concurrently if not exists observation_by_rank
+          on observation (zone, observed_at, (label = 'bogus') desc, (label = 'insecure') desc, id desc)
+        """,
+    ),
+
+    // This is one step, under a lock, so that no observation arrives partway through. An older
+    // build wouldn't record changes, so it must not start.
+    db.step(
+      "create_label_change",
+      """
+        lock table observation in share mode;
+        create table label_change (
+          tree_key text collate ucs_basic not null,
+          zone text collate "C" not null,
+          label text collate "C" not null,
+          reason text collate "C" not null,
+          explanation text not null,
+          registrar text collate "C" not null,
+          parent_status text collate "C" not null,
+          observed_at timestamptz not null,
+          observation_id bigint not null,
+          label_since timestamptz not null check (label_since = observed_at),
+          previous_label text collate "C",
+          until timestamptz,
+          primary key (zone, observed_at));
+        create unique index label_change_by_time on label_change (observed_at, tree_key);
+        create index label_change_by_tree_key on label_change (tree_key, observed_at);
+        create index label_change_by_label on label_change (label, observed_at, tree_key);
+
+        with counted as (
+          select distinct on (zone, observed_at) id, zone, observed_at, label from observation
+          order by zone, observed_at, label = 'bogus' desc, label = 'insecure' desc, id desc
+        ), compared as (
+          select id, label, lag(label) over (partition by zone order by observed_at) as previous_label
+          from counted
+        )
+        insert into label_change
+        select d.tree_key, o.zone, o.label, o.reason, o.explanation, o.registrar, o.parent_status,
+          o.observed_at, o.id, o.observed_at, c.previous_label,
+          lead(o.observed_at) over (partition by o.zone order by o.observed_at)
+        from compared c join observation o on o.id = c.id join delegation d on d.zone = o.zone
+        where c.previous_label is distinct from c.label;
+
+        alter table delegation
+          add column label_since timestamptz, add column previous_label text collate "C";
+        update delegation d set label_since = c.observed_at, previous_label = c.previous_label
+        from label_change c where c.zone = d.zone and c.until is null;
+        alter table delegation alter column label_since set not null
+        """,
+    ).block_rollback(),
   ]
 }

@@ -1,13 +1,14 @@
-// Each zone's current state, which is a copy of part of its latest observation. There's one row for
-// each zone, so no filter can give a zone two labels.
+// Each zone's current state, which is a copy of parts of its latest observation and its last
+// change. There's one row for each zone, so no filter can give a zone two labels.
 import json { Json }
 import sql { Row }
 import server/db { Tx }
 import ./access { Delegations, Probe }
+import ./changes
 import ./labels { Label, Reason }
 import ./names { ZoneName }
 
-pub data Delegation is Json, Row {
+pub data Delegation is Row {
   zone: ZoneName,
   label: Label,
   reason: Reason,
@@ -16,7 +17,11 @@ pub data Delegation is Json, Row {
   parent_status: Label,
   observed_at: Moment,
   observation_id: Int,
+  label_since: Moment,
+  previous_label: Label?,
 }
+
+pub Delegation is Json { writes_null = true }
 
 data Stored { tree_key: Text, delegation: Delegation }
 Stored is Row { keyed_by = ["tree_key"] }
@@ -49,7 +54,27 @@ pub fn note_observation(probe: Probe, edit tx: Tx, take new: Delegation) {
   }
 
   rows = access.delegations_to_update(probe)
-  stored = Stored { tree_key: new.zone.tree_key(), delegation: new }
-  current = tx.find_for_update<Stored>(rows, stored.tree_key) else return tx.insert(rows, stored)
-  if supersedes(stored.delegation, current.delegation) { tx.save(rows, current, stored) }
+  tree_key = new.zone.tree_key()
+  stored = tx.find_for_update<Stored>(rows, tree_key) else {
+    _ = changes.revise(probe, edit tx, new.zone, new.observed_at)
+    return tx.insert(rows, Stored { tree_key, delegation: new })
+  }
+
+  // Most observations only confirm their zone's label, and so have no need of its history.
+  current = stored.delegation
+  confirms = new.observed_at > current.observed_at and new.label == current.label
+  last_change = if confirms {
+    none
+  } else {
+    changes.revise(probe, edit tx, new.zone, new.observed_at)
+  }
+
+  delegation = updated(current, new, last_change?.delegation else current)
+  tx.save(rows, stored, Stored { tree_key, delegation })
+}
+
+// A zone's result once `new` has arrived, where `since` has its last change.
+fn updated(current: Delegation, new: Delegation, since: Delegation) -> Delegation {
+  latest = if supersedes(new, current) { new } else { current }
+  Delegation { ..latest, label_since: since.label_since, previous_label: since.previous_label }
 }

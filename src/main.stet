@@ -11,6 +11,7 @@ import server/http
 import server/slots { Slots }
 import ./access { Role }
 import ./accounts
+import ./changes
 import ./database
 import ./observations
 import ./results
@@ -18,9 +19,10 @@ import ./saved_filters
 import ./token_log
 import ./delegations
 
-// Nothing else writes these tables, so the claims on these two functions are about every row.
+// Nothing else writes these tables, so the claims on these three functions are about every row.
 claim never uses access.observations_to_add except [observations.add_observation]
 claim never uses access.delegations_to_update except [delegations.note_observation]
+claim never uses access.changes_to_update except [changes.revise]
 
 fn add_routes(edit router: http.Router<Text>) {
   accounts.add_routes(edit router)

@@ -665,7 +665,8 @@ test "the database refuses any write that parts a zone from its latest observati
 
     start_zone_as_secure: Sql = """
       insert into delegation
-      select 'net.b.', zone, 'secure', reason, explanation, registrar, parent_status, observed_at, id
+      select 'net.b.', zone, 'secure', reason, explanation, registrar, parent_status, observed_at, id,
+        observed_at
       from observation where zone = 'b.net'
       """
     cases: List<(Text, List<Sql>)> = [
@@ -973,6 +974,83 @@ test "after random observations, each filter's result agrees with a plain model"
   })
 }
 
+// ## Changes
+
+fn on_the_day(clock: Str) -> Text { "2026-12-01T{clock}:00.000Z" }
+
+// A time on that day as in 01:00, or a null as it is.
+fn clock_of(written: Str) -> Text { written.trim_prefix("2026-12-01T").trim_suffix(":00.000Z") }
+
+// Posts an observation of NAME.example.net, and returns its id. `state` is `insecure`, or else that
+// of its one key's signature.
+fn observe(probe: TestClient, name: Str, clock: Str, state: Str, registrar: Str = "north") -> Int {
+  label = if state == "insecure" { Label.insecure } else { Label.secure }
+  body = seen("{name}.example.net", label, on_the_day(clock), registrar)
+  signature = if label == :secure { state } else { "verified" }
+  posted = probe.post("/observations", body.replace("verified", signature))
+  expect posted.status() == 201
+  posted.int_at("id")
+}
+
+const six_of_a: [(Str, Str)] = [
+  ("01:00", "verified"),
+  ("02:00", "verified"),
+  ("03:00", "failed"),
+  ("04:00", "unchecked"),
+  ("05:00", "verified"),
+  ("06:00", "verified"),
+]
+
+// The scene gets a probe, an operator, and the path of that operator's filter `true`.
+fn with_everything_filter(scene: fn(TestClient, TestClient, Text)) {
+  with_server(() => {
+    (probe, ann) = (add_account("probe", "probe"), add_account("ann", "operator"))
+    scene(probe, ann, save_filter(ann, "true"))
+  })
+}
+
+// The first result's label, observed_at, label_since and previous_label.
+fn first_result(operator: TestClient, path: Str) -> Text {
+  page = operator.get("{path}/results")
+  ["label", "observed_at", "label_since", "previous_label"]
+    .map(field => clock_of(page.json_at("items.0.{field}").trim_chars("\"")))
+    .join(" ")
+}
+
+test "a result says since when it has had its label, and what it had before" {
+  with_everything_filter((probe, ann, path) => {
+    results = six_of_a.map(((clock, state)) => {
+      _ = observe(probe, "a", clock, state)
+      first_result(ann, path)
+    })
+
+    expect results == [
+      "secure 01:00 01:00 null",
+      "secure 02:00 01:00 null",
+      "bogus 03:00 03:00 secure",
+      "bogus 04:00 03:00 secure",
+      "secure 05:00 05:00 bogus",
+      "secure 06:00 05:00 bogus",
+    ]
+  })
+}
+
+test "a late observation can alter when a result's label began, and what it was before" {
+  with_everything_filter((probe, ann, path) => {
+    for (clock, state) in six_of_a { _ = observe(probe, "a", clock, state) }
+    for (clock, state, expected) in [
+      ("02:30", "failed", "secure 06:00 05:00 bogus"),
+      ("04:30", "insecure", "secure 06:00 05:00 insecure"),
+      ("04:45", "verified", "secure 06:00 04:45 insecure"),
+      ("05:30", "failed", "secure 06:00 06:00 bogus"),
+      ("06:00", "failed", "bogus 06:00 05:30 secure"),
+    ] {
+      _ = observe(probe, "a", clock, state)
+      expect first_result(ann, path) == expected
+    }
+  })
+}
+
 // ## Every route
 
 test "only an operator reads a zone's history, or a filter and its results" {
@@ -1022,6 +1100,7 @@ fn set_up_operator(name: Str) -> Customer {
     never_changes: [
       ([operator, admin()], "select * from observation"),
       ([operator, admin()], "select * from delegation"),
+      ([operator, admin()], "select * from label_change"),
       ([probe, admin()], "select * from saved_filter"),
     ],
     never_sees: [([probe, admin()], "select name, expression from saved_filter")],

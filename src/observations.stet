@@ -52,6 +52,7 @@ data Observation is Json, Row {
   explanation: Text,
 }
 
+// The result that it would give if it were its zone's only observation.
 fn Observation.as_delegation(self) -> Delegation {
   Delegation {
     zone: @zone,
@@ -62,6 +63,8 @@ fn Observation.as_delegation(self) -> Delegation {
     parent_status: @parent_status,
     observed_at: @observed_at,
     observation_id: @id.value,
+    label_since: @observed_at,
+    previous_label: none,
   }
 }
 

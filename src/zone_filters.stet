@@ -37,6 +37,8 @@ fn zone_table(operator: Operator, label: Label?) -> db_query.Table {
       db_query.column("parent_status", :text),
       db_query.column("observed_at", :time),
       db_query.column("observation_id", :int),
+      db_query.column("label_since", :time),
+      db_query.column("previous_label", :text),
     ],
     rule: label.map(wanted => filters.compare("label", :equal, :text(wanted.name)))
       else filters.everything(),

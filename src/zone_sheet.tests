@@ -10,6 +10,8 @@ fn delegation(registrar: Str) -> Delegation {
     parent_status: :secure,
     observed_at: Moment.epoch(),
     observation_id: 7,
+    label_since: Moment.epoch(),
+    previous_label: none,
   }
 }
 

@@ -195,12 +195,15 @@ def large_result(_probe, operator):
           select probe_id, 'z' || n || '.large.test', observed_at, registrar, parent_status, '[]', '[]',
             label, reason, explanation
           from generate_series(1, {ZONES}) n, (select * from observation where label = 'secure' limit 1) one
+          returning *
+        ), noted as (
+          insert into delegation
+          select 'test.large.' || split_part(zone, '.', 1) || '.', zone, label, reason, explanation,
+            registrar, parent_status, observed_at, id, observed_at
+          from added
           returning *)
-        insert into delegation
-        select 'test.large.' || split_part(zone, '.', 1) || '.', zone, label, reason, explanation,
-          registrar, parent_status, observed_at, id
-        from added;
-        analyze delegation"""
+        insert into label_change select * from noted;
+        analyze delegation, label_change"""
     psql(fill)
 
     path = save_filter(operator, "suffix = 'large.test' and registrar = 'north'")
