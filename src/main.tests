@@ -755,6 +755,9 @@ test "a filter that couldn't be applied is never saved" {
       "registrar = 'a\u{0}'",
       "observed_at contains 'x'",
       "account.name = 'admin'",
+      "previous_label = 'broken'",
+      "label_since = 'yesterday'",
+      "until = null",
       "true; drop table delegation",
       "true{" ".repeat(3997)}",
     ] {
@@ -892,8 +895,8 @@ test "a download is a CSV file with a header, and a row for each zone" {
     expect sheet.header("content-type") == "text/csv; charset=utf-8"
     expect sheet.header("content-disposition").contains("filter-1.csv")
     expect csv.rows(sheet.body, ',').map(cells => cells.join("|")) == [
-      "zone|label|reason|explanation|registrar|parent_status|observed_at|observation_id",
-      "a.net|insecure|no_ds|The parent is secure, but has no DS records for the child.|north|secure|{recently}|1",
+      "zone|label|reason|explanation|registrar|parent_status|observed_at|observation_id|label_since|previous_label",
+      "a.net|insecure|no_ds|The parent is secure, but has no DS records for the child.|north|secure|{recently}|1|{recently}|",
     ]
   })
 }
@@ -1047,6 +1050,37 @@ test "a late observation can alter when a result's label began, and what it was 
     ] {
       _ = observe(probe, "a", clock, state)
       expect first_result(ann, path) == expected
+    }
+  })
+}
+
+fn observe_a_and_c(probe: TestClient) {
+  for (clock, state) in six_of_a { _ = observe(probe, "a", clock, state) }
+  _ = observe(probe, "c", "01:00", "verified")
+  _ = observe(probe, "c", "03:00", "insecure", "south")
+}
+
+test "a filter can test when a label began, and what it was before" {
+  with_everything_filter((probe, ann, everything) => {
+    observe_a_and_c(probe)
+    sheet = csv.rows(ann.get("{everything}/results.csv").body, ',')
+    expect sheet[1..].map(cells => cells[8..].map(cell => clock_of(cell)).join(" "))
+      == ["05:00 bogus", "03:00 secure"]
+
+    _ = observe(probe, "d", "04:00", "verified")
+    for (filter, zones) in [
+      ("previous_label = 'secure'", "c"),
+      ("previous_label != 'secure'", "a d"),
+      ("previous_label not in ('secure', 'bogus')", "d"),
+      ("previous_label = null", "d"),
+      ("previous_label != null", "a c"),
+      ("previous_label = 'bogus' or previous_label = null", "a d"),
+      ("previous_label != label", "a c d"),
+      ("label_since < 2026-12-01T04:00:00Z", "c"),
+      ("label_since < observed_at", "a"),
+    ] {
+      found = results_of(ann, save_filter(ann, filter, filter))
+      expect (filter, found.map(result => result.cut('.').0).join(" ")) == (filter, Text(zones))
     }
   })
 }

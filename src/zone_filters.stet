@@ -153,6 +153,10 @@ fn as_stored(field: Str, value: Value) -> Value {
       value is :text(word) and Label.from_name(word) is not none,
       "a label or a parent_status is secure, insecure or bogus",
     )
+    "previous_label" => error.check(
+      value is :null or (value is :text(word) and Label.from_name(word) is not none),
+      "a previous_label is secure, insecure, bogus or null",
+    )
     "reason" => error.check(
       value is :text(word) and Reason.from_name(word) is not none,
       "that isn't a reason that a label can have",

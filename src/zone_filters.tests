@@ -92,4 +92,19 @@ test "no way of testing for equality takes a value that can't exist" {
   }
 }
 
+test "a previous label is compared with labels, and no other words" {
+  shape = each(
+    "previous_label = ?",
+    "previous_label != ?",
+    "? = previous_label",
+    "previous_label in ('secure', ?)",
+    "previous_label not in (?)",
+  )
+  for value in ["'secure'", "'insecure'", "'bogus'"] { _ = parse(shape.replace("?", value)) }
+
+  for value in ["'broken'", "'Secure'", "'null'", "''", "5", "true", "2026-12-01"] {
+    expect parse(shape.replace("?", value)) fails error.Error { status: 400, .. }
+  }
+}
+
 expect parse("{"not (".repeat(600)}true{")".repeat(600)}") fails error.Error { status: 400, .. }

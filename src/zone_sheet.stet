@@ -11,7 +11,7 @@ pub fn new() -> csv.Writer {
   var sheet = csv.Writer.for_people(',', [:words, :words, :words, :words, :words, :words])
   sheet.write_row([
     "zone", "label", "reason", "explanation", "registrar", "parent_status", "observed_at",
-    "observation_id",
+    "observation_id", "label_since", "previous_label",
   ])
   sheet
 }
@@ -28,6 +28,8 @@ pub fn add(edit sheet: csv.Writer, zones: [Delegation], limit: Size = max_bytes)
       "{found.parent_status}",
       "{found.observed_at}",
       "{found.observation_id}",
+      "{found.label_since}",
+      found.previous_label?.name else "",
     ])
   }
 

@@ -24,6 +24,6 @@ test "a probe's text can't run as a formula, or break out of its cell" {
 
 test "a sheet that outgrows its limit is refused" {
   var sheet = new()
-  add(edit sheet, [delegation("north")], limit: 200)
-  expect add(edit sheet, [delegation("north")], limit: 200) fails error.Error { status: 422, .. }
+  add(edit sheet, [delegation("north")], limit: 250)
+  expect add(edit sheet, [delegation("north")], limit: 250) fails error.Error { status: 422, .. }
 }
