@@ -110,6 +110,8 @@ pub fn delegations_to_update(_: Probe) -> sql.Writable<Delegations, sql.Everyone
 pub type Changes {}
 Changes is tables.Shared { name = "label_change" }
 
+pub fn changes(_: Operator) -> sql.Rows<Changes> { Changes.rows().read_only() }
+
 pub fn changes_to_update(_: Probe) -> sql.Writable<Changes, sql.Everyone> { Changes.rows() }
 
 pub type SavedFilters {}

@@ -1,5 +1,7 @@
 // The times at which each zone's label changed. They're stored as observations arrive, so reading
 // them never touches the observations that changed nothing.
+import format
+import json { Json }
 import sql { Row }
 import server/db { Tx }
 import ./access { Observations, Probe }
@@ -10,6 +12,11 @@ import ./names { ZoneName }
 // What a zone's result would be if this observation were its latest, and the time of its next
 // change.
 pub data Change is Row { delegation: Delegation, until: Moment? }
+
+// In JSON, the result's fields stand beside `until`.
+pub data Listed { delegation: format.Flat<Delegation>, until: Moment? }
+pub Listed is Json { writes_null = true }
+pub Listed is Row
 
 data Stored { tree_key: Text, change: Change }
 Stored is Row { keyed_by = ["zone", "observed_at"] }

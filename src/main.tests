@@ -856,7 +856,7 @@ test "the filter in SPEC.md labels and explains each child that matches" {
     expect first.int_at("items.0.observation_id") == 3
 
     bo = add_account("bo", "operator")
-    for view in ["results", "summary", "results.csv"] {
+    for view in ["results", "summary", "results.csv", "changes"] {
       expect bo.get("{path}/{view}").status() == 404
     }
   })
@@ -1016,7 +1016,7 @@ fn with_everything_filter(scene: fn(TestClient, TestClient, Text)) {
 fn first_result(operator: TestClient, path: Str) -> Text {
   page = operator.get("{path}/results")
   ["label", "observed_at", "label_since", "previous_label"]
-    .map(field => clock_of(page.json_at("items.0.{field}").trim_chars("\"")))
+    .map(field => briefly(page.json_at("items.0.{field}")))
     .join(" ")
 }
 
@@ -1085,6 +1085,227 @@ test "a filter can test when a label began, and what it was before" {
   })
 }
 
+// Reads every page, and returns these fields of each change.
+fn changes_of(
+  operator: TestClient,
+  path: Str,
+  fields: [Str] = ["zone", "observed_at"],
+  query: Str = "limit=4",
+) -> List<Text> {
+  var found = List<Text>(), after = ""
+  loop {
+    page = json.parse(operator.get("{path}/changes?after={after}&{query}").body)
+    for item in page.at("items").items() {
+      found.push(fields.map(field => briefly(item.at(field).json())).join(" "))
+    }
+
+    after = page.at("next").opt_text() else return found
+  }
+}
+
+fn briefly(value: Str) -> Text { clock_of(value.trim_chars("\"")).trim_suffix(".example.net") }
+
+const spell: [Str] = ["observed_at", "label_since", "label", "reason", "previous_label", "until"]
+
+const three_of_a: List<Text> = [
+  "01:00 01:00 secure validated null 03:00",
+  "03:00 03:00 bogus signature_failed secure 05:00",
+  "05:00 05:00 secure validated bogus null",
+]
+
+test "a zone that broke and recovered has three changes, in whatever order it was posted" {
+  order = each("012345", "543210", "305142", "250413", "135024", "at once")
+  with_everything_filter((probe, ann, path) => {
+    if order == "at once" {
+      _ = tasks.map_index(6, i => observe(probe, "a", six_of_a[i].0, six_of_a[i].1))
+    } else {
+      for digit in order.bytes {
+        (clock, state) = six_of_a[digit - '0']
+        _ = observe(probe, "a", clock, state)
+      }
+    }
+
+    expect changes_of(ann, path, spell) == three_of_a
+    expect first_result(ann, path) == "secure 06:00 05:00 bogus"
+  })
+}
+
+test "a change has the fields of the result that it gave, and then until" {
+  with_everything_filter((probe, ann, path) => {
+    results = [("01:00", "verified"), ("02:00", "failed")].map(((clock, state)) => {
+      _ = observe(probe, "a", clock, state)
+      Text(ann.get("{path}/results").json_at("items.0").trim_suffix("}"))
+    })
+
+    page = ann.get("{path}/changes")
+    expect page.json_at("items.0") == results[0] + `,"until":"2026-12-01T02:00:00.000Z"}`
+    expect page.json_at("items.1") == results[1] + `,"until":null}`
+  })
+}
+
+const after_late_posts: List<Text> = [
+  "01:00 01:00 secure validated null 02:30",
+  "02:30 02:30 bogus signature_failed secure 03:30",
+  "03:30 03:30 secure validated bogus 04:00",
+  "04:00 04:00 bogus signature_unchecked secure 05:00",
+  "05:00 05:00 secure validated bogus 05:30",
+  "05:30 05:30 bogus signature_failed secure 06:00",
+  "06:00 06:00 secure validated bogus null",
+]
+
+test "a late observation can move a change, or add some" {
+  with_everything_filter((probe, ann, path) => {
+    for (clock, state) in six_of_a { _ = observe(probe, "a", clock, state) }
+    expect observe(probe, "a", "02:30", "failed") == 7
+    expect changes_of(ann, path, ["observed_at", "observation_id"])
+      == ["01:00 1", "02:30 7", "05:00 5"]
+
+    _ = observe(probe, "a", "03:30", "verified")
+    expect changes_of(ann, path, spell)
+      == after_late_posts[..4] + ["05:00 05:00 secure validated bogus null"]
+
+    _ = observe(probe, "a", "05:30", "failed")
+    expect changes_of(ann, path, spell) == after_late_posts
+    expect first_result(ann, path) == "secure 06:00 06:00 bogus"
+    expect ann.get("{path}/results").int_at("items.0.observation_id") == 6
+  })
+}
+
+test "an observation that wins a tie can remove changes, or take one over" {
+  with_everything_filter((probe, ann, path) => {
+    for (clock, state) in [("01:00", "failed"), ("02:00", "verified"), ("03:00", "failed")] {
+      _ = observe(probe, "b", clock, state)
+    }
+
+    expect changes_of(ann, path) == ["b 01:00", "b 02:00", "b 03:00"]
+    for (clock, state, registrar, only_change) in [
+      ("02:00", "failed", "north", "01:00 null 1 north"),
+      ("03:00", "verified", "north", "01:00 null 1 north"),
+      ("01:00", "failed", "south", "01:00 null 6 south"),
+    ] {
+      _ = observe(probe, "b", clock, state, registrar)
+      expect changes_of(ann, path, ["observed_at", "until", "observation_id", "registrar"])
+        == [only_change]
+      expect first_result(ann, path) == "bogus 03:00 01:00 null"
+    }
+  })
+}
+
+test "a filter tests a change's own fields, and not its zone's present state" {
+  with_everything_filter((probe, ann, _) => {
+    observe_a_and_c(probe)
+    for (filter, zones, listed) in [
+      ("true", "a c", "a 01:00 03:00, c 01:00 03:00, a 03:00 05:00, c 03:00 null, a 05:00 null"),
+      ("label = 'bogus'", "", "a 03:00 05:00"),
+      ("registrar = 'north' and suffix = 'c.example.net'", "", "c 01:00 03:00"),
+      ("previous_label = 'secure'", "c", "a 03:00 05:00, c 03:00 null"),
+      ("previous_label != 'secure'", "a", "a 01:00 03:00, c 01:00 03:00, a 05:00 null"),
+      ("previous_label = null", "", "a 01:00 03:00, c 01:00 03:00"),
+      (
+        "label_since < 2026-12-01T04:00:00Z",
+        "c",
+        "a 01:00 03:00, c 01:00 03:00, a 03:00 05:00, c 03:00 null",
+      ),
+    ] {
+      path = save_filter(ann, filter, filter)
+      expect results_of(ann, path).map(result => result.cut('.').0).join(" ") == zones
+      expect changes_of(ann, path, ["zone", "observed_at", "until"]).join(", ") == listed
+    }
+  })
+}
+
+test "changes can be narrowed to a period or a label" {
+  with_everything_filter((probe, ann, path) => {
+    observe_a_and_c(probe)
+    for (query, listed) in [
+      ("from=2026-12-01T03:00:00Z&to=2026-12-01T05:00:00Z", "a 03:00 05:00, c 03:00 null"),
+      ("from=2026-12-01T04:00:00%2B01:00&to=2026-12-01T05:00:00Z", "a 03:00 05:00, c 03:00 null"),
+      ("to=2026-12-01T03:00:00Z", "a 01:00 03:00, c 01:00 03:00"),
+      ("from=2026-12-01T03:00:00.000001Z", "a 05:00 null"),
+      ("label=secure&from=2026-12-01T02:00:00Z", "a 05:00 null"),
+      ("from=2026-12-01T03:00:00Z&to=2026-12-01T03:00:00Z", ""),
+    ] {
+      expect changes_of(ann, path, ["zone", "observed_at", "until"], query).join(", ") == listed
+    }
+
+    for query in ["limit=1", "from=&to=&label="] {
+      expect changes_of(ann, path, query: query).join(", ")
+        == "a 01:00, c 01:00, a 03:00, c 03:00, a 05:00"
+    }
+
+    for query in [
+      "from=2026-12-01T05:00:00Z&to=2026-12-01T03:00:00Z",
+      "from=yesterday",
+      "to=yesterday",
+      "label=broken",
+    ] {
+      expect ann.get("{path}/changes?{query}").status() == 400
+    }
+  })
+}
+
+test "from and to take just the times that a probe can write, and pages get past each" {
+  with_everything_filter((probe, ann, path) => {
+    var stored = 0
+    for at, written in [
+      "2026-12-01T03:00:00.1234567Z",
+      "2026-12-01T03:00:00.123457Z",
+      "2026-12-01t03:00:00z",
+      "2026-12-01 03:00:00Z",
+      "2026-12-01T03:00:00-00:30",
+      "2026-12-01T03:00:00",
+      "2026-12-01T03:00Z",
+      "2026-12-01",
+      "2026-02-30T00:00:00Z",
+      "2016-12-31T23:59:60Z",
+      "1969-12-31T23:59:59.9999999Z",
+      "0001-01-01T00:00:00Z",
+      "0000-01-01T00:00:00Z",
+      "0000-01-01T00:00:00+01:00",
+      "1796094000",
+    ] {
+      posted = probe.post("/observations", seen("z{at}.example.net", :secure, written))
+      time = written.percent_encode()
+      if posted.status() == 201 {
+        stored += 1
+        expect changes_of(ann, path, ["zone"], "from={time}").has("z{at}")
+        expect not changes_of(ann, path, ["zone"], "to={time}").has("z{at}")
+      } else {
+        for bound in ["from", "to"] {
+          expect (written, ann.get("{path}/changes?{bound}={time}").status()) == (written, 400)
+        }
+      }
+    }
+
+    all = changes_of(ann, path, query: "")
+    expect all.size == stored and changes_of(ann, path, query: "limit=1") == all
+  })
+}
+
+test "changes at the same time are in tree order" {
+  with_everything_filter((probe, ann, path) => {
+    in_order: List<Text> = ["a-b", "a", "z.a", "a.z.a", "a0"]
+    for name in in_order.sorted() { _ = observe(probe, name, "01:00", "verified") }
+    expect changes_of(ann, path, ["zone"], "limit=2") == in_order
+  })
+}
+
+test "late observations between two pages neither repeat a change nor hide one" {
+  with_everything_filter((probe, ann, path) => {
+    observe_a_and_c(probe)
+    next = ann.get("{path}/changes?limit=3").text_at("next")
+
+    // These move the page's last change back, replace one before it, and add one after it.
+    _ = observe(probe, "a", "02:30", "failed")
+    _ = observe(probe, "c", "01:00", "verified", "south")
+    _ = observe(probe, "a", "06:00", "failed")
+    rest = json.parse(ann.get("{path}/changes?after={next}").body)
+    expect rest.at("items").items().map(item => briefly(item.at("observed_at").json()))
+      == ["03:00", "05:00", "06:00"]
+    expect rest.at("items").item(0).at("zone").text() == "c.example.net"
+  })
+}
+
 // ## Every route
 
 test "only an operator reads a zone's history, or a filter and its results" {
@@ -1100,6 +1321,7 @@ test "only an operator reads a zone's history, or a filter and its results" {
       "{filter}/results",
       "{filter}/results.csv",
       "{filter}/summary",
+      "{filter}/changes",
     ] {
       statuses = [ann, probe, admin(), anonymous()].map(client => client.get(path).status())
       expect (path, statuses) == (path, [200, 403, 403, 401])
@@ -1117,7 +1339,7 @@ fn set_up_operator(name: Str) -> Customer {
   path = save_filter(operator, filter, "first of {name}")
   _ = operator.put(path, filter_body("renamed by {name}", filter))
   _ = save_filter(operator, "true", "second of {name}")
-  for list in ["/filters?", "{path}/results?", "/observations?zone=a.net&"] {
+  for list in ["/filters?", "{path}/results?", "{path}/changes?", "/observations?zone=a.net&"] {
     _ = operator.get("{list}after={operator.get("{list}limit=1").text_at("next")}")
   }
 

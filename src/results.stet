@@ -1,4 +1,4 @@
-// A saved filter's labelled zones: in pages, as counts, and as a download.
+// A saved filter's labelled zones and their changes: in pages, as counts, and as downloads.
 import error
 import json { Json }
 import settings
@@ -13,15 +13,17 @@ import server/sheets
 import server/slots
 import server/verbs { Verbs }
 import ./access { Operator, SavedFilters }
+import ./changes
 import ./delegations { Delegation }
 import ./labels { Label }
 import ./saved_filters
-import ./zone_filters
+import ./zone_filters { Subject }
 import ./zone_sheet
 
 pub fn add_routes(edit router: http.Router<Text>) {
   router.read("GET /filters/:id/results", list_results)
   router.read("GET /filters/:id/summary", summarize)
+  router.read("GET /filters/:id/changes", list_changes)
 
   // A sheet is built in memory, and is copied as it grows and when it's sent. For the largest,
   // that takes longer than the usual CPU limit.
@@ -38,6 +40,17 @@ pub fn add_routes(edit router: http.Router<Text>) {
 // As in ?label=bogus.
 data Only is http.Query { label: Label? = none }
 
+// As in ?from=2026-12-01T00:00:00Z.
+data Period is http.Query { from: Moment? = none, to: Moment? = none }
+
+fn Period.subject(self) -> Subject {
+  if @from is some(from) and @to is some(to) and from > to {
+    fail error.with_field(error.bad_request("from is later than to"), "from")
+  }
+
+  :changes(@from, @to)
+}
+
 // How many filters may be running at once, in all and for one operator.
 pub data Turns { in_all: Int, per_operator: Int }
 
@@ -51,10 +64,12 @@ pub fn Turns.of(connections: Int) -> Turns {
 fn with_saved_query<R: Owned>(
   operator: Operator,
   id: Id<SavedFilters>,
+  subject: Subject,
   label: Label?,
   read_rows: fn(db_query.Query) -> R fails error.Error,
 ) -> R {
-  query = zone_filters.query(operator, saved_filters.show_filter(operator, id).filter, label)
+  query =
+    zone_filters.query(operator, saved_filters.show_filter(operator, id).filter, subject, label)
   turns = settings.Given<Turns>.get()
   slots.run_when_free(
     "filters",
@@ -72,14 +87,33 @@ fn list_results(
   only: Only,
   paging: owned.Wanted<1000>,
 ) -> Page<Delegation> {
-  with_saved_query(operator, id, only.label, query => query.page<Delegation>(paging.page()))
+  with_saved_query(
+    operator,
+    id,
+    :results,
+    only.label,
+    query => query.page<Delegation>(paging.page()),
+  )
+}
+
+// A change's place in the order is its time and zone, and neither is ever altered.
+fn list_changes(
+  operator: Operator,
+  id: Id<SavedFilters>,
+  only: Only,
+  period: Period,
+  paging: owned.Wanted<1000>,
+) -> Page<changes.Listed> {
+  with_saved_query(operator, id, period.subject(), only.label, query => {
+    query.page<changes.Listed>(paging.page())
+  })
 }
 
 data Labelled is Row { label: Label }
 data Summary is Json, Row { secure: Int, insecure: Int, bogus: Int }
 
 fn summarize(operator: Operator, id: Id<SavedFilters>) -> Summary {
-  with_saved_query(operator, id, none, query => {
+  with_saved_query(operator, id, :results, none, query => {
     row.required(db.one<Summary>("""
       select
         count(*) filter (where label = 'secure') as secure,
@@ -93,7 +127,7 @@ fn summarize(operator: Operator, id: Id<SavedFilters>) -> Summary {
 // The batches all come from one snapshot.
 fn download(operator: Operator, id: Id<SavedFilters>, only: Only) -> http.Response {
   var sheet = zone_sheet.new()
-  with_saved_query(operator, id, only.label, query => {
+  with_saved_query(operator, id, :results, only.label, query => {
     db.each_batch(query.select<Delegation>(), zones => zone_sheet.add(edit sheet, zones))
   })
 

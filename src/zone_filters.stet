@@ -1,11 +1,12 @@
-// What an operator's filter means, and the query that finds its zones.
+// What an operator's filter means, and the queries that find its zones and their changes.
 //
 // `suffix` isn't one value, since a zone has a suffix for each of its labels. In the query that
 // name stands for the zone's tree key, and `parse` turns each test of it into a range of keys.
 import error
 import filters { Filter, Name, Operand, Value }
+import sql
 import server/db_query
-import ./access { Operator }
+import ./access { Changes, Operator }
 import ./labels { Label, Reason }
 import ./names { ZoneName }
 
@@ -13,37 +14,57 @@ const max_filter_chars = 4000
 
 pub type FilterText = Text where 1 <= it.char_count() <= max_filter_chars
 
-// The zones that match, and have `label` if that's given, in tree order. It sends nothing to the
-// database, and fails with a 400 that says what's wrong with the filter.
-pub fn query(operator: Operator, text: FilterText, label: Label? = none) -> db_query.Query {
+// What a filter is applied to: each zone's result, or the changes from one time and before another.
+pub type Subject = results | changes(from: Moment?, to: Moment?)
+
+// The rows that match, and have `label` if that's given. Results are in tree order, and so are
+// changes at the same time. It sends nothing to the database, and fails with a 400 that says what's
+// wrong with the filter.
+pub fn query(
+  operator: Operator,
+  text: FilterText,
+  subject: Subject = :results,
+  label: Label? = none,
+) -> db_query.Query {
   // Each term takes at least a character, so a filter's length is the only limit on them.
   limits = db_query.Limits { max_terms: max_filter_chars }
-  db_query.build("zones", parse(text), [], _ => zone_table(operator, label), limits)
+  db_query.build("zones", parse(text), [], _ => table_of(operator, subject, label), limits)
 }
 
 // The label is the table's rule, so that it doesn't count toward the limits on a saved filter.
-fn zone_table(operator: Operator, label: Label?) -> db_query.Table {
+// That filter can't use `until`, since it's tried on results when it's saved.
+fn table_of(operator: Operator, subject: Subject, label: Label?) -> db_query.Table {
   from constants
 
-  db_query.table(
-    access.delegations(operator),
-    fields: [
-      db_query.column("tree_key", :text, named: "suffix"),
-      db_query.column("zone", :text),
-      db_query.column("label", :text),
-      db_query.column("reason", :text),
-      db_query.column("explanation", :text),
-      db_query.column("registrar", :text),
-      db_query.column("parent_status", :text),
-      db_query.column("observed_at", :time),
-      db_query.column("observation_id", :int),
-      db_query.column("label_since", :time),
-      db_query.column("previous_label", :text),
-    ],
-    rule: label.map(wanted => filters.compare("label", :equal, :text(wanted.name)))
-      else filters.everything(),
-    key: ["suffix"],
-  )
+  rule = label.map(wanted => filters.compare("label", :equal, :text(wanted.name)))
+    else filters.everything()
+  :changes(from, to) = subject
+    else return db_query.table(access.delegations(operator), result_fields(), rule, key: ["suffix"])
+
+  // A rule can't hold a time in the year 0, though a probe can post one.
+  var rows = access.changes(operator)
+  if from is some(start) { rows = rows.where("observed_at >= {start}") }
+  if to is some(end) { rows = rows.where("observed_at < {end}") }
+  fields = result_fields<Changes>() + [db_query.column("until", :time)]
+  db_query.table(rows, fields, rule, key: ["observed_at", "suffix"])
+}
+
+fn result_fields<T: sql.Named>() -> List<db_query.FieldOf<T>> {
+  from constants
+
+  [
+    db_query.column("tree_key", :text, named: "suffix"),
+    db_query.column("zone", :text),
+    db_query.column("label", :text),
+    db_query.column("reason", :text),
+    db_query.column("explanation", :text),
+    db_query.column("registrar", :text),
+    db_query.column("parent_status", :text),
+    db_query.column("observed_at", :time),
+    db_query.column("observation_id", :int),
+    db_query.column("label_since", :time),
+    db_query.column("previous_label", :text),
+  ]
 }
 
 fn parse(text: Str) -> Filter { translate(filters.parse(text)) }
