@@ -856,7 +856,7 @@ test "the filter in SPEC.md labels and explains each child that matches" {
     expect first.int_at("items.0.observation_id") == 3
 
     bo = add_account("bo", "operator")
-    for view in ["results", "summary", "results.csv", "changes"] {
+    for view in ["results", "summary", "results.csv", "changes", "changes.csv"] {
       expect bo.get("{path}/{view}").status() == 404
     }
   })
@@ -1085,7 +1085,7 @@ test "a filter can test when a label began, and what it was before" {
   })
 }
 
-// Reads every page, and returns these fields of each change.
+// Reads every page, and returns these fields of each change. The download has to say the same.
 fn changes_of(
   operator: TestClient,
   path: Str,
@@ -1099,8 +1099,16 @@ fn changes_of(
       found.push(fields.map(field => briefly(item.at(field).json())).join(" "))
     }
 
-    after = page.at("next").opt_text() else return found
+    after = page.at("next").opt_text() else break
   }
+
+  sheet = csv.rows(operator.get("{path}/changes.csv?{query}").body, ',')
+  columns = fields.map(field => sheet[0].find(field) else panic("the sheet has every field"))
+  expect found == sheet[1..].map(cells => {
+    columns.map(at => if cells[at].is_empty() { "null" } else { briefly(cells[at]) }).join(" ")
+  })
+
+  found
 }
 
 fn briefly(value: Str) -> Text { clock_of(value.trim_chars("\"")).trim_suffix(".example.net") }
@@ -1239,7 +1247,9 @@ test "changes can be narrowed to a period or a label" {
       "to=yesterday",
       "label=broken",
     ] {
-      expect ann.get("{path}/changes?{query}").status() == 400
+      for view in ["changes", "changes.csv"] {
+        expect ann.get("{path}/{view}?{query}").status() == 400
+      }
     }
   })
 }
@@ -1277,8 +1287,23 @@ test "from and to take just the times that a probe can write, and pages get past
       }
     }
 
-    all = changes_of(ann, path, query: "")
-    expect all.size == stored and changes_of(ann, path, query: "limit=1") == all
+    all = changes_of(ann, path, ["zone"], "")
+    expect all.size == stored and changes_of(ann, path, ["zone"], "limit=1") == all
+  })
+}
+
+test "the download of changes has a result's columns and then until, and null is an empty cell" {
+  with_everything_filter((probe, ann, path) => {
+    observe_a_and_c(probe)
+    reply = ann.get("{path}/changes.csv")
+    expect reply.header("content-type") == "text/csv; charset=utf-8"
+    expect reply.header("content-disposition").contains("filter-1-changes.csv")
+    sheet = csv.rows(reply.body, ',')
+    expect sheet[0].join(",")
+      == "zone,label,reason,explanation,registrar,parent_status,observed_at,observation_id,label_since,previous_label,until"
+    expect sheet.size == 6
+    expect sheet[1][8..] == [on_the_day("01:00"), "", on_the_day("03:00")]
+    expect sheet[5][8..] == [on_the_day("05:00"), "bogus", ""]
   })
 }
 
@@ -1322,6 +1347,7 @@ test "only an operator reads a zone's history, or a filter and its results" {
       "{filter}/results.csv",
       "{filter}/summary",
       "{filter}/changes",
+      "{filter}/changes.csv",
     ] {
       statuses = [ann, probe, admin(), anonymous()].map(client => client.get(path).status())
       expect (path, statuses) == (path, [200, 403, 403, 401])

@@ -13,7 +13,7 @@ import server/sheets
 import server/slots
 import server/verbs { Verbs }
 import ./access { Operator, SavedFilters }
-import ./changes
+import ./changes { Change }
 import ./delegations { Delegation }
 import ./labels { Label }
 import ./saved_filters
@@ -34,7 +34,10 @@ pub fn add_routes(edit router: http.Router<Text>) {
     priority: :low,
   }
 
-  router.with(roomy, downloads => downloads.read("GET /filters/:id/results.csv", download))
+  router.with(roomy, downloads => {
+    downloads.read("GET /filters/:id/results.csv", download)
+    downloads.read("GET /filters/:id/changes.csv", download_changes)
+  })
 }
 
 // As in ?label=bogus.
@@ -132,4 +135,18 @@ fn download(operator: Operator, id: Id<SavedFilters>, only: Only) -> http.Respon
   })
 
   sheets.download("filter-{id.value}.csv", sheet)
+}
+
+fn download_changes(
+  operator: Operator,
+  id: Id<SavedFilters>,
+  only: Only,
+  period: Period,
+) -> http.Response {
+  var sheet = zone_sheet.new_for_changes()
+  with_saved_query(operator, id, period.subject(), only.label, query => {
+    db.each_batch(query.select<Change>(), batch => zone_sheet.add_changes(edit sheet, batch))
+  })
+
+  sheets.download("filter-{id.value}-changes.csv", sheet)
 }

@@ -27,3 +27,13 @@ test "a sheet that outgrows its limit is refused" {
   add(edit sheet, [delegation("north")], limit: 250)
   expect add(edit sheet, [delegation("north")], limit: 250) fails error.Error { status: 422, .. }
 }
+
+test "a sheet of changes is as safe to open, and has a limit too" {
+  var sheet = new_for_changes()
+  batch =
+    ["=1+1", "007"].map(registrar => Change { delegation: delegation(registrar), until: none })
+  add_changes(edit sheet, batch, limit: 400)
+  expect add_changes(edit sheet, batch, limit: 400) fails error.Error { status: 422, .. }
+  expect csv.rows(sheet.take_text(), ',')[..3].map(row => copy row[4])
+    == ["registrar", "'=1+1", "'007"]
+}
