@@ -14,7 +14,7 @@ import server/scenarios { TestClient, anonymous, as_user, checkpoint, kill, star
 import server/test_db
 import server/two_worlds
 import ./dnssec { Ds, Key }
-import ./labels { Label }
+import ./labels { Label, Reason }
 import ./names
 
 with scenarios
@@ -1328,6 +1328,175 @@ test "late observations between two pages neither repeat a change nor hide one" 
     expect rest.at("items").items().map(item => briefly(item.at("observed_at").json()))
       == ["03:00", "05:00", "06:00"]
     expect rest.at("items").item(0).at("zone").text() == "c.example.net"
+  })
+}
+
+// A plain model, from the words of NOTES.md. An observation's id is its place in `all`, from 1.
+// Each line has the `modelled` fields.
+fn model_changes(all: [Posted]) -> List<Text> {
+  var lines = List<(Int, Text, Text)>()
+  for name in Set.of(all.map(posted => posted.name)) {
+    var changes = List<(Int, Posted)>()
+    for minute in 0..60 {
+      var counts: (Int, Posted)? = none
+      for label in [Label.secure, Label.insecure, Label.bogus] {
+        for at, posted in all {
+          if (posted.name, posted.minute, posted.label) == (name, minute, label) {
+            counts = (at + 1, posted)
+          }
+        }
+      }
+
+      if counts is some(one) and changes.last()?.1.label != one.1.label { changes.push(one) }
+    }
+
+    for at, (id, posted) in changes {
+      previous = changes.get(at - 1)?.1.label.name else "null"
+      until = changes.get(at + 1).map(next => minute_past(next.1.minute)) else "null"
+      line = "{name} {minute_past(posted.minute)} {posted.label} {previous} {until} {id}"
+      lines.push((posted.minute, name, line))
+    }
+  }
+
+  lines.sorted().map(line => line.2)
+}
+
+const modelled: [Str] = [
+  "zone", "label_since", "label", "previous_label", "until", "observation_id",
+]
+
+fn minute_past(minute: Int) -> Text { "00:{minute.zero_pad(2)}" }
+
+// There are few times, so many are tied.
+fn random_posts(seed: Int, count: Int) -> List<Posted> {
+  var rng = random.new(seed), all = List<Posted>()
+  for _ in 0..count {
+    all.push(Posted {
+      name: ["a", "b", "c"][rng.below(3)],
+      label: [Label.secure, :secure, :insecure, :bogus][rng.below(4)],
+      minute: rng.below(9),
+      registrar: "north",
+    })
+  }
+
+  all
+}
+
+fn Posted.send(self, probe: TestClient) -> Int {
+  body = seen("{@name}.example.net", @label, on_the_day(minute_past(@minute)), @registrar)
+  probe.post("/observations", body).int_at("id")
+}
+
+fn expect_changes(operator: TestClient, path: Str, all: [Posted]) {
+  wanted = model_changes(all)
+  expect changes_of(operator, path, modelled, "") == wanted
+  results = json.parse(operator.get("{path}/results").body).at("items").items().map(item => {
+    modelled[..4].map(field => briefly(item.at(field).json())).join(" ")
+  })
+
+  last_changes =
+    wanted.map(line => line.split(' ').map(word => Text(word))).filter(words => words[4] == "null")
+  expect results == last_changes.map(words => words[..4].join(" ")).sorted()
+}
+
+test "after each random observation, the changes and the results agree with a plain model" {
+  set_time_limit(2m)
+  all = random_posts(each(1, 2, 3, 4), 50)
+  with_everything_filter((probe, ann, path) => {
+    for at, posted in all {
+      expect posted.send(probe) == at + 1
+      expect_changes(ann, path, all[..at + 1])
+    }
+  })
+}
+
+test "when probes post late and tied observations at once, the changes agree with the model" {
+  set_time_limit(2m)
+  all = random_posts(each(5, 6, 7), 30)
+  with_everything_filter((probe, ann, path) => {
+    ids = tasks.map_index(all.size, i => all[i].send(probe))
+
+    // A transaction that runs again leaves a gap in the ids.
+    var by_id = List.filled(ids.max() else 0, Posted { ..all[0], minute: -1 })
+    for at, id in ids { by_id[id - 1] = all[at] }
+    expect_changes(ann, path, by_id)
+  })
+}
+
+test "whatever fails, a late observation and the changes that it makes are saved together" {
+  set_time_limit(5m)
+  with_everything_filter((probe, ann, path) => {
+    for clock in ["01:00", "03:00"] { _ = observe(probe, "a", clock, "verified") }
+    body = seen("a.example.net", :bogus, on_the_day("02:00"))
+    reply = simulate(() => probe.post("/observations", body))
+    is_stored = test_db.rows("select id from observation").size == 3
+    expect is_stored or reply.end is not :status(201)
+    expect (changes_of(ann, path).join(", "), first_result(ann, path))
+      == if is_stored {
+        ("a 01:00, a 02:00, a 03:00", "secure 03:00 03:00 bogus")
+      } else {
+        ("a 01:00", "secure 03:00 01:00 null")
+      }
+  })
+}
+
+// Starts on what the build before changes would have stored: account 2 is a probe, and 3 is an
+// operator whose filter is `true`. The records are left empty, so only the stored labels can count.
+fn with_old_database(observed: [(Text, Text, Reason)], scene: fn(TestClient, Text)) {
+  var inserts: List<Sql> = [
+    "insert into account (name, role) values ('probe', 'probe'), ('ann', 'operator')",
+    "insert into saved_filter (operator_id, name, expression) values (3, 'all', 'true')",
+  ]
+  (zones, times) = (observed.map(one => one.0), observed.map(one => on_the_day(one.1)))
+  (labels, reasons) =
+    (observed.map(one => Text(one.2.label.name)), observed.map(one => Text(one.2.name)))
+  inserts.push("""
+    with added as (
+      insert into observation
+        (probe_id, zone, observed_at, registrar, parent_status, ds, keys, label, reason, explanation)
+      select 2, name || '.example.net', at::timestamptz, 'north', 'secure', '[]', '[]', label, reason, ''
+      from unnest({zones}::text[], {times}::text[], {labels}::text[], {reasons}::text[])
+        as given (name, at, label, reason)
+      returning *)
+    insert into delegation
+    select distinct on (zone) 'net.example.' || split_part(zone, '.', 1) || '.', zone, label, reason,
+      explanation, registrar, parent_status, observed_at, id
+    from added order by zone, observed_at desc, label = 'bogus' desc, label = 'insecure' desc, id desc
+    """)
+  test_db.run(main, database.Migrations.steps[..12], inserts: inserts, () => {
+    scene(with_token("ann", admin().post("/accounts/3/token", "").text_at("token")), "/filters/1")
+  })
+}
+
+test "an upgrade finds the changes in the observations that are already stored" {
+  observed: List<(Text, Text, Reason)> = [
+    ("a", "01:00", :validated),
+    ("a", "02:00", :validated),
+    ("a", "03:00", :signature_failed),
+    ("a", "04:00", :signature_unchecked),
+    ("a", "05:00", :validated),
+    ("a", "06:00", :validated),
+    ("a", "02:30", :signature_failed),
+    ("a", "03:30", :validated),
+    ("a", "05:30", :signature_failed),
+  ]
+  with_old_database(observed, (ann, path) => {
+    expect changes_of(ann, path, spell) == after_late_posts
+    expect first_result(ann, path) == "secure 06:00 06:00 bogus"
+    expect ann.get("{path}/results").int_at("items.0.observation_id") == 6
+  })
+}
+
+test "an upgrade agrees with the model, and later posts carry on from it" {
+  set_time_limit(2m)
+  all = random_posts(each(8, 9), 50)
+  reasons = [Reason.validated, :no_ds, :orphaned_ds]
+  observed = all[..35].map(one => (one.name, minute_past(one.minute), reasons[Int(one.label)]))
+  with_old_database(observed, (ann, path) => {
+    expect_changes(ann, path, all[..35])
+    probe = add_account("new probe", "probe")
+    for posted in all[35..] { _ = posted.send(probe) }
+    expect_changes(ann, path, all)
   })
 }
 
