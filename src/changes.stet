@@ -37,19 +37,21 @@ fn changes_among(counted: [Delegation], previous: Label?, until: Moment?) -> Lis
 }
 
 // What the `nearby` changes become, given the observation that `counts` at an arrival's time, and
-// the `next` one. They run from the last change before the arrival up to that next observation.
+// the `next` one. They run up to that next one, from before the arrival or from the zone's first.
 fn revised(nearby: [Change], counts: Delegation, next: Delegation?) -> List<Change> {
-  var counted = List<Delegation>(), previous: Label? = none
-
   // A change stands for all the observations that repeat its label.
-  if nearby.first() is some(first) and first.delegation.observed_at < counts.observed_at {
-    counted.push(first.delegation)
-    previous = first.delegation.previous_label
-  }
-
+  var counted = nearby
+    .map(change => change.delegation)
+    .filter(earlier => earlier.observed_at < counts.observed_at)
   counted.push(counts)
   if next is some(following) { counted.push(following) }
-  changes_among(counted, previous, nearby.last()?.until)
+  changes_among(counted, nearby.first()?.delegation.previous_label, nearby.last()?.until)
+}
+
+// A zone's first observation is its only change.
+pub fn note_first(probe: Probe, edit tx: Tx, first: Delegation) {
+  change = Change { delegation: first, until: none }
+  tx.insert(access.changes_to_update(probe), Stored { tree_key: first.zone.tree_key(), change })
 }
 
 // Brings a zone's changes up to date with an observation that has just been stored, whose time is
@@ -66,14 +68,15 @@ pub fn revise(probe: Probe, edit tx: Tx, zone: ZoneName, at: Moment) -> Change? 
     else panic("the observation has been stored")
   next = first_counted(probe, edit tx, zone, "observed_at > {at}")
 
+  // At most two are at those times, so the third is from before the arrival. Given `zone =`,
+  // Postgres may walk back through all zones' changes by time. This order needs the primary key.
   rows = access.changes_to_update(probe)
-  of_zone = rows.where("zone = {zone}")
   nearby = tx.all<Change>("""
-    select * from {of_zone}
-    where observed_at <= {next?.observed_at else at}
-      and observed_at >= coalesce((select max(observed_at) from {of_zone} where observed_at < {at}), {at})
-    order by observed_at
+    select * from {rows}
+    where zone >= {zone} and (zone, observed_at) <= ({zone}, {next?.observed_at else at})
+    order by zone desc, observed_at desc limit 3
     """)
+    .reversed()
 
   wanted = revised(nearby, counts, next)
   for change in nearby {

@@ -56,8 +56,10 @@ pub fn note_observation(probe: Probe, edit tx: Tx, take new: Delegation) {
   rows = access.delegations_to_update(probe)
   tree_key = new.zone.tree_key()
   stored = tx.find_for_update<Stored>(rows, tree_key) else {
-    _ = changes.revise(probe, edit tx, new.zone, new.observed_at)
-    return tx.insert(rows, Stored { tree_key, delegation: new })
+    // The row that was looked for goes first, so the loser of a race runs again and doesn't
+    // get 409.
+    tx.insert(rows, Stored { tree_key, delegation: new })
+    return changes.note_first(probe, edit tx, new)
   }
 
   // Most observations only confirm their zone's label, and so have no need of its history.

@@ -22,7 +22,7 @@ import ./delegations
 // Nothing else writes these tables, so the claims on these three functions are about every row.
 claim never uses access.observations_to_add except [observations.add_observation]
 claim never uses access.delegations_to_update except [delegations.note_observation]
-claim never uses access.changes_to_update except [changes.revise]
+claim never uses access.changes_to_update except [changes.note_first, changes.revise]
 
 fn add_routes(edit router: http.Router<Text>) {
   accounts.add_routes(edit router)

@@ -75,8 +75,8 @@ def save_filter(operator, text):
     return f"/filters/{call(operator, 'POST', '/filters', body, status=201)['id']}"
 
 
-def download(operator, path):
-    text = send(operator, "GET", f"{path}/results.csv").decode("utf-8-sig")
+def download(operator, path, view="results"):
+    text = send(operator, "GET", f"{path}/{view}.csv").decode("utf-8-sig")
     return [(row["zone"], row["label"]) for row in csv.DictReader(io.StringIO(text))]
 
 
@@ -278,14 +278,18 @@ def a_burst_waits_its_turn(_probe, operator):
     assert summaries == [{"secure": 0, "insecure": 30, "bogus": 0}] * 1000
 
 
-def zones_read_so_far():
+def rows_read_so_far(tables, still_open=0):
     """Postgres counts the rows that a connection has read, at the latest when it ends."""
-    wait_for_connections("true", lambda n: n == 0)
+    wait_for_connections("true", lambda n: n <= still_open)
     if int(psql("show server_version_num")) < 150000:
         time.sleep(1)  # Its counts go through another process.
-    return int(psql("""
-        select seq_tup_read + (select sum(idx_tup_read) from pg_stat_user_indexes where relid = t.relid)
-        from pg_stat_user_tables t where relname = 'delegation'"""))
+    return int(psql(f"""
+        select sum(seq_tup_read + (select sum(idx_tup_read) from pg_stat_user_indexes where relid = t.relid))
+        from pg_stat_user_tables t where relname = any('{{{",".join(tables)}}}')"""))
+
+
+def zones_read_so_far():
+    return rows_read_so_far(["delegation"])
 
 
 def narrow_suffixes_use_the_index(operator):
@@ -383,4 +387,5 @@ def main():
     no_token_is_handed_out_unlogged(probe)
 
 
-main()
+if __name__ == "__main__":
+    main()
