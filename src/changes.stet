@@ -57,8 +57,8 @@ pub fn note_first(probe: Probe, edit tx: Tx, first: Delegation) {
 // Brings a zone's changes up to date with an observation that has just been stored, whose time is
 // `at`. It returns the zone's last change, unless that's too far on to be affected.
 pub fn revise(probe: Probe, edit tx: Tx, zone: ZoneName, at: Moment) -> Change? {
-  // Each read below takes a few rows from an index. Postgres keeps a statement's plan, so it
-  // mustn't choose to scan or sort while a history is still short. This lasts until the commit.
+  // Each read below takes a few rows from an index. Postgres mustn't scan or sort instead, as it
+  // may if its statistics say that a history is short. This lasts until the commit.
   tx.execute("""
     select set_config('enable_seqscan', 'off', true), set_config('enable_sort', 'off', true),
       set_config('enable_incremental_sort', 'off', true)

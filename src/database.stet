@@ -154,6 +154,36 @@ pub Migrations is db.Schema {
         """,
     ),
 
+    // An older build that's still serving doesn't record changes, so this refuses any observation
+    // of its that would alter them. Unless an observation loses a tie, the change in force at its
+    // time has to have its label, and has to be that observation if it's at the same time.
+    db.step(
+      "create_check_change",
+      """
+        create function check_change() returns trigger language plpgsql
+        set enable_seqscan = off set enable_sort = off set enable_incremental_sort = off as $$
+        begin
+          if (
+            select c.label = new.label and (c.observed_at < new.observed_at or c.observation_id = new.id)
+            from label_change c
+            where c.zone >= new.zone and (c.zone, c.observed_at) <= (new.zone, new.observed_at)
+            order by c.zone desc, c.observed_at desc limit 1)
+          then
+            return null;
+          end if;
+
+          if new.id = (
+            select o.id from observation o where o.zone = new.zone and o.observed_at >= new.observed_at
+            order by o.observed_at, o.label = 'bogus' desc, o.label = 'insecure' desc, o.id desc limit 1)
+          then
+            raise using errcode = '23R01', constraint = 'change_is_noted';
+          end if;
+
+          return null;
+        end $$
+        """,
+    ),
+
     // This is one step, under a lock, so that no observation arrives partway through. An older
     // build wouldn't record changes, so it must not start.
     db.step(
@@ -196,7 +226,10 @@ pub Migrations is db.Schema {
           add column label_since timestamptz, add column previous_label text collate "C";
         update delegation d set label_since = c.observed_at, previous_label = c.previous_label
         from label_change c where c.zone = d.zone and c.until is null;
-        alter table delegation alter column label_since set not null
+        alter table delegation alter column label_since set not null;
+
+        create constraint trigger check_observation_changes after insert on observation
+          deferrable initially deferred for each row execute function check_change()
         """,
     ).block_rollback(),
   ]

@@ -698,7 +698,7 @@ test "the database refuses any write that parts a zone from its latest observati
       expect why.contains(rule)
     }
 
-    expect refusal_of([point_zone_at(3), add_observation_only("a.net", 1, :bogus)]) is none
+    expect refusal_of([point_zone_at(3), add_observation_only("a.net", 1, :secure)]) is none
     expect current_state() == ["a.net insecure north"]
   })
 }
@@ -1437,6 +1437,32 @@ test "whatever fails, a late observation and the changes that it makes are saved
       } else {
         ("a 01:00", "secure 03:00 01:00 null")
       }
+  })
+}
+
+test "the database refuses just those posts of an older build that would alter the changes" {
+  set_time_limit(2m)
+  all = [(1, Label.secure), (3, :secure), (5, :bogus), (7, :bogus)]
+  (minute, label) = (each(0..=8), each(Label.all))
+  with_server(() => {
+    probe = add_account("probe", "probe")
+    for (at, earlier) in all {
+      _ = probe.post("/observations", seen("a.net", earlier, at_minute(at)))
+    }
+
+    var statements: List<Sql> = [add_observation_only("a.net", minute, label)]
+    if minute == 8 or (minute == 7 and label == :bogus) { statements.push(point_zone_at(5)) }
+
+    posts = (all[..] + [(minute, label)]).map(((at, given)) => Posted {
+      name: "a",
+      label: given,
+      minute: at,
+      registrar: "north",
+    })
+
+    why = refusal_of(statements) else "committed"
+    is_altered = model_changes(posts) != model_changes(posts[..4])
+    expect why.contains(if is_altered { "change_is_noted" } else { "committed" })
   })
 }
 

@@ -67,7 +67,7 @@ def long_histories_slow_nothing(probe, operator):
         each = (rows_read_so_far(TABLES) - before) / requests
         assert 1 <= each <= 30, each
 
-    # The connection settles on its plans while the tables are tiny, and keeps them as they grow.
+    # Postgres's statistics are taken while the tables are tiny, and stay so as they grow.
     with running_server(SQL_POOL="1"):
         for zone in zones:
             post(zone, 0, "secure")
