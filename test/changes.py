@@ -1,6 +1,9 @@
 #!/usr/bin/env python3
 """Drives the built server's changes, on a database of their own that starts out tiny."""
 import datetime
+import itertools
+import random
+from concurrent.futures import ThreadPoolExecutor
 
 from end_to_end import (
     add_account, call, download, ds_for, new_key, observation, psql, rows_read_so_far, running_server,
@@ -99,6 +102,57 @@ def long_histories_slow_nothing(probe, operator):
     expect_few_rows(before, 2 * 8 * 3)
 
 
+def all_changes(operator, path, limit):
+    found, after = [], ""
+    while after is not None:
+        page = call(operator, "GET", f"{path}/changes?limit={limit}&after={after}")
+        found, after = found + page["items"], page.get("next")
+    return found
+
+
+def expected_changes(replies):
+    worse_later = lambda reply: (["secure", "insecure", "bogus"].index(reply["label"]), reply["id"])
+    counted = {(reply["zone"], reply["observed_at"]): reply for reply in sorted(replies, key=worse_later)}
+    changes = []
+    for zone, history in itertools.groupby(sorted(counted.items()), lambda item: item[0][0]):
+        firsts = [next(spell) for _, spell in itertools.groupby((r for _, r in history), lambda r: r["label"])]
+        for before, first, after in zip([{}] + firsts, firsts, firsts[1:] + [{}]):
+            copied = ["zone", "label", "reason", "explanation", "registrar", "parent_status", "observed_at"]
+            changes.append({
+                **{field: first[field] for field in copied},
+                "observation_id": first["id"],
+                "label_since": first["observed_at"],
+                "previous_label": before.get("label"),
+                "until": after.get("observed_at"),
+            })
+    return sorted(changes, key=lambda change: (change["observed_at"], change["zone"]))
+
+
+def racing_late_posts(probe, operator):
+    """A zone's observations are next to each other, so they race. An operator reads pages meanwhile."""
+    rng, path = random.Random(1), save_filter(operator, "suffix = 'race.test'")
+    post = lambda seen: call(probe, "POST", "/observations", seen, status=201)
+    replies = [post(at_hour("quiet.race.test", hour, ["secure", "bogus"][hour % 2])) for hour in range(24)]
+    untouched = expected_changes(replies)
+    posts = [
+        at_hour(f"z{zone:02}.race.test", rng.randrange(24), rng.choice(["secure", "secure", "insecure", "bogus"]))
+        for zone in range(40)
+        for _ in range(40)
+    ]
+    with ThreadPoolExecutor(24) as pool:
+        posting = [pool.submit(post, seen) for seen in posts]
+        while not posting[-1].done():
+            listed = all_changes(operator, path, 20)
+            assert len({(change["zone"], change["observed_at"]) for change in listed}) == len(listed)
+            assert [change for change in listed if change["zone"] == "quiet.race.test"] == untouched
+
+    expected = expected_changes(replies + [one.result() for one in posting])
+    assert all_changes(operator, path, 100) == expected
+    since = lambda row: (row["zone"], row["label"], row["label_since"], row["previous_label"])
+    results = call(operator, "GET", f"{path}/results")["items"]
+    assert [since(result) for result in results] == sorted(since(c) for c in expected if c["until"] is None)
+
+
 def main():
     with running_server():
         probe, operator = add_account("probe"), add_account("operator")
@@ -106,6 +160,8 @@ def main():
     # Postgres would otherwise mend a bad plan, at a time of its own choosing.
     psql(";".join(f"alter table {table} set (autovacuum_enabled = off)" for table in TABLES))
     long_histories_slow_nothing(probe, operator)
+    with running_server():
+        racing_late_posts(probe, operator)
 
 
 main()

@@ -210,8 +210,10 @@ def large_result(_probe, operator):
     assert call(operator, "GET", f"{path}/summary") == {"secure": ZONES, "insecure": 0, "bogus": 0}
     rows = download(operator, path)
     assert len(rows) == len(set(rows)) == ZONES
-    page = call(operator, "GET", f"{path}/results")["items"]
-    assert [(item["zone"], item["label"]) for item in page] == rows[:1000]
+    assert download(operator, path, "changes") == rows
+    for view in ["results", "changes"]:
+        page = call(operator, "GET", f"{path}/{view}")["items"]
+        assert [(item["zone"], item["label"]) for item in page] == rows[:1000]
 
 
 def longest_filters(_probe, operator):
@@ -225,6 +227,10 @@ def longest_filters(_probe, operator):
         assert sum(call(operator, "GET", f"{path}/summary").values()) == count
         assert len(call(operator, "GET", f"{path}/results")["items"]) == count
         assert len(download(operator, path)) == count
+        narrowest = "from=2020-01-01T00:00:00Z&to=2020-01-02T00:00:00Z&label=bogus"
+        for view in ["changes", "changes.csv"]:
+            send(operator, "GET", f"{path}/{view}?{narrowest}")
+        assert len({zone for zone, _ in download(operator, path, "changes")}) == count
 
 
 def wait_for_connections(condition, is_enough):
@@ -256,7 +262,8 @@ def slow_requests(operators, view):
 
 
 def slow_filters_hold_up_nobody_else(probe, operator):
-    views, busy = ["summary", "results", "results.csv"], [add_account("operator") for _ in range(9)]
+    views = ["summary", "results", "results.csv", "changes", "changes.csv"]
+    busy = [add_account("operator") for _ in range(9)]
     quick = save_filter(operator, "suffix = 'tie.test'")
     for slow_view in views:
         # One operator leaves room for the others' results.
@@ -341,6 +348,22 @@ def broad_filters_read_a_page_at_a_time(operator):
         assert 1000 <= per_page <= 2000, (text[:40], per_page)
 
 
+def changes_are_read_a_page_at_a_time(operator):
+    """Nearly all of the changes are at one time, so a page has to start partway through those."""
+    for text, query in [("true", ""), ("suffix = 'large.test'", "from=2020-01-01T00:00:00Z&label=secure")]:
+        before = rows_read_so_far(["label_change"])
+        pages, after = 8, ""
+        with running_server(SQL_POOL="1"):
+            path = save_filter(operator, text)
+            for _ in range(pages):
+                page = call(operator, "GET", f"{path}/changes?after={after}&{query}")
+                assert len(page["items"]) == 1000
+                after = page["next"]
+
+        per_page = (rows_read_so_far(["label_change"]) - before) / pages
+        assert 1000 <= per_page <= 2000, (text, per_page)
+
+
 def jit_stays_off():
     """A column's default is worked out on the server's own connection."""
     psql("""
@@ -383,6 +406,7 @@ def main():
 
     narrow_suffixes_use_the_index(operator)
     broad_filters_read_a_page_at_a_time(operator)
+    changes_are_read_a_page_at_a_time(operator)
     jit_stays_off()
     no_token_is_handed_out_unlogged(probe)
 
