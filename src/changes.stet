@@ -168,9 +168,6 @@ pub proof fn revising_is_exact(
   spec until = first_time(tail, none)
   splits(older, earlier, tied, later)
   splits(older, earlier, [counts], later)
-  prove earlier + tied + next == earlier + (tied + next)
-  prove earlier + [counts] + next == earlier + ([counts] + next)
-  prove nearby.size > 0
   ends_of_changes(earlier + tied + next, previous, until)
   changes_stand_in(earlier, tied + next, [counts] + next, previous, until, counts.observed_at)
 }
@@ -179,8 +176,6 @@ pub proof fn revising_is_exact(
 pub proof fn confirming_alters_nothing(history: [Delegation], new: Delegation) {
   require history.last()?.label == new.label
   claim changes_of(history + [new], none, none) == changes_of(history, none, none)
-
-  changes_of_both(history, [new], none, none)
 }
 
 // The harm: a zone was seen to be bogus at a time when its changes say that it wasn't, or the

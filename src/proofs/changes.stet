@@ -8,10 +8,7 @@ proof fn changes_of_both(a: [Delegation], b: [Delegation], previous: Label?, unt
   claim changes_of(a + b, previous, until)
     == changes_of(a, previous, first_time(of_b, until)) + of_b
 
-  if a.size > 0 {
-    prove (a + b)[1..] == a[1..] + b
-    changes_of_both(a[1..], b, a[0].label, until)
-  }
+  if a.size > 0 { changes_of_both(a[1..], b, a[0].label, until) }
 }
 
 spec fn label_after(counted: [Delegation], previous: Label?) -> Label? {
@@ -80,7 +77,6 @@ proof fn splits(
       + tail
 
   spec middle = earlier + between + next
-  prove older + earlier + between + later == older + (middle + later[next.size..])
   changes_of_both(older, middle + later[next.size..], none, none)
   changes_of_both(middle, later[next.size..], label_after(older, none), none)
 }
@@ -112,12 +108,5 @@ proof fn spells_fit(history: [Delegation], previous: Label?) {
     }
   }
 
-  if history.size > 0 {
-    prove is_in_order(history[1..])
-    spells_fit(history[1..], history[0].label)
-    spec later = changes_of(history[1..], history[0].label, none)
-    prove every seen in history[1..] { history[0].observed_at < seen.observed_at }
-    prove every change in later { history[0].observed_at < change.delegation.observed_at }
-    prove history == [history[0]] + history[1..]
-  }
+  if history.size > 0 { spells_fit(history[1..], history[0].label) }
 }
