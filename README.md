@@ -1,8 +1,9 @@
 # Delegation Security Audit
 
 An HTTP service on Postgres. Probes post observations of DNS delegations. Operators save zone
-filters, and the service labels each matching child as secure, insecure or bogus, explains the label,
-and offers the result as CSV. NOTES.md says how the gaps in SPEC.md were filled.
+filters, and the service labels each matching child as secure, insecure or bogus, explains the
+label, and offers the result as CSV. It also lists each time that a label changed. NOTES.md says how
+the gaps in SPEC.md were filled.
 
 ## Running it
 Build it with `stet release`, and give it a Postgres database (14 or later, in UTF-8). It makes its
@@ -46,15 +47,17 @@ Make an account for a probe and one for an operator, post an observation, and ap
 | operator | `GET /filters/:id/results` | The matching zones, each with its label and explanation |
 | operator | `GET /filters/:id/results.csv` | The same, as a sheet |
 | operator | `GET /filters/:id/summary` | How many have each label |
+| operator | `GET /filters/:id/changes` | Each matching change of a zone's label, oldest first |
+| operator | `GET /filters/:id/changes.csv` | The same, as a sheet |
 | anyone | `GET /healthz` | Whether the server is up |
 
 Account 1 is the first admin, whose token is `ADMIN_TOKEN`. To replace that, restart with another
 value. The token routes answer 409 for that account.
 
-Both forms of the results take `?label=bogus`, or another label. A list comes in pages of `items`:
-pass its `next` as `?after=`, and `?limit=` for shorter ones. A write that's retried with the same
-`Idempotency-Key` header within a day is done once, except that each request for a token gets a new
-one.
+Both forms of the results and of the changes take `?label=bogus`, or another label. A list comes in
+pages of `items`: pass its `next` as `?after=`, and `?limit=` for shorter ones. A write that's
+retried with the same `Idempotency-Key` header within a day is done once, except that each request
+for a token gets a new one.
 
 **An observation** needs every field in the example. `parent_status` is a label. A `digest` is hex,
 a `public_key` is base64, and a key may also give its `protocol`, which is otherwise 3. Its
@@ -65,16 +68,45 @@ keys, but takes the probe's word for signatures.
 five minutes ahead of the server's clock. So a probe whose clock is fast can hide a newer observation,
 and a zone that breaks in those minutes keeps its old label until it's next probed.
 
-**Downloads** are built in memory, so several large ones at once may be refused, with 507 or 503.
+**Downloads** are built in memory, so several large ones at once may be refused, with 507 or 503. A
+null is an empty cell.
 
 **A filter** can use `suffix`, and any field of a result: `zone`, `label`, `reason`, `explanation`,
-`registrar`, `parent_status`, `observed_at` and `observation_id`. It has `and`, `or`, `not`,
-parentheses, `=`, `!=`, `<`, `<=`, `>`, `>=`, `in`, `not in`, `contains`, `starts_with` and `like`.
-`suffix` matches a zone and everything below it, and takes only `=`, `!=`, `in` and `not in`.
+`registrar`, `parent_status`, `observed_at`, `observation_id`, `label_since` and `previous_label`.
+It has `and`, `or`, `not`, parentheses, `=`, `!=`, `<`, `<=`, `>`, `>=`, `in`, `not in`, `contains`,
+`starts_with` and `like`. `suffix` matches a zone and everything below it, and takes only `=`, `!=`,
+`in` and `not in`.
 
     suffix in ('example.net', 'example.org') and suffix != 'lab.example.net'
     label = 'secure' and observed_at < 2026-12-01
+    previous_label = 'secure' and label_since >= 2026-12-01
     true
+
+`previous_label = null` finds the zones that have only had one label, and `previous_label != 'secure'`
+includes them.
+
+## What changed
+A zone's first observation is a **change**, and so is each one whose label differs from the one before
+it, by `observed_at`. A result's `label_since` is the time of its zone's last change, and its
+`previous_label` is the label before that, or null.
+
+To ask what broke since yesterday, including the zones that have recovered:
+
+    api $ANN "/filters/1/changes?label=bogus&from=$(date -u -d yesterday +%FT%TZ)"
+
+A change has the fields of the result that it would give as its zone's latest observation, and then
+`until`, which is the time of the zone's next change or null. The filter tests those fields, apart
+from `until`, and not the zone's present state. `?from=` keeps the changes at or after a time, and
+`?to=` keeps those before one. Write them as a probe writes `observed_at`, with `%2B` for a `+`. A zone
+that broke before `from` isn't listed, even if it's still bogus, so look at the results for those.
+
+**A late observation can alter a period that you've already read.** It takes its place by its time, so
+it can add changes there, move one or remove some. If you ask each morning only for what follows your
+last reading, you'll miss those. Overlap the periods by as long as a probe may be delayed.
+
+**To upgrade from a version without changes,** stop it first. The first start works out the changes
+of the stored observations, which took over a minute for a million zones. Earlier versions then won't
+start, and one that's still running gets 500 for any post that would alter a zone's changes.
 
 ## The log
 The log goes to standard error. Before an admin is told that a token was issued or revoked, it gets
@@ -131,6 +163,15 @@ Those versions can't read the reason `key_unusable`, so stop them before this on
 - Of two observations, the later one is chosen, and at a tie the worse label. That the chosen one is
   stored is checked by the database, as below.
 
+**Changes,** for any history of one zone, once its ties are settled:
+- Revising the few changes around a new observation, on time or late, gives just the changes that the
+  whole history would, with their `label_since`, `previous_label` and `until`. An observation that's
+  the latest and repeats its zone's label alters none.
+- Each observation falls in the spell of a change that has its label, and of none that has another.
+  Each change is one of the observations. So no spell of being bogus is missed or made up.
+- That's about the calculation. Fetching the right rows for it, settling their ties, storing its
+  answer and copying the last change to the result are only tested.
+
 **Suffixes:**
 - Two zones never share a tree key, and a zone's row is inserted under its own.
 - A suffix becomes a range of keys that holds exactly the zones at or below it, and a list of
@@ -145,11 +186,14 @@ It refuses a write or a commit that would break one of these, whichever program 
 - An observation is never changed or deleted.
 - Every observed zone has exactly one current row, which is never deleted.
 - That row is a copy of the zone's latest observation, with ties settled as NOTES.md says.
+- When an observation is added, unless it loses a tie, the change in force at its time has its label.
+  The database doesn't check the rest of a zone's changes, or a result's `label_since` and
+  `previous_label`.
 
 Rows that were stored before these checks were added aren't checked again. The database doesn't check
 that an observation's label fits its records, or that a new row's tree key fits its zone, so another
 program could write those wrongly. With a wrong key, filters on the zone's suffix miss it, and posts
-for it get 409. The checks cost about a fifth of the peak rate of posts.
+for it get 409. The first three checks cost about a fifth of the peak rate of posts.
 
 ### Only tested
 - Key tags and digests, against the RFCs' examples and Python's hashes.
@@ -159,6 +203,12 @@ for it get 409. The checks cost about a fifth of the peak rate of posts.
   database's checks refuses a bad write.
 - Which zones a whole filter selects, and that pages, counts and downloads agree, against a plain
   model. That they're in tree order.
+- That the stored changes are those of a plain model, and that results agree with them, after late,
+  tied and racing posts, crashes, and an upgrade.
+- Which changes a filter, a period and a label select, and their order. That pages neither repeat nor
+  skip one while probes post, and that downloads agree.
+- That a post, or a zone's list of changes, reads only a few rows beside 20,000 observations, and that
+  a page of changes reads about a page.
 - That a narrow suffix reads only about as many rows as it matches, out of 100,000, and that a page
   of a broad filter on suffixes reads about a page.
 - That one operator's slow filters leave room for another's, and that probes can post however many
