@@ -1,7 +1,10 @@
 # Notes
 
 ## Open questions about the spec
-None.
+- Where should a zone go if its `label_since` changes between two sorted pages? At its new time it
+  could be listed twice or not at all, against rule 4. So it keeps the place that it had at the first
+  page, and looks out of order there. The other way to keep rule 4 is to refuse the next page, but
+  then a long list of a busy fleet might never be finished.
 
 ## Rules that must always hold
 1. A zone is never called secure unless its parent is secure, and one of the parent's DS records
@@ -24,6 +27,8 @@ None.
 10. A result agrees with its zone's last change on `label`, `label_since` and `previous_label`.
 11. My list of changes has every change that matches, once, and no other. No other account's token
     shows it.
+12. A sorted download is in the order that I asked for, with ties in tree order.
+13. Without `sort`, sorting alters no answer.
 
 ## Other rules
 - A DS record matches a key if its key tag, algorithm and digest are those computed from the child's
@@ -65,8 +70,15 @@ None.
   previous label can be null.
 - An operator may save 1,000 filters of 4,000 characters, each under a different name. A name or a
   registrar may have 100 characters.
-- Results are in tree order: a zone, and then those below it. A download shows one moment. Pages may
-  show different moments, but never repeat a zone.
+- Without `sort`, results are in tree order: a zone, and then those below it. A download shows one
+  moment. Pages may show different moments, but never repeat a zone, or skip one that matched
+  throughout, whether or not they're sorted.
+- Sorted pages keep the order that the zones had at the first page, and a zone that's first observed
+  after that goes by its first `label_since`. The filter and the fields are always a zone's present
+  ones.
+- A `sort` that's given twice gets 400 even if both are the same, or empty.
+- A sorted page's `next` doesn't expire. It holds Postgres's transaction numbers, so an operator can
+  tell roughly how many writes there have been, though not by whom or what they were.
 - Changes are listed oldest first, and in tree order at the same time. A download shows one moment.
   Pages may show different moments, but never repeat a change, or skip one that matched throughout.
   A change is known by its zone and time, so one that a late observation moves is another change.
