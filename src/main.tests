@@ -987,8 +987,18 @@ fn clock_of(written: Str) -> Text { written.trim_prefix("2026-12-01T").trim_suff
 // Posts an observation of NAME.example.net, and returns its id. `state` is `insecure`, or else that
 // of its one key's signature.
 fn observe(probe: TestClient, name: Str, clock: Str, state: Str, registrar: Str = "north") -> Int {
+  observe_zone(probe, "{name}.example.net", clock, state, registrar)
+}
+
+fn observe_zone(
+  probe: TestClient,
+  name: Str,
+  clock: Str,
+  state: Str,
+  registrar: Str = "north",
+) -> Int {
   label = if state == "insecure" { Label.insecure } else { Label.secure }
-  body = seen("{name}.example.net", label, on_the_day(clock), registrar)
+  body = seen(name, label, on_the_day(clock), registrar)
   signature = if label == :secure { state } else { "verified" }
   posted = probe.post("/observations", body.replace("verified", signature))
   expect posted.status() == 201
@@ -1523,6 +1533,114 @@ test "an upgrade agrees with the model, and later posts carry on from it" {
     probe = add_account("new probe", "probe")
     for posted in all[35..] { _ = posted.send(probe) }
     expect_changes(ann, path, all)
+  })
+}
+
+// ## Sorted results
+
+// The zones of the ticket's cases. `state` is as for `observe`.
+const five_zones: [(Str, Str, Str)] = [
+  ("example.net", "04:00", "insecure"),
+  ("a.example.net", "01:00", "verified"),
+  ("a.example.net", "04:00", "failed"),
+  ("a.example.net", "06:00", "failed"),
+  ("b.example.net", "02:00", "failed"),
+  ("b.example.net", "07:00", "failed"),
+  ("c.example.net", "01:00", "failed"),
+  ("c.example.net", "05:00", "verified"),
+  ("a.example.org", "03:00", "verified"),
+  ("a.example.org", "04:00", "failed"),
+]
+
+fn with_five_zones(scene: fn(TestClient, TestClient, Text)) {
+  with_everything_filter((probe, ann, path) => {
+    for (name, clock, state) in reverse five_zones { _ = observe_zone(probe, name, clock, state) }
+    scene(probe, ann, path)
+  })
+}
+
+// The zones of some results, with example.net left off those below it.
+fn zones_in(results: [Text]) -> Text { results.map(result => briefly(result.cut(' ').0)).join(" ") }
+
+test "results can be sorted by label_since either way, with ties in tree order" {
+  with_five_zones((_, ann, _) => {
+    for (filter, query, zones) in [
+      ("true", "", "example.net a b c a.example.org"),
+      ("true", "sort=", "example.net a b c a.example.org"),
+      ("true", "sort=label_since", "b example.net a a.example.org c"),
+      ("true", "sort=-label_since", "c example.net a a.example.org b"),
+      ("true", "label=bogus&sort=label_since", "b a a.example.org"),
+      ("suffix = 'example.net'", "label=bogus&sort=-label_since", "a b"),
+      ("suffix = 'example.com'", "sort=label_since", ""),
+      ("suffix = 'example.com'", "sort=-label_since", ""),
+    ] {
+      path = save_filter(ann, filter, "{filter} {query}")
+      expect (query, zones_in(download_of(ann, path, query))) == (query, Text(zones))
+    }
+  })
+}
+
+test "a sorted download has the same columns and rows" {
+  sort = each("label_since", "-label_since")
+  with_five_zones((_, ann, path) => {
+    plain = csv.rows(ann.get("{path}/results.csv").body, ',')
+    sorted = csv.rows(ann.get("{path}/results.csv?sort={sort}").body, ',')
+    expect sorted[0].size == 10 and sorted[0] == plain[0] and sorted.sorted() == plain.sorted()
+  })
+}
+
+test "any other sort is refused, and so is a second one" {
+  with_five_zones((_, ann, path) => {
+    for query in [
+      "sort=zone",
+      "sort=LABEL_SINCE",
+      "sort=earliest_first",
+      "sort=%2Blabel_since",
+      "sort=+label_since",
+      "sort=%20",
+      "sort=--label_since",
+      "sort=label_since,zone",
+      "sort=label_since&sort=-label_since",
+      "sort=label_since&sort=label_since",
+      "sort=&sort=label_since",
+      "sort=label_since&sort=",
+      "sort=&sort=",
+    ] {
+      expect (query, ann.get("{path}/results.csv?{query}").status()) == (query, 400)
+    }
+  })
+}
+
+test "a late observation can move a zone in the sorted order" {
+  with_five_zones((probe, ann, path) => {
+    _ = observe(probe, "b", "03:00", "verified")
+    expect zones_in(download_of(ann, path, "sort=label_since")) == "example.net a a.example.org c b"
+  })
+}
+
+test "summaries, changes and histories ignore sort" {
+  with_five_zones((_, ann, path) => {
+    for asked in [
+      "{path}/summary?",
+      "{path}/changes?",
+      "{path}/changes.csv?",
+      "/observations?zone=a.example.net&",
+    ] {
+      for query in ["sort=-label_since", "sort=zone", "sort=label_since&sort=-label_since"] {
+        reply = ann.get("{asked}{query}")
+        expect reply.status() == 200 and reply.body == ann.get(asked).body
+      }
+    }
+  })
+}
+
+test "only a filter's operator reads its sorted results" {
+  with_five_zones((probe, ann, path) => {
+    clients = [ann, add_account("bo", "operator"), probe, admin(), anonymous()]
+    for asked in ["results.csv?sort=label_since", "results.csv?sort=-label_since"] {
+      statuses = clients.map(client => client.get("{path}/{asked}").status())
+      expect (asked, statuses) == (asked, [200, 404, 403, 403, 401])
+    }
   })
 }
 

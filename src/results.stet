@@ -17,6 +17,7 @@ import ./changes { Change }
 import ./delegations { Delegation }
 import ./labels { Label }
 import ./saved_filters
+import ./sorting
 import ./zone_filters { Subject }
 import ./zone_sheet
 
@@ -128,9 +129,20 @@ fn summarize(operator: Operator, id: Id<SavedFilters>) -> Summary {
 }
 
 // The batches all come from one snapshot.
-fn download(operator: Operator, id: Id<SavedFilters>, only: Only) -> http.Response {
+fn download(
+  operator: Operator,
+  id: Id<SavedFilters>,
+  only: Only,
+  asked: sorting.Asked,
+) -> http.Response {
   var sheet = zone_sheet.new()
-  with_saved_query(operator, id, :results, only.label, query => {
+  subject: Subject = if asked.direction() is some(direction) {
+    :sorted(direction)
+  } else {
+    :results
+  }
+
+  with_saved_query(operator, id, subject, only.label, query => {
     db.each_batch(query.select<Delegation>(), zones => zone_sheet.add(edit sheet, zones))
   })
 
