@@ -114,6 +114,12 @@ pub fn changes(_: Operator) -> sql.Rows<Changes> { Changes.rows().read_only() }
 
 pub fn changes_to_update(_: Probe) -> sql.Writable<Changes, sql.Everyone> { Changes.rows() }
 
+// Only the database's own trigger writes these.
+pub type Moves {}
+Moves is tables.Shared { name = "label_since_move" }
+
+pub fn moves(_: Operator) -> sql.Rows<Moves> { Moves.rows().read_only() }
+
 pub type SavedFilters {}
 
 SavedFilters is tables.OfMember {

@@ -232,5 +232,28 @@ pub Migrations is db.Schema {
           deferrable initially deferred for each row execute function check_change()
         """,
     ).block_rollback(),
+
+    // What a zone's label_since was before each transaction that altered it, for sorted pages. A
+    // trigger writes these, so an older build's posts are recorded too. The zone's row is locked
+    // by then, so its moves' ids are in order.
+    db.step(
+      "create_label_since_move",
+      """
+        create table label_since_move (
+          moved_by bigint not null,
+          id bigserial,
+          tree_key text collate ucs_basic not null,
+          was timestamptz not null,
+          primary key (moved_by, id));
+        create function note_move() returns trigger language plpgsql as $$
+        begin
+          insert into label_since_move (moved_by, tree_key, was)
+          values (pg_current_xact_id()::text::bigint, old.tree_key, old.label_since);
+          return null;
+        end $$;
+        create trigger note_move after update on delegation
+          for each row when (old.label_since <> new.label_since) execute function note_move()
+        """,
+    ).ignorable(),
   ]
 }

@@ -758,6 +758,8 @@ test "a filter that couldn't be applied is never saved" {
       "previous_label = 'broken'",
       "label_since = 'yesterday'",
       "until = null",
+      "place = null",
+      "snapshot = null",
       "true; drop table delegation",
       "true{" ".repeat(3997)}",
     ] {
@@ -1576,6 +1578,7 @@ test "results can be sorted by label_since either way, with ties in tree order" 
     ] {
       path = save_filter(ann, filter, "{filter} {query}")
       expect (query, zones_in(download_of(ann, path, query))) == (query, Text(zones))
+      expect (query, zones_in(results_of(ann, path, query))) == (query, Text(zones))
     }
   })
 }
@@ -1606,7 +1609,9 @@ test "any other sort is refused, and so is a second one" {
       "sort=label_since&sort=",
       "sort=&sort=",
     ] {
-      expect (query, ann.get("{path}/results.csv?{query}").status()) == (query, 400)
+      for view in ["results", "results.csv"] {
+        expect (view, query, ann.get("{path}/{view}?{query}").status()) == (view, query, 400)
+      }
     }
   })
 }
@@ -1615,6 +1620,112 @@ test "a late observation can move a zone in the sorted order" {
   with_five_zones((probe, ann, path) => {
     _ = observe(probe, "b", "03:00", "verified")
     expect zones_in(download_of(ann, path, "sort=label_since")) == "example.net a a.example.org c b"
+    expect results_of(ann, path, "sort=label_since") == download_of(ann, path, "sort=label_since")
+  })
+}
+
+// Follows `next`, and calls `between` with the number of pages that have been read so far. Each
+// page is a list of its results, as their zone, label and label_since.
+fn pages_of(operator: TestClient, asked: Str, between: fn(Int)) -> List<List<Text>> {
+  var pages = List<List<Text>>(), after = ""
+  loop {
+    page = json.parse(operator.get("{asked}&after={after}").body)
+    pages.push(page.at("items").items().map(item => {
+      ["zone", "label", "label_since"].map(field => briefly(item.at(field).json())).join(" ")
+    }))
+
+    after = page.at("next").opt_text() else return pages
+    between(pages.size)
+  }
+}
+
+test "sorted results come in pages, which can end within a tie" {
+  with_five_zones((_, ann, path) => {
+    for (sort, zones) in [
+      ("label_since", "b example.net, a a.example.org, c"),
+      ("-label_since", "c example.net, a a.example.org, b"),
+    ] {
+      pages = pages_of(ann, "{path}/results?sort={sort}&limit=2", _ => {})
+      expect pages.map(page => zones_in(page)).join(", ") == zones
+    }
+  })
+}
+
+test "a sorted result has the same fields" {
+  with_five_zones((_, ann, path) => {
+    expect ann.get("{path}/results?sort=label_since").json_at("items.0")
+      == ann.get("{path}/results").json_at("items.2")
+    expect ann.get("{path}/results?sort=&limit=2").body == ann.get("{path}/results?limit=2").body
+  })
+}
+
+test "a next is refused in any order but its own" {
+  with_five_zones((_, ann, path) => {
+    lists = ["results?", "results?sort=label_since&", "results?sort=-label_since&", "changes?"]
+    for from in lists {
+      next = ann.get("{path}/{from}limit=2").text_at("next")
+      for to in lists {
+        status = ann.get("{path}/{to}after={next}").status()
+        expect (from, to, status) == (from, to, if from == to { 200 } else { 400 })
+      }
+    }
+  })
+}
+
+test "a damaged next is refused, and no number in one causes an error" {
+  with_five_zones((_, ann, path) => {
+    asked = "{path}/results?sort=label_since&limit=2"
+    [way, began, own] = ann.get(asked).text_at("next").split('~').map(part => Text(part))
+      else panic("it has three parts")
+    for after in [
+      own,
+      "{began}~{own}",
+      "{way}~{began}~",
+      "{way}~{began}~x",
+      "{way}~{began}~{own}~",
+    ] {
+      expect (after, ann.get("{asked}&after={after}").status()) == (after, 400)
+    }
+
+    for (numbers, status) in [
+      ("", 400),
+      ("1", 400),
+      ("0.x", 400),
+      ("0.1.", 400),
+      ("0.99999999999999999999", 400),
+      ("-1.-1", 200),
+      ("7.5.9.3", 200),
+      ("0.9223372036854775807.-9223372036854775808", 200),
+    ] {
+      expect (numbers, ann.get("{asked}&after={way}~{numbers}~{own}").status()) == (numbers, status)
+    }
+  })
+}
+
+test "a zone whose label_since changes between two sorted pages is listed once, as it now is" {
+  (sort, expected) = each(
+    ("label_since", "b bogus 02:00, d secure 03:00, c secure 01:00"),
+    ("-label_since", "c secure 05:00, d secure 03:00, b bogus 09:00"),
+  )
+  with_everything_filter((probe, ann, path) => {
+    for (name, clock, state) in [
+      ("b", "02:00", "failed"),
+      ("c", "05:00", "verified"),
+      ("d", "03:00", "verified"),
+    ] {
+      _ = observe(probe, name, clock, state)
+    }
+
+    // The first zone and the last change ends, and b moves twice.
+    pages = pages_of(ann, "{path}/results?sort={sort}&limit=1", pages_read => {
+      if pages_read > 1 { return }
+      _ = observe(probe.with_header("idempotency-key", "k"), "b", "08:00", "verified")
+      _ = observe(probe, "b", "09:00", "failed")
+      _ = observe(probe, "c", "01:00", "verified")
+    })
+
+    expect pages.map(page => page.join(", ")).join(", ") == expected
+    expect zones_in(results_of(ann, path, "sort=label_since")) == "c d b"
   })
 }
 
@@ -1636,8 +1747,15 @@ test "summaries, changes and histories ignore sort" {
 
 test "only a filter's operator reads its sorted results" {
   with_five_zones((probe, ann, path) => {
+    next = ann.get("{path}/results?sort=label_since&limit=2").text_at("next")
     clients = [ann, add_account("bo", "operator"), probe, admin(), anonymous()]
-    for asked in ["results.csv?sort=label_since", "results.csv?sort=-label_since"] {
+    for asked in [
+      "results.csv?sort=label_since",
+      "results.csv?sort=-label_since",
+      "results?sort=label_since",
+      "results?sort=-label_since",
+      "results?sort=label_since&after={next}",
+    ] {
       statuses = clients.map(client => client.get("{path}/{asked}").status())
       expect (asked, statuses) == (asked, [200, 404, 403, 403, 401])
     }

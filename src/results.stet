@@ -84,13 +84,20 @@ fn with_saved_query<R: Owned>(
   ) else fail error.unavailable("too many filters are running", code: "busy")
 }
 
-// A zone's place in the order never changes, so it can't be on two pages.
+// A zone's place in a list never changes, so it can't be on two pages.
 fn list_results(
   operator: Operator,
   id: Id<SavedFilters>,
   only: Only,
+  asked: sorting.Asked,
   paging: owned.Wanted<1000>,
 ) -> Page<Delegation> {
+  if asked.direction() is some(direction) {
+    wanted = sorting.Wanted.of(direction, paging.page())
+    subject: Subject = :sorted(direction, wanted.began)
+    return with_saved_query(operator, id, subject, only.label, query => wanted.page_of(query))
+  }
+
   with_saved_query(
     operator,
     id,
@@ -137,7 +144,7 @@ fn download(
 ) -> http.Response {
   var sheet = zone_sheet.new()
   subject: Subject = if asked.direction() is some(direction) {
-    :sorted(direction)
+    :sorted(direction, none)
   } else {
     :results
   }
