@@ -1729,6 +1729,154 @@ test "a zone whose label_since changes between two sorted pages is listed once, 
   })
 }
 
+// A plain model, from the ticket's words. It gives each zone's result, in the form of `pages_of`.
+// The names here have one letter, so their tree order is alphabetical.
+fn model_sorted(all: [Posted], sort: Str) -> List<Text> {
+  var found = List<(Int, Text)>()
+  for line in model_changes(all) {
+    [name, since, label, _, until, _] = line.split(' ').list() else panic("those are `modelled`")
+    minute = since.trim_prefix("00:").to_int() else panic("it's in the first hour")
+    if until == "null" {
+      found.push((if sort == "-label_since" { -minute } else { minute }, "{name} {label} {since}"))
+    }
+  }
+
+  found.sorted().map(one => one.1)
+}
+
+// These are about eight zones, a to h.
+fn scattered_posts(seed: Int, count: Int) -> List<Posted> {
+  var rng = random.new(seed + 1000)
+  random_posts(seed, count)
+    .map(posted => Posted { ..posted, name: "{Char('a' + u8(rng.below(8)))}" })
+}
+
+test "whatever is posted between sorted pages, they list the zones in the order that they began with" {
+  set_time_limit(2m)
+  (all, sort) = (scattered_posts(each(1, 2, 3), 120), each("label_since", "-label_since"))
+  with_everything_filter((probe, ann, path) => {
+    var sent = 8
+    for posted in all[..sent] { _ = posted.send(probe) }
+    while sent < 80 {
+      at_first = model_sorted(all[..sent], sort)
+      expect results_of(ann, path, "sort={sort}")
+        == at_first.map(line => line.cut_last(' ').0.replace(" ", ".example.net "))
+      expect download_of(ann, path, "sort={sort}") == results_of(ann, path, "sort={sort}")
+
+      var at_each_page = [copy at_first] + List<List<Text>>()
+      pages = pages_of(ann, "{path}/results?sort={sort}&limit=2", _ => {
+        for posted in all[sent..sent + 6] { _ = posted.send(probe) }
+        sent += 6
+        at_each_page.push(model_sorted(all[..sent], sort))
+      })
+
+      // A zone that's new since the first page may be listed or not, but never twice.
+      listed = pages.flat_map(page => page.map(line => Text(line[..1])))
+      expect Set.of(listed).size == listed.size
+      expect listed.filter(name => at_first.any(line => line.starts_with(name))).join(" ")
+        == zones_in(at_first)
+      for at, page in pages { expect page.all(line => at_each_page[at].has(line)) }
+    }
+  })
+}
+
+test "while probes post, sorted pages list each zone once" {
+  set_time_limit(2m)
+  all = scattered_posts(each(4, 5, 6), 40)
+  with_everything_filter((probe, ann, path) => {
+    names: List<Text> = ["a", "b", "c", "d", "e", "f", "g", "h"]
+    for name in names { _ = observe(probe, name, "00:04", "verified") }
+
+    // Two of the tasks read, and four post.
+    _ = tasks.map_index(6, i => {
+      if i >= 2 {
+        for posted in all[10 * (i - 2)..10 * (i - 1)] { _ = posted.send(probe) }
+        return
+      }
+
+      for _ in 0..8 {
+        pages =
+          pages_of(ann, "{path}/results?sort={["label_since", "-label_since"][i]}&limit=2", _ => {})
+        expect pages.flat_map(page => page.map(line => Text(line[..1]))).sorted() == names
+      }
+    })
+  })
+}
+
+test "between sorted pages, the filter goes by the present, and a restart loses no place" {
+  with_five_zones((probe, ann, path) => {
+    pages = pages_of(ann, "{path}/results?label=bogus&sort=label_since&limit=1", pages_read => {
+      if pages_read > 1 { return }
+
+      // b is mended and breaks again, a is mended, and d is new.
+      for (name, clock, state) in [
+        ("b", "08:00", "verified"),
+        ("b", "09:00", "failed"),
+        ("a", "08:00", "verified"),
+        ("d", "08:00", "failed"),
+      ] {
+        _ = observe(probe, name, clock, state)
+      }
+
+      kill()
+      start([])
+    })
+
+    expect pages.map(page => zones_in(page)).join(" ") == "b a.example.org d"
+  })
+}
+
+test "sorted pages get past any time that a probe can write, before and after a move" {
+  times = [
+    "0000-01-01T00:00:00+01:00",
+    "0000-01-01T00:00:00Z",
+    "0001-01-01T00:00:00Z",
+    "1969-12-31T23:59:59.9999999Z",
+    "2026-12-01T03:00:00.123456Z",
+    "2026-12-01T03:00:00.123457Z",
+    "2027-03-01T09:04:00Z",
+  ]
+  with_everything_filter((probe, ann, path) => {
+    for at, time in times {
+      expect probe.post("/observations", seen("z{9 - at}.example.net", :secure, time)).status()
+        == 201
+    }
+
+    pages = pages_of(ann, "{path}/results?sort=-label_since&limit=1", _ => {})
+    expect pages.map(page => zones_in(page)).join(" ") == "z3 z4 z5 z6 z7 z8 z9"
+
+    moved = pages_of(ann, "{path}/results?sort=label_since&limit=1", pages_read => {
+      _ = observe(probe, "z{9 - pages_read}", "12:00", "failed")
+    })
+
+    expect moved.map(page => zones_in(page)).join(" ") == "z9 z8 z7 z6 z5 z4 z3"
+  })
+}
+
+test "zones from before an upgrade are sorted, and keep their places" {
+  observed: List<(Text, Text, Reason)> = [("a", "02:00", :validated), ("b", "01:00", :no_ds)]
+  with_old_database(observed, (ann, path) => {
+    probe = add_account("new probe", "probe")
+    pages = pages_of(ann, "{path}/results?sort=label_since&limit=1", _ => {
+      _ = observe(probe, "b", "03:00", "failed")
+    })
+
+    expect pages.map(page => zones_in(page)).join(" ") == "b a"
+  })
+}
+
+test "moves that were restored from another cluster don't disturb sorted pages" {
+  with_five_zones((_, ann, path) => {
+    restore: Sql = """
+      insert into label_since_move (moved_by, tree_key, was)
+      select 9000000000, tree_key, '2020-01-01' from delegation
+      """
+    expect refusal_of([restore]) is none
+    pages = pages_of(ann, "{path}/results?sort=label_since&limit=2", _ => {})
+    expect pages.map(page => zones_in(page)).join(" ") == "b example.net a a.example.org c"
+  })
+}
+
 test "summaries, changes and histories ignore sort" {
   with_five_zones((_, ann, path) => {
     for asked in [
@@ -1814,6 +1962,7 @@ fn set_up_operator(name: Str) -> Customer {
       ([operator, admin()], "select * from observation"),
       ([operator, admin()], "select * from delegation"),
       ([operator, admin()], "select * from label_change"),
+      ([operator, admin()], "select * from label_since_move"),
       ([probe, admin()], "select * from saved_filter"),
     ],
     never_sees: [([probe, admin()], "select name, expression from saved_filter")],
