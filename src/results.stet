@@ -92,19 +92,11 @@ fn list_results(
   asked: sorting.Asked,
   paging: owned.Wanted<1000>,
 ) -> Page<Delegation> {
-  if asked.direction() is some(direction) {
-    wanted = sorting.Wanted.of(direction, paging.page())
-    subject: Subject = :sorted(direction, wanted.began)
-    return with_saved_query(operator, id, subject, only.label, query => wanted.page_of(query))
-  }
-
-  with_saved_query(
-    operator,
-    id,
-    :results,
-    only.label,
-    query => query.page<Delegation>(paging.page()),
-  )
+  sort = asked.direction()
+  with_saved_query(operator, id, :results, only.label, query => {
+    direction = sort else return query.page<Delegation>(paging.page())
+    sorting.page(operator, query, direction, paging.page())
+  })
 }
 
 // A change's place in the order is its time and zone, and neither is ever altered.
@@ -144,7 +136,7 @@ fn download(
 ) -> http.Response {
   var sheet = zone_sheet.new()
   subject: Subject = if asked.direction() is some(direction) {
-    :sorted(direction, none)
+    :sorted(direction)
   } else {
     :results
   }

@@ -26,9 +26,9 @@ pub fn Asked.direction(self) -> Direction? {
   }
 }
 
-// Left to itself, the query would reverse the ties as well.
+// The order of a download. Left to itself, the query would reverse the ties as well.
 pub fn Direction.keys(self) -> List<Sort> {
-  [Sort { path: ["place"], descending: self == :latest_first }, Sort { path: ["suffix"] }]
+  [Sort { path: ["label_since"], descending: self == :latest_first }, Sort { path: ["suffix"] }]
 }
 
 // The moves that a statement didn't see. They're those of the transactions numbered from
@@ -37,7 +37,7 @@ pub fn Direction.keys(self) -> List<Sort> {
 //
 // A restored dump has another cluster's numbers, which may lie ahead. The statement saw those moves
 // all the same, and `last_restored` is the id of the last, or 0.
-pub type Snapshot { last_restored: Int, first_unseen: Int, running: List<Int> }
+type Snapshot { last_restored: Int, first_unseen: Int, running: List<Int> }
 
 // As in 0.20.14.15.
 fn Snapshot.read(text: Str) -> Snapshot? {
@@ -51,16 +51,20 @@ fn Snapshot.written(self) -> Text {
   ([@last_restored, @first_unseen] + @running).map(number => "{number}").join(".")
 }
 
-// `snapshot` is that of the statement which reads the row.
-pub data Placed is Row { tree_key: Text, delegation: Delegation, place: Moment, snapshot: Text }
+// `suffix` is the zone's tree key, and `snapshot` is that of the statement which reads the row.
+data Match is Row { suffix: Text, delegation: Delegation }
+data Placed is Row { suffix: Text, delegation: Delegation, place: Duration, snapshot: Text }
 
-// Each zone's present result, and its place in a list that `began` earlier, or else begins now.
+// Each match as it now is, and its place in a list that `began` earlier, or else begins now.
 //
 // No index has these places, so a page sorts all the matches. One on label_since would make the
 // oldest bogus zones far slower to find, as Postgres would walk it past all the older secure ones.
-pub fn placed(operator: Operator, began: Snapshot?) -> sql.Rows<Placed> {
-  from constants
-
+fn placed(
+  operator: Operator,
+  matches: sql.Rows<Match>,
+  direction: Direction,
+  began: Snapshot?,
+) -> sql.Rows<Placed> {
   unseen = access.moves(operator).where(
     if began is some(at) {
       "id > {at.last_restored} and (moved_by >= {at.first_unseen} or moved_by = any({at.running}))"
@@ -75,41 +79,53 @@ pub fn placed(operator: Operator, began: Snapshot?) -> sql.Rows<Placed> {
       or moved_by = any(string_to_array(split_part(pg_current_snapshot()::text, ':', 3), ',')::bigint[])
     """)
 
+  // A page's keys all run the same way, so a place is the time since 1970, negated for the latest
+  // first.
+  sign = if direction == :latest_first { -1 } else { 1 }
+
+  // This means a left join. But Postgres may run that by going through all the moves for each
+  // match, if it expects few matches. It never does so for a full join, and can't see through the
+  // coalesce.
   """
-    select delegation.*, coalesce(moved.was, label_since) as place,
+    select found.*, (coalesce(moved.was, label_since) - timestamptz 'epoch') * {sign} as place,
       (select concat_ws('.', coalesce(max(id), 0), split_part(pg_current_snapshot()::text, ':', 2),
           nullif(replace(split_part(pg_current_snapshot()::text, ':', 3), ',', '.'), ''))
         from {restored}) as snapshot
-    from {access.delegations(operator)}
-      left join (select distinct on (tree_key) tree_key, was from {unseen} order by tree_key, id) moved
-        using (tree_key)
+    from {matches} found
+      full join (select distinct on (tree_key) tree_key, was from {unseen} order by tree_key, id) moved
+        on moved.tree_key = found.suffix
+    where coalesce(found.suffix, '') <> ''
     """
 }
 
-// A request for a sorted page. Its `after` is the direction, the first page's snapshot and the
-// query's own `next`, with `~` between them. The query's wouldn't tell the directions apart.
-pub type Wanted { direction: Direction, pub readonly began: Snapshot?, request: PageRequest }
+// A page of the query's results. Its `next` is the direction, the first page's snapshot and the
+// library's own `next`, with `~` between them.
+pub fn page(
+  operator: Operator,
+  query: db_query.Query,
+  direction: Direction,
+  wanted: PageRequest,
+) -> Page<Delegation> {
+  var began: Snapshot? = none, request = PageRequest { limit: wanted.limit }
+  if wanted.after is some(after) {
+    [way, written, own] = after.split('~').list() else fail wrong_after()
+    if way != direction.name or own.is_empty() { fail wrong_after() }
+    began = Snapshot.read(written) else fail wrong_after()
+    request.after = Text(own)
+  }
 
-pub fn Wanted.of(direction: Direction, request: PageRequest) -> Wanted {
-  after = request.after else return Wanted { direction, began: none, request }
-  [way, written, own] = after.split('~').list() else fail wrong_after()
-  if way != direction.name or own.is_empty() { fail wrong_after() }
-  began = Snapshot.read(written) else fail wrong_after()
-  Wanted { direction, began, request: PageRequest { after: Text(own), limit: request.limit } }
+  found = db.page<Placed>(
+    placed(operator, query.rows<Match>(), direction, began),
+    "place, suffix",
+    request,
+  )
+  next = found.next.map(own => {
+    "{direction.name}~{began.map(at => at.written()) else found.items[0].snapshot}~{own}"
+  })
+
+  Page { items: found.items.map(row => row.delegation), next }
 }
 
 fn wrong_after() -> error.Error {
   error.bad_request("after has to be the value of next from an earlier page in this order")
-}
-
-data Seen is Row { delegation: Delegation, snapshot: Text }
-
-pub fn Wanted.page_of(self, query: db_query.Query) -> Page<Delegation> {
-  page = query.page<Seen>(@request)
-  next = page.next.map(own => {
-    began = @began.map(at => at.written()) else page.items[0].snapshot
-    "{@direction.name}~{began}~{own}"
-  })
-
-  Page { items: page.items.map(seen => seen.delegation), next }
 }

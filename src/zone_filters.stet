@@ -9,17 +9,14 @@ import server/db_query
 import ./access { Changes, Operator }
 import ./labels { Label, Reason }
 import ./names { ZoneName }
-import ./sorting { Direction, Placed, Snapshot }
+import ./sorting { Direction }
 
 const max_filter_chars = 4000
 
 pub type FilterText = Text where 1 <= it.char_count() <= max_filter_chars
 
 // What a filter is applied to: each zone's result, or the changes from one time and before another.
-pub type Subject =
-  | results
-  | sorted(Direction, began: Snapshot?)
-  | changes(from: Moment?, to: Moment?)
+pub type Subject = results | sorted(Direction) | changes(from: Moment?, to: Moment?)
 
 // The rows that match, and have `label` if that's given. Results are in tree order unless they're
 // sorted, and so are any ties. It sends nothing to the database, and fails with a 400 that says
@@ -32,24 +29,18 @@ pub fn query(
 ) -> db_query.Query {
   // Each term takes at least a character, so a filter's length is the only limit on them.
   limits = db_query.Limits { max_terms: max_filter_chars }
-  sort: List<filters.Sort> = if subject is :sorted(direction, _) { direction.keys() } else { [] }
+  sort: List<filters.Sort> = if subject is :sorted(direction) { direction.keys() } else { [] }
+
   db_query.build("zones", parse(text), sort, _ => table_of(operator, subject, label), limits)
 }
 
 // The label is the table's rule, so that it doesn't count toward the limits on a saved filter.
-// That filter can't use `until`, `place` or `snapshot`, since it's tried on results when it's
-// saved.
+// That filter can't use `until`, since it's tried on results when it's saved.
 fn table_of(operator: Operator, subject: Subject, label: Label?) -> db_query.Table {
   from constants
 
   rule = label.map(wanted => filters.compare("label", :equal, :text(wanted.name)))
     else filters.everything()
-  if subject is :sorted(_, began) {
-    fields = result_fields<Placed>()
-      + [db_query.column("place", :time), db_query.column("snapshot", :text)]
-    return db_query.table(sorting.placed(operator, began), fields, rule, key: ["suffix"])
-  }
-
   :changes(from, to) = subject
     else return db_query.table(access.delegations(operator), result_fields(), rule, key: ["suffix"])
 

@@ -75,8 +75,8 @@ def save_filter(operator, text):
     return f"/filters/{call(operator, 'POST', '/filters', body, status=201)['id']}"
 
 
-def download(operator, path, view="results"):
-    text = send(operator, "GET", f"{path}/{view}.csv").decode("utf-8-sig")
+def download(operator, path, view="results", query=""):
+    text = send(operator, "GET", f"{path}/{view}.csv?{query}").decode("utf-8-sig")
     return [(row["zone"], row["label"]) for row in csv.DictReader(io.StringIO(text))]
 
 
@@ -227,6 +227,8 @@ def longest_filters(_probe, operator):
         assert sum(call(operator, "GET", f"{path}/summary").values()) == count
         assert len(call(operator, "GET", f"{path}/results")["items"]) == count
         assert len(download(operator, path)) == count
+        assert len(call(operator, "GET", f"{path}/results?sort=-label_since")["items"]) == count
+        assert len(download(operator, path, query="sort=label_since")) == count
         narrowest = "from=2020-01-01T00:00:00Z&to=2020-01-02T00:00:00Z&label=bogus"
         for view in ["changes", "changes.csv"]:
             send(operator, "GET", f"{path}/{view}?{narrowest}")
@@ -262,7 +264,7 @@ def slow_requests(operators, view):
 
 
 def slow_filters_hold_up_nobody_else(probe, operator):
-    views = ["summary", "results", "results.csv", "changes", "changes.csv"]
+    views = ["summary", "results", "results.csv", "changes", "changes.csv", "results?sort=label_since"]
     busy = [add_account("operator") for _ in range(9)]
     quick = save_filter(operator, "suffix = 'tie.test'")
     for slow_view in views:

@@ -1,0 +1,144 @@
+#!/usr/bin/env python3
+"""Drives the built server's sorted pages while posts are under way, and at a large size."""
+import contextlib
+import os
+import random
+import subprocess
+from concurrent.futures import ThreadPoolExecutor
+
+from end_to_end import (
+    add_account, call, download, observation, psql, running_server, save_filter, wait_for_connections,
+    zones_read_so_far,
+)
+
+ZONES = 50_000
+
+
+def post(probe, zone, second, label):
+    """With no DS records, a zone is bogus if its parent is, and otherwise insecure."""
+    call(probe, "POST", "/observations", observation(zone, [], [], second, label), status=201)
+
+
+def pages(operator, path, sort, limit):
+    after = ""
+    while after is not None:
+        page = call(operator, "GET", f"{path}/results?sort={sort}&limit={limit}&after={after}")
+        yield page["items"]
+        after = page.get("next")
+
+
+def in_order(results, sort):
+    """Tree order is alphabetical for the names in this script."""
+    by_name = sorted(results, key=lambda result: result["zone"])
+    return sorted(by_name, key=lambda result: result["label_since"], reverse=sort == "-label_since")
+
+
+@contextlib.contextmanager
+def locked(zone):
+    command = ["psql", "-qAt", os.environ["DATABASE_URL"]]
+    with subprocess.Popen(command, stdin=subprocess.PIPE, stdout=subprocess.PIPE, text=True) as session:
+        print(f"begin; select zone from delegation where zone = '{zone}' for update;", file=session.stdin, flush=True)
+        assert session.stdout.readline() == f"{zone}\n"
+        yield
+
+
+def a_post_that_spans_the_first_page(probe, operator):
+    """It begins before another that the first page sees, and ends after that page."""
+    for second, name in enumerate("abc"):
+        post(probe, f"{name}.held.test", second, "insecure")
+    listing = pages(operator, save_filter(operator, "suffix = 'held.test'"), "label_since", 1)
+    with ThreadPoolExecutor(1) as pool:
+        with locked("a.held.test"):
+            held = pool.submit(post, probe, "a.held.test", 30, "bogus")
+            wait_for_connections("wait_event_type = 'Lock' and backend_xid is not null", lambda n: n == 1)
+            post(probe, "b.held.test", 20, "bogus")
+            first = next(listing)
+        held.result()
+
+    listed = first + [result for page in listing for result in page]
+    assert [result["zone"][0] for result in listed] == ["a", "c", "b"], listed
+
+
+def racing_moves(probe, operator):
+    rng, path = random.Random(1), save_filter(operator, "suffix = 'race.test'")
+    zones = [f"z{n:03}.race.test" for n in range(200)]
+    for zone in zones:
+        post(probe, zone, rng.randrange(10), "insecure")
+
+    def read_until(is_done, sort):
+        while True:
+            listed = list(pages(operator, path, sort, 25))
+            assert listed[0] == in_order(listed[0], sort)
+            assert sorted(result["zone"] for page in listed for result in page) == zones
+            if is_done():
+                return
+
+    sorts = ["label_since", "-label_since"]
+    with ThreadPoolExecutor(16) as probes, ThreadPoolExecutor(2) as readers:
+        posts = [(rng.choice(zones), rng.randrange(60), rng.choice(["insecure", "bogus"])) for _ in range(2000)]
+        posting = [probes.submit(post, probe, *one) for one in posts]
+        reading = [readers.submit(read_until, posting[-1].done, sort) for sort in sorts]
+        for task in posting + reading:
+            task.result()
+
+    results = call(operator, "GET", f"{path}/results")["items"]
+    for sort in sorts:
+        expected = in_order(results, sort)
+        assert [result for page in pages(operator, path, sort, 25) for result in page] == expected
+        assert download(operator, path, query=f"sort={sort}") == [(r["zone"], r["label"]) for r in expected]
+
+
+def every_zone_of_a_large_result_moves(operator):
+    """Postgres expects this filter to match one zone. Going through the moves for each would time out."""
+    psql(f"""
+        with added as (
+          insert into observation
+            (probe_id, zone, observed_at, registrar, parent_status, ds, keys, label, reason, explanation)
+          select probe_id, 'z' || n || '.large.test', observed_at + n % 97 * interval '1 hour', registrar,
+            parent_status, ds, keys, label, reason, explanation
+          from generate_series(1, {ZONES}) n, (select * from observation limit 1) one
+          returning *
+        ), noted as (
+          insert into delegation
+          select 'test.large.' || split_part(zone, '.', 1) || '.', zone, label, reason, explanation,
+            registrar, parent_status, observed_at, id, observed_at
+          from added
+          returning *)
+        insert into label_change select * from noted;
+        analyze delegation""")
+
+    text = "zone contains 'large' and zone contains 'test' and registrar contains 'or' and reason contains 'parent'"
+    path = save_filter(operator, text)
+    for sort, hours in [("label_since", range(97)), ("-label_since", reversed(range(97)))]:
+        expected = [zone for hour in hours for zone in sorted(f"z{n}.large.test" for n in range(hour or 97, ZONES + 1, 97))]
+        assert [zone for zone, _ in download(operator, path, query=f"sort={sort}")] == expected
+
+    listing = pages(operator, path, "-label_since", 1000)
+    listed = next(listing)
+    psql("update delegation set label_since = '2019-01-01' where zone like '%.large.test'")
+    listed += next(listing) + next(listing)
+    assert [result["zone"] for result in listed] == expected[:3000]
+
+
+def a_narrow_suffix_is_sorted_alone(operator):
+    before, rounds = zones_read_so_far(), 8
+    with running_server(SQL_POOL="1"):
+        path = save_filter(operator, "suffix = 'held.test'")
+        for _ in range(rounds):
+            assert [len(page) for page in pages(operator, path, "label_since", 2)] == [2, 1]
+            assert len(download(operator, path, query="sort=-label_since")) == 3
+
+    per_request = (zones_read_so_far() - before) / (3 * rounds)
+    assert 3 <= per_request <= 23, per_request
+
+
+def main():
+    with running_server():
+        probe, operator = add_account("probe"), add_account("operator")
+        a_post_that_spans_the_first_page(probe, operator)
+        racing_moves(probe, operator)
+        every_zone_of_a_large_result_moves(operator)
+    a_narrow_suffix_is_sorted_alone(operator)
+
+
+main()
