@@ -264,7 +264,7 @@ def slow_requests(operators, view):
 
 
 def slow_filters_hold_up_nobody_else(probe, operator):
-    views = ["summary", "results", "results.csv", "changes", "changes.csv", "results?sort=label_since"]
+    views = ["summary", "results", "results.csv", "changes", "changes.csv"]
     busy = [add_account("operator") for _ in range(9)]
     quick = save_filter(operator, "suffix = 'tie.test'")
     for slow_view in views:

@@ -34,11 +34,11 @@ def in_order(results, sort):
 
 
 @contextlib.contextmanager
-def locked(zone):
+def locked(statement):
     command = ["psql", "-qAt", os.environ["DATABASE_URL"]]
     with subprocess.Popen(command, stdin=subprocess.PIPE, stdout=subprocess.PIPE, text=True) as session:
-        print(f"begin; select zone from delegation where zone = '{zone}' for update;", file=session.stdin, flush=True)
-        assert session.stdout.readline() == f"{zone}\n"
+        print(f"begin; {statement}; select 'held';", file=session.stdin, flush=True)
+        assert "held\n" in session.stdout
         yield
 
 
@@ -48,7 +48,7 @@ def a_post_that_spans_the_first_page(probe, operator):
         post(probe, f"{name}.held.test", second, "insecure")
     listing = pages(operator, save_filter(operator, "suffix = 'held.test'"), "label_since", 1)
     with ThreadPoolExecutor(1) as pool:
-        with locked("a.held.test"):
+        with locked("select from delegation where zone = 'a.held.test' for update"):
             held = pool.submit(post, probe, "a.held.test", 30, "bogus")
             wait_for_connections("wait_event_type = 'Lock' and backend_xid is not null", lambda n: n == 1)
             post(probe, "b.held.test", 20, "bogus")
@@ -57,6 +57,20 @@ def a_post_that_spans_the_first_page(probe, operator):
 
     listed = first + [result for page in listing for result in page]
     assert [result["zone"][0] for result in listed] == ["a", "c", "b"], listed
+
+
+def sorted_pages_take_turns(probe, operator):
+    """These are held up by a lock. Of 16 connections, one operator gets two."""
+    busy = add_account("operator")
+    path, other = save_filter(busy, "true"), save_filter(operator, "true")
+    with ThreadPoolExecutor(20) as pool:
+        with locked("lock table label_since_move"):
+            asked = [pool.submit(call, busy, "GET", f"{path}/results?sort=label_since") for _ in range(20)]
+            wait_for_connections("wait_event_type = 'Lock'", lambda n: n >= 2)
+            post(probe, "new.test", 0, "insecure")
+            call(operator, "GET", f"{other}/results")
+            wait_for_connections("wait_event_type = 'Lock'", lambda n: n == 2)
+        assert all(one.result()["items"] for one in asked)
 
 
 def racing_moves(probe, operator):
@@ -89,7 +103,7 @@ def racing_moves(probe, operator):
 
 
 def every_zone_of_a_large_result_moves(operator):
-    """Postgres expects this filter to match one zone. Going through the moves for each would time out."""
+    """Postgres expects one match and hardly any moves. Going through the moves for each would time out."""
     psql(f"""
         with added as (
           insert into observation
@@ -105,10 +119,10 @@ def every_zone_of_a_large_result_moves(operator):
           from added
           returning *)
         insert into label_change select * from noted;
-        analyze delegation""")
+        alter table label_since_move set (autovacuum_enabled = off);
+        analyze delegation, label_since_move""")
 
-    text = "zone contains 'large' and zone contains 'test' and registrar contains 'or' and reason contains 'parent'"
-    path = save_filter(operator, text)
+    path = save_filter(operator, "suffix = 'large.test'" + " and label <= parent_status" * 12)
     for sort, hours in [("label_since", range(97)), ("-label_since", reversed(range(97)))]:
         expected = [zone for hour in hours for zone in sorted(f"z{n}.large.test" for n in range(hour or 97, ZONES + 1, 97))]
         assert [zone for zone, _ in download(operator, path, query=f"sort={sort}")] == expected
@@ -136,6 +150,7 @@ def main():
     with running_server():
         probe, operator = add_account("probe"), add_account("operator")
         a_post_that_spans_the_first_page(probe, operator)
+        sorted_pages_take_turns(probe, operator)
         racing_moves(probe, operator)
         every_zone_of_a_large_result_moves(operator)
     a_narrow_suffix_is_sorted_alone(operator)
