@@ -28,7 +28,6 @@
 11. My list of changes has every change that matches, once, and no other. No other account's token
     shows it.
 12. A sorted download is in the order that I asked for, with ties in tree order.
-13. Without `sort`, sorting alters no answer.
 
 ## Other rules
 - A DS record matches a key if its key tag, algorithm and digest are those computed from the child's
@@ -77,8 +76,9 @@
   after that goes by its first `label_since`. The filter and the fields are always a zone's present
   ones.
 - A `sort` that's given twice gets 400 even if both are the same, or empty.
-- A sorted page's `next` doesn't expire. It holds Postgres's transaction numbers, so an operator can
-  tell roughly how many writes there have been, though not by whom or what they were.
+- A sorted page's `next` doesn't expire, unless the database is restored from a backup. It holds
+  Postgres's transaction numbers, so an operator can tell roughly how many writes there have been,
+  though not by whom or what they were.
 - Changes are listed oldest first, and in tree order at the same time. A download shows one moment.
   Pages may show different moments, but never repeat a change, or skip one that matched throughout.
   A change is known by its zone and time, so one that a late observation moves is another change.

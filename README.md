@@ -85,6 +85,25 @@ It has `and`, `or`, `not`, parentheses, `=`, `!=`, `<`, `<=`, `>`, `>=`, `in`, `
 `previous_label = null` finds the zones that have only had one label, and `previous_label != 'secure'`
 includes them.
 
+## Sorting by age
+Results are in tree order, unless you give either form of them `?sort=label_since` for the earliest
+`label_since` first, or `?sort=-label_since` for the latest. Ties are in tree order both ways. Any other
+`sort` gets 400, and so does a second one. Other routes ignore it.
+
+To ask for the ten zones that have been bogus longest:
+
+    api $ANN "/filters/1/results?label=bogus&sort=label_since&limit=10"
+
+For the next page, pass `next` as `?after=` with the same `sort`. A `next` from another order gets 400.
+
+**Later pages keep the order that the zones had at the first.** If a zone's `label_since` changes while
+you're reading pages, it stays in its old place and shows its present fields, so it may look out of
+order. That way no zone is listed twice, and none that matches throughout is missed. A first page and a
+download are always in the present order. Begin again if the database is restored from a backup.
+
+Each sorted page sorts all of the filter's matches. That took about 0.15 s for 20,000 and 1.5 s for a
+million, so to read all of a very large result, download it.
+
 ## What changed
 A zone's first observation is a **change**, and so is each one whose label differs from the one before
 it, by `observed_at`. A result's `label_since` is the time of its zone's last change, and its
@@ -202,15 +221,18 @@ for it get 409. The first three checks cost about a fifth of the peak rate of po
 - That a valid observation is accepted, with races, crashes and lost replies, and that each of the
   database's checks refuses a bad write.
 - Which zones a whole filter selects, and that pages, counts and downloads agree, against a plain
-  model. That they're in tree order.
+  model. That without `sort` they're in tree order.
+- That sorted pages and downloads are in the order that was asked for, with ties in tree order, against
+  a plain model. That sorted pages list each zone once, with late and racing posts between them, a post
+  that spans the first page, a restart and an upgrade.
 - That the stored changes are those of a plain model, and that results agree with them, after late,
   tied and racing posts, crashes, and an upgrade.
 - Which changes a filter, a period and a label select, and their order. That pages neither repeat nor
   skip one while probes post, and that downloads agree.
 - That a post, or a zone's list of changes, reads only a few rows beside 20,000 observations, and that
   a page of changes reads about a page.
-- That a narrow suffix reads only about as many rows as it matches, out of 100,000, and that a page
-  of a broad filter on suffixes reads about a page.
+- That a narrow suffix reads only about as many rows as it matches, out of 100,000, and that an
+  unsorted page of a broad filter on suffixes reads about a page.
 - That one operator's slow filters leave room for another's, and that probes can post however many
   are running. Several busy operators can still make the others wait.
 - That a token which is replaced or revoked stops working.
