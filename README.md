@@ -165,40 +165,45 @@ Those versions can't read the reason `key_unusable`, so stop them before this on
 
 ## What's proved, and what's tested
 ### Proved
-**Labels,** for any records that a probe posts:
+**Labels.** These hold for any observation, when it's posted. They take the probe's word for
+signatures and for the parent's status.
 - A child is secure exactly when its parent is secure, some DS record matches a usable key whose
   signature verified, and no DS record is orphaned.
 - It's insecure exactly when its parent is insecure, or is secure with no DS records. It's bogus in
   every other case.
 - Each of the eight reasons is given exactly when the table above says so.
 - A DS record matches a key exactly when it has the key's tag, algorithm and digest, of type 1, 2 or
-  4. Computing the tag, the bytes to digest and the hashes is only tested.
+  4. Computing a key's tag and digests is only tested.
 
-**What's stored:**
-- The record that `POST /observations` inserts has what was posted, and the label, reason and
-  explanation for just that. Its reply is the same record. The proof starts once the JSON has been
-  read, and stops where the record is handed to the database library. No other route uses the
-  function in src/access.stet that lets it write observations.
-- Of two observations, the later one is chosen, and at a tie the worse label. That the chosen one is
-  stored is checked by the database, as below.
+**Observations:**
+- An observation is saved as it was posted, with its own label, reason and explanation, and the reply
+  shows the same. Reading the JSON, and the database's part in saving and reading it back, are only
+  tested.
+- Only `POST /observations` asks for the right to write observations.
+- Of two observations of a zone, the later one wins, and at a tie the worse label. That a zone's result
+  shows the winner isn't proved, but the database checks it, as below.
 
-**Changes,** for any history of one zone, once its ties are settled:
-- Revising the few changes around a new observation, on time or late, gives just the changes that the
-  whole history would, with their `label_since`, `previous_label` and `until`. An observation that's
-  the latest and repeats its zone's label alters none.
-- Each observation falls in the spell of a change that has its label, and of none that has another.
-  Each change is one of the observations. So no spell of being bogus is missed or made up.
-- That's about the calculation. Fetching the right rows for it, settling their ties, storing its
-  answer and copying the last change to the result are only tested.
+**Changes.** What's proved is the calculation, for a history in which ties are already settled:
+- A new observation, on time or late, needs only the few changes around it to be revised. That gives
+  the same changes as working through the whole history, with the same `label_since`,
+  `previous_label` and `until`.
+- An observation that's the latest, and repeats its zone's label, alters no change.
+- At each observation's time, the change in force has that observation's label, and each change comes
+  from an observation. So no spell of being bogus is missed or made up.
 
-**Suffixes:**
-- Two zones never share a tree key, and a zone's row is inserted under its own.
-- A suffix becomes a range of keys that holds exactly the zones at or below it, and a list of
-  suffixes has a range for each. Reading the filter's text, combining its parts and turning them into
-  SQL are only tested.
+Keeping the stored changes in step with that calculation is only tested. That means recording a zone's
+first change, deciding whether a post needs a revision, fetching the nearby rows, settling ties, saving
+the answer, and copying `label_since` and `previous_label` to the result.
 
-**Roles:** the check for a probe admits just those who signed in as probes, and likewise for an
-operator. Signing in, and which check each route makes, are only tested.
+**Suffixes.** A zone is filed under a *tree key*, which is its name from the top down, as in
+`net.example.shop.`
+- Two zones never share a tree key, and a zone's result is filed under its own. That its changes are
+  too is only tested.
+- A suffix stands for the keys of exactly the zones at or below it, and so does each suffix in a list.
+  Reading the filter's text, combining its parts and turning them into SQL are only tested.
+
+**Roles.** The check for a probe admits just those who signed in as probes, and likewise for an
+operator. Signing in, the check for an admin, and which check each route makes are only tested.
 
 ### Checked by the database
 It refuses a write or a commit that would break one of these, whichever program sends it:
