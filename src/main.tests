@@ -277,6 +277,41 @@ test "a revocation that's retried under the same key is done once" {
   })
 }
 
+// ## Requests that span a revocation
+
+// Sends all but a request's last byte, and calls `meanwhile`. That byte follows a second later.
+// Returns the reply's status.
+fn hold(client: TestClient, method: Str, path: Str, body: Str, meanwhile: fn()) -> Int {
+  var head = "{method} {path} HTTP/1.1\r\nhost: 127.0.0.1\r\ncontent-type: application/json\r\n"
+  for (name, value) in client.headers { head.add("{name}: {value}\r\n") }
+  request = "{head}content-length: {body.size}\r\n\r\n{body}".into_bytes()
+  (start_of_it, last_byte) = (request[..request.size - 1], request[request.size - 1..])
+  expect scenarios.write_bytes("held", start_of_it, 100ms).bytes().is_empty()
+
+  meanwhile()
+  wait(1s)
+  reply = scenarios.write_bytes("held", last_byte, 5s).bytes().utf8_lossy()
+  scenarios.close("held")
+  reply.split(' ').get(1)?.to_int() else panic("there's a status line")
+}
+
+test "an admin's token can't undo its own revocation or replacement" {
+  is_revoking = each(false, true)
+  with_server(() => {
+    (leaked, since) = (add_account("second admin", "admin"), checkpoint())
+    var renewed: TestClient? = none
+    status = hold(leaked, "POST", "/accounts/2/token", `{}`, () => {
+      told = change_token(admin(), 2, is_revoking)
+      expect told.status() == if is_revoking { 204 } else { 201 }
+      if not is_revoking { renewed = with_token("second admin", told.text_at("token")) }
+    })
+
+    expect status == 401
+    expect token_lines(since) == [line_for(1, 2, is_revoking)]
+    if renewed is some(rightful) { expect rightful.get("/accounts").status() == 200 }
+  })
+}
+
 // ## Observations
 
 test "an observation is labelled, and is kept as it was posted" {
