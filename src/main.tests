@@ -312,6 +312,86 @@ test "an admin's token can't undo its own revocation or replacement" {
   })
 }
 
+// A request that succeeds, once `with_something_to_change` has run.
+data Write { route: Text, by: Role, path: Text, body: Text = "\{}", status: Int }
+
+fn one_of_each_write() -> List<Write> {
+  (account, filter) = (`{"name":"bo","role":"admin"}`, filter_body("new", "false"))
+  observed = seen("a.net", :bogus)
+  [
+    Write { route: "POST /accounts", by: :admin, path: "/accounts", body: account, status: 201 },
+    Write { route: "POST /accounts/:id/token", by: :admin, path: "/accounts/3/token", status: 201 },
+    Write {
+      route: "DELETE /accounts/:id/token",
+      by: :admin,
+      path: "/accounts/3/token",
+      status: 204,
+    },
+    Write {
+      route: "POST /observations",
+      by: :probe,
+      path: "/observations",
+      body: observed,
+      status: 201,
+    },
+    Write { route: "POST /filters", by: :operator, path: "/filters", body: filter, status: 201 },
+    Write {
+      route: "PUT /filters/:id",
+      by: :operator,
+      path: "/filters/1",
+      body: filter,
+      status: 200,
+    },
+    Write { route: "DELETE /filters/:id", by: :operator, path: "/filters/1", status: 204 },
+  ]
+}
+
+// The scene gets a client in this role, and its account's number.
+fn with_something_to_change(role: Role, scene: fn(TestClient, Int)) {
+  with_server(() => {
+    clients = add_three_accounts()
+    _ = save_filter(clients[1], "true")
+    scene(clients[Int(role)], Int(role) + 2)
+  })
+}
+
+test "the tests below try every route that can write" {
+  with_server(() => {
+    served = scenarios.served_routes().filter(route => route.0 != "GET")
+    expect served.map(((method, pattern)) => "{method} {pattern}").sorted()
+      == one_of_each_write().map(write => write.route).sorted()
+  })
+}
+
+test "a write that's held while its token is revoked or replaced gets 401, and changes nothing" {
+  (write, is_revoking) = (each(one_of_each_write()), each(false, true))
+  with_something_to_change(write.by, (client, id) => {
+    var when_told = List<scenarios.StoredRow>()
+    status = hold(client, write.route.cut(' ').0, write.path, write.body, () => {
+      expect change_token(admin(), id, is_revoking).status() < 300
+      when_told = test_db.read_rows()
+    })
+
+    expect (write.route, status) == (write.route, 401)
+    expect test_db.read_rows() == when_told
+  })
+}
+
+test "a write that's held while another account's token is revoked succeeds" {
+  write = each(one_of_each_write())
+  with_something_to_change(write.by, (client, _) => {
+    _ = add_account("other", write.by.name)
+    var when_told = List<scenarios.StoredRow>()
+    status = hold(client, write.route.cut(' ').0, write.path, write.body, () => {
+      expect admin().delete("/accounts/5/token").status() == 204
+      when_told = test_db.read_rows()
+    })
+
+    expect (write.route, status) == (write.route, write.status)
+    expect test_db.read_rows() != when_told
+  })
+}
+
 // ## Observations
 
 test "an observation is labelled, and is kept as it was posted" {

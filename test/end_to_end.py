@@ -19,13 +19,14 @@ import time
 from concurrent.futures import ThreadPoolExecutor
 
 ADMIN = secrets.token_hex(16)
+PORT = int(os.environ["PORT"])
 ZONES = int(os.environ.get("ZONES", 100_000))
 MAX_BODY = 256 << 10
 HASHES = {1: hashlib.sha1, 2: hashlib.sha256, 4: hashlib.sha384}
 
 
-def begin(token, method, path, body=None):
-    connection = http.client.HTTPConnection("127.0.0.1", int(os.environ["PORT"]), timeout=300)
+def begin(token, method, path, body=None, port=PORT):
+    connection = http.client.HTTPConnection("127.0.0.1", port, timeout=300)
     headers = {"authorization": f"Bearer {token}", "content-type": "application/json"}
     connection.request(method, path, None if body is None else encode(body), headers)
     return connection
@@ -51,6 +52,15 @@ def encode(body):
 def psql(statement):
     command = ["psql", "-qAt", os.environ["DATABASE_URL"], "-c", statement]
     return subprocess.run(command, check=True, stdout=subprocess.PIPE, text=True).stdout
+
+
+@contextlib.contextmanager
+def locked(statement):
+    command = ["psql", "-qAt", os.environ["DATABASE_URL"]]
+    with subprocess.Popen(command, stdin=subprocess.PIPE, stdout=subprocess.PIPE, text=True) as session:
+        print(f"begin; {statement}; select 'held';", file=session.stdin, flush=True)
+        assert "held\n" in session.stdout
+        yield
 
 
 @contextlib.contextmanager

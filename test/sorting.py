@@ -1,14 +1,11 @@
 #!/usr/bin/env python3
 """Drives the built server's sorted pages while posts are under way, and at a large size."""
-import contextlib
-import os
 import random
-import subprocess
 from concurrent.futures import ThreadPoolExecutor
 
 from end_to_end import (
-    add_account, call, download, observation, psql, running_server, save_filter, wait_for_connections,
-    zones_read_so_far,
+    add_account, call, download, locked, observation, psql, running_server, save_filter,
+    wait_for_connections, zones_read_so_far,
 )
 
 ZONES = 50_000
@@ -31,15 +28,6 @@ def in_order(results, sort):
     """Tree order is alphabetical for the names in this script."""
     by_name = sorted(results, key=lambda result: result["zone"])
     return sorted(by_name, key=lambda result: result["label_since"], reverse=sort == "-label_since")
-
-
-@contextlib.contextmanager
-def locked(statement):
-    command = ["psql", "-qAt", os.environ["DATABASE_URL"]]
-    with subprocess.Popen(command, stdin=subprocess.PIPE, stdout=subprocess.PIPE, text=True) as session:
-        print(f"begin; {statement}; select 'held';", file=session.stdin, flush=True)
-        assert "held\n" in session.stdout
-        yield
 
 
 def a_post_that_spans_the_first_page(probe, operator):
