@@ -19,7 +19,8 @@
 6. Only a probe can post an observation. No other account's token, even an admin's, shows or changes
    my filters. If an admin issues a token for my account, my old one stops working and the log says
    who did it.
-7. Once the admin is told that a token is replaced or revoked, it no longer signs in.
+7. Once the admin is told that a token is replaced or revoked, it no longer signs in, and it changes
+   nothing more, even by a request that began earlier.
 8. Whenever an admin is told that a token was issued or revoked, the log says who did it, and to which
    account. A refused request gets no such line, and no line holds a token or its whole hash.
 9. A zone's changes are exactly those that its observations give, however late, often or
@@ -91,4 +92,6 @@
   five minutes.
 - In a download, a cell that a spreadsheet would run as a formula or change as a number begins with `'`.
 - A role does only its own job. The admin can't post observations or read results or changes.
+- A write whose token ends while it's arriving may get the 400 for a bad body, or the usual answer to
+  a used `Idempotency-Key`, in place of 401. It changes nothing either way.
 - The log's `audit:` lines name a caller by the first 16 of the 64 hex digits of its token's hash.

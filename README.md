@@ -54,6 +54,11 @@ Make an account for a probe and one for an operator, post an observation, and ap
 Account 1 is the first admin, whose token is `ADMIN_TOKEN`. To replace that, restart with another
 value. The token routes answer 409 for that account.
 
+**Once you're told that a token is revoked or replaced, it changes nothing more,** on any server. A
+write with it either took effect first, or gets 401. So your request waits for any of that token's
+writes that are being saved. A read that had already begun may finish, and a download may take minutes.
+Earlier versions don't keep this rule, so stop them when you upgrade.
+
 Both forms of the results and of the changes take `?label=bogus`, or another label. A list comes in
 pages of `items`: pass its `next` as `?after=`, and `?limit=` for shorter ones. A write that's
 retried with the same `Idempotency-Key` header within a day is done once, except that each request
@@ -240,7 +245,8 @@ for it get 409. The first three checks cost about a fifth of the peak rate of po
   unsorted page of a broad filter on suffixes reads about a page.
 - That one operator's slow filters leave room for another's, and that probes can post however many
   are running. Several busy operators can still make the others wait.
-- That a token which is replaced or revoked stops working.
+- That a token which is replaced or revoked stops working, and that no write outlasts it, on any route
+  or a second server. That a token can't put off its revocation by writing all the time.
 - That the log names the admin and the account, with races, crashes, retries and a full disk, and has
   no such line for a refusal. That it doesn't hold the token or its whole hash.
 - That every route keeps each role to its own job, and operators' filters apart.

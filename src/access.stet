@@ -1,11 +1,13 @@
 // Who is calling, and which rows they may reach. A statement takes each table from one of these
-// functions, and the library adds the owner's condition, so a handler can't forget it.
+// functions, and the library adds the owner's condition, so a handler can't forget it. Those that
+// begin a write also hold the caller's token until the commit.
 
 import error
 import json { Json }
 import keys
 import sql { Row }
 import server/auth
+import server/db { Tx }
 import server/http { SignedIn, Staff }
 import server/row_ids
 import server/tables
@@ -21,48 +23,76 @@ pub Role is Row
 // The first migration adds this account. Its token is the setting ADMIN_TOKEN.
 pub const first_admin_id = 1
 
+// Whoever sent a request, and the hash of the token that they sent. The first admin has none.
+pub type Bearer { pub readonly account_id: Int, token_hash: [u8; 32]? }
+
 data TokenOwner is Row { id: Int, role: Role }
 
 // Every token but the first admin's is stored, as its hash.
-pub fn sign_in(request: http.SignInRequest, admin_token: keys.Key) -> auth.SignIn<Text> {
+pub fn sign_in(request: http.SignInRequest, admin_token: keys.Key) -> auth.SignIn<Bearer> {
   proof = auth.verify_key("ADMIN_TOKEN", request.bearer(), admin_token) catch e {
     return auth.key_unavailable(e)
   }
 
   if proof is not none {
-    return auth.by_proof_lookup(proof, _ => :found("{first_admin_id}", Int(Role.admin)))
+    return auth.by_proof_lookup_with_id(
+      proof,
+      _ => :found(Bearer { account_id: first_admin_id, token_hash: none }, Int(Role.admin)),
+      bearer => "{bearer.account_id}",
+    )
   }
 
-  auth.by_hash(request.bearer(), hash => {
-    owner = Accounts.whole().find_by_token<TokenOwner>("token_hash", hash) else return :unknown
-    :found("{owner.id}", Int(owner.role))
-  })
+  auth.by_hash_with_id(request.bearer(), find_bearer, bearer => "{bearer.account_id}")
+}
+
+fn find_bearer(take hash: [u8; 32]) -> auth.LookupResult<Bearer> {
+  owner = Accounts.whole().find_by_token<TokenOwner>("token_hash", hash) else return :unknown
+  :found(Bearer { account_id: owner.id, token_hash: hash }, Int(owner.role))
 }
 
 // Roles aren't ranks: an operator can't post an observation, and nor can the admin.
-pub check Probe { pub readonly account_id: Int }
+pub check Probe { pub readonly account_id: Int, caller: SignedIn<Bearer> }
 
-pub Probe is verbs.Caller<Text> {
+pub Probe is verbs.Caller<Bearer> {
   checks = ["probe"]
 
-  fn admit(take by: SignedIn<Text>, _given: (), edit _tx: verbs.NoDatabase) -> Probe {
+  fn admit(take by: SignedIn<Bearer>, _given: (), edit _tx: verbs.NoDatabase) -> Probe {
     claim succeeds == (by.role == Int(Role.probe))
 
     if by.role != Int(Role.probe) { fail error.forbidden("only a probe may do that") }
-    Probe { account_id: by.id.to_int() else panic("sign_in gives an account's number") }
+    Probe { account_id: by.id.account_id, caller: by }
   }
 }
 
-pub check Operator { caller: SignedIn<Text> }
+pub check Operator { caller: SignedIn<Bearer> }
 
-pub Operator is verbs.Caller<Text> {
+pub Operator is verbs.Caller<Bearer> {
   checks = ["operator"]
 
-  fn admit(take by: SignedIn<Text>, _given: (), edit _tx: verbs.NoDatabase) -> Operator {
+  fn admit(take by: SignedIn<Bearer>, _given: (), edit _tx: verbs.NoDatabase) -> Operator {
     claim succeeds == (by.role == Int(Role.operator))
 
     if by.role != Int(Role.operator) { fail error.forbidden("only an operator may do that") }
     Operator { caller: by }
+  }
+}
+
+// A token can be revoked after its request has signed in. So a write begins with this, which fails
+// with 401 if the token has ended, and otherwise keeps it from ending before the commit.
+//
+// It would suit `admit`, but that's also run ahead of a large body, in a snapshot that can't lock.
+fn hold_token(edit tx: Tx, by: SignedIn<Bearer>) {
+  hash = by.id.token_hash else return
+
+  // Postgres lets new sharers of a row's lock pass an update that's waiting, so a busy token could
+  // put off its own revocation. This lock has a fair queue, which `token_to_change` joins.
+  tx.execute("select pg_advisory_xact_lock_shared({by.id.account_id})")
+
+  // The snapshot may be from before a revocation. Locking the row then makes the transaction run
+  // again, where a plain read would pass.
+  own = Accounts.writable(by.owner())
+  if tx.one<Int>("select id from {own} where token_hash = {hash} for share") is none {
+    fail error.new(401, "sign in to do this")
   }
 }
 
@@ -75,8 +105,30 @@ Accounts is tables.OfMember {
   member_column = "id"
 }
 
-pub fn accounts(admin: Staff<Text>) -> sql.Writable<Accounts, sql.Everyone> {
+pub fn accounts(admin: Staff<Bearer>) -> sql.Rows<Accounts> {
+  Accounts.whole().for_staff(admin).read_only()
+}
+
+pub fn accounts_to_change(
+  admin: Staff<Bearer>,
+  edit tx: Tx,
+) -> sql.Writable<Accounts, sql.Everyone> {
+  hold_token(edit tx, http.caller_of_staff(admin))
   Accounts.whole().for_staff(admin)
+}
+
+// The same, once the writes that hold this account's token have ended. Later ones wait.
+pub fn token_to_change(
+  admin: Staff<Bearer>,
+  edit tx: Tx,
+  id: Int,
+) -> sql.Writable<Accounts, sql.Everyone> {
+  // The lower account is locked first, or two admins who change each other's tokens would deadlock.
+  is_first = id <= admin.id.account_id
+  if is_first { tx.execute("select pg_advisory_xact_lock({id})") }
+  rows = accounts_to_change(admin, edit tx)
+  if not is_first { tx.execute("select pg_advisory_xact_lock({id})") }
+  rows
 }
 
 // Any probe writes these, and every operator reads them.
@@ -90,7 +142,8 @@ pub Observations is row_ids.Table {
 
 pub fn observations(_: Operator) -> sql.Rows<Observations> { Observations.rows().read_only() }
 
-pub fn observations_to_add(_: Probe) -> sql.Writable<Observations, sql.Everyone> {
+pub fn observations_to_add(probe: Probe, edit tx: Tx) -> sql.Writable<Observations, sql.Everyone> {
+  hold_token(edit tx, probe.caller)
   Observations.rows()
 }
 
@@ -132,6 +185,11 @@ pub SavedFilters is row_ids.Table {
   fn column() -> row_ids.Column { SavedFilters.whole().ids_in("id") }
 }
 
-pub fn own_filters(operator: Operator) -> sql.Writable<SavedFilters> {
+pub fn own_filters(operator: Operator) -> sql.Rows<SavedFilters> {
+  SavedFilters.readable(operator.caller.owner())
+}
+
+pub fn own_filters_to_change(operator: Operator, edit tx: Tx) -> sql.Writable<SavedFilters> {
+  hold_token(edit tx, operator.caller)
   SavedFilters.writable(operator.caller.owner())
 }

@@ -8,9 +8,9 @@ import server/http { Created, Staff }
 import server/owned
 import server/row
 import server/verbs { Verbs }
-import ./access { Role }
+import ./access { Bearer, Role }
 
-pub fn add_routes(edit router: http.Router<Text>) {
+pub fn add_routes(edit router: http.Router<Bearer>) {
   router.change("POST /accounts", add_account)
   router.read("GET /accounts", list_accounts)
 
@@ -25,30 +25,33 @@ type Name = Text where 1 <= it.char_count() <= 100
 data NewAccount is Json { name: Name, role: Role }
 data Added is Json, Row { id: Int }
 
-fn add_account(admin: Staff<Text>, edit tx: Tx, new: NewAccount) -> Created<Added> {
+fn add_account(admin: Staff<Bearer>, edit tx: Tx, new: NewAccount) -> Created<Added> {
+  accounts = access.accounts_to_change(admin, edit tx)
   Created(row.required(tx.execute_one<Added>("""
-    insert into {access.accounts(admin)} (name, role) values ({new.name}, {new.role})
+    insert into {accounts} (name, role) values ({new.name}, {new.role})
     returning *
     """)))
 }
 
 data Account is Json, Row { id: Int, name: Text, role: Role }
 
-fn list_accounts(admin: Staff<Text>, paging: owned.Wanted<100>) -> Page<Account> {
+fn list_accounts(admin: Staff<Bearer>, paging: owned.Wanted<100>) -> Page<Account> {
   db.page<Account>(access.accounts(admin), "id", paging.page())
 }
 
 // The account's last token stops working.
-fn replace_token(admin: Staff<Text>, edit tx: Tx, id: Int) -> http.Response {
+fn replace_token(admin: Staff<Bearer>, edit tx: Tx, id: Int) -> http.Response {
+  accounts = access.token_to_change(admin, edit tx, id)
   check_token_is_stored(id)
   token = auth.new_token()
-  tx.must_change("update {access.accounts(admin)} set token_hash = {token.hash} where id = {id}")
+  tx.must_change("update {accounts} set token_hash = {token.hash} where id = {id}")
   http.json_with_token(201, "token", token)
 }
 
-fn revoke_token(admin: Staff<Text>, edit tx: Tx, id: Int) {
+fn revoke_token(admin: Staff<Bearer>, edit tx: Tx, id: Int) {
+  accounts = access.token_to_change(admin, edit tx, id)
   check_token_is_stored(id)
-  tx.must_change("update {access.accounts(admin)} set token_hash = null where id = {id}")
+  tx.must_change("update {accounts} set token_hash = null where id = {id}")
 }
 
 fn check_token_is_stored(id: Int) {

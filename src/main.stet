@@ -9,7 +9,7 @@ import server/config
 import server/db { Db }
 import server/http
 import server/slots { Slots }
-import ./access { Role }
+import ./access { Bearer, Role }
 import ./accounts
 import ./changes
 import ./database
@@ -24,7 +24,14 @@ claim never uses access.observations_to_add except [observations.add_observation
 claim never uses access.delegations_to_update except [delegations.note_observation]
 claim never uses access.changes_to_update except [changes.note_first, changes.revise]
 
-fn add_routes(edit router: http.Router<Text>) {
+// These two don't hold the probe's token themselves, so they have to follow the one that does.
+claim before access.delegations_to_update(_) inside db.change {
+  access.observations_to_add returned _
+}
+
+claim before access.changes_to_update(_) inside db.change { access.observations_to_add returned _ }
+
+fn add_routes(edit router: http.Router<Bearer>) {
   accounts.add_routes(edit router)
   observations.add_routes(edit router)
   saved_filters.add_routes(edit router)

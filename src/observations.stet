@@ -9,13 +9,13 @@ import server/owned
 import server/row
 import server/row_ids { Id }
 import server/verbs { Verbs }
-import ./access { Observations, Operator, Probe }
+import ./access { Bearer, Observations, Operator, Probe }
 import ./delegations { Delegation }
 import ./dnssec { Ds, Key }
 import ./labels { Label, Reason, Verdict }
 import ./names { ZoneName }
 
-pub fn add_routes(edit router: http.Router<Text>) {
+pub fn add_routes(edit router: http.Router<Bearer>) {
   // There's room for a DS set and a key set that each fill a DNS message, and time to compare them.
   router.with(http.Options { max_body: 256 << 10, cpu: 2s }, large => {
     large.change("POST /observations", add_observation)
@@ -93,6 +93,7 @@ fn add_observation(probe: Probe, edit tx: Tx, new: NewObservation) -> Created<Ob
   }
 
   verdict = labels.judge(new.zone, new.parent_status, new.ds, new.keys)
+  rows = access.observations_to_add(probe, edit tx)
   arrival = row.required(
     tx.execute_one<Arrival>("select nextval('observation_id_seq') as id, now() as received_at")
   )
@@ -111,7 +112,7 @@ fn add_observation(probe: Probe, edit tx: Tx, new: NewObservation) -> Created<Ob
     explanation: verdict.explanation,
   }
 
-  tx.insert(access.observations_to_add(probe), added)
+  tx.insert(rows, added)
   delegations.note_observation(probe, edit tx, added.as_delegation())
   Created(added)
 }

@@ -12,7 +12,7 @@ import server/row_ids { Id }
 import server/sheets
 import server/slots
 import server/verbs { Verbs }
-import ./access { Operator, SavedFilters }
+import ./access { Bearer, Operator, SavedFilters }
 import ./changes { Change }
 import ./delegations { Delegation }
 import ./labels { Label }
@@ -21,7 +21,7 @@ import ./sorting
 import ./zone_filters { Subject }
 import ./zone_sheet
 
-pub fn add_routes(edit router: http.Router<Text>) {
+pub fn add_routes(edit router: http.Router<Bearer>) {
   router.read("GET /filters/:id/results", list_results)
   router.read("GET /filters/:id/summary", summarize)
   router.read("GET /filters/:id/changes", list_changes)

@@ -9,10 +9,10 @@ import server/owned
 import server/row
 import server/row_ids { Id }
 import server/verbs { Verbs }
-import ./access { Operator, SavedFilters }
+import ./access { Bearer, Operator, SavedFilters }
 import ./zone_filters { FilterText }
 
-pub fn add_routes(edit router: http.Router<Text>) {
+pub fn add_routes(edit router: http.Router<Bearer>) {
   router.change("POST /filters", add_filter)
   router.read("GET /filters", list_filters)
   router.read("GET /filters/:id", show_filter)
@@ -31,8 +31,8 @@ pub SavedFilter is Row { filter as "expression" }
 // Building a filter's query shows that it can be applied. A name that's taken gets a 409 from the
 // unique key.
 fn add_filter(operator: Operator, edit tx: Tx, new: NewFilter) -> Created<SavedFilter> {
+  own = access.own_filters_to_change(operator, edit tx)
   _ = zone_filters.query(operator, new.filter)
-  own = access.own_filters(operator)
   if row.required(tx.one<Int>("select count(*) from {own}")) >= max_filters_per_operator {
     fail error.conflict("an operator may save {max_filters_per_operator} filters", code: "quota")
   }
@@ -52,15 +52,17 @@ fn replace_filter(
   id: Id<SavedFilters>,
   new: NewFilter,
 ) -> SavedFilter {
+  own = access.own_filters_to_change(operator, edit tx)
   _ = zone_filters.query(operator, new.filter)
   error.found(tx.execute_one<SavedFilter>("""
-    update {access.own_filters(operator)} set name = {new.name}, expression = {new.filter}
+    update {own} set name = {new.name}, expression = {new.filter}
     where id = {id} returning *
     """))
 }
 
 fn delete_filter(operator: Operator, edit tx: Tx, id: Id<SavedFilters>) {
-  tx.must_change("delete from {access.own_filters(operator)} where id = {id}")
+  own = access.own_filters_to_change(operator, edit tx)
+  tx.must_change("delete from {own} where id = {id}")
 }
 
 fn list_filters(operator: Operator, paging: owned.Wanted<100>) -> Page<SavedFilter> {

@@ -5,12 +5,17 @@
 import error
 import runtime
 import server/http
+import ./access { Bearer }
 
 // The usual order of a request's steps, with that line just before the reply.
 pub data BeforeReply {}
 
-pub BeforeReply is http.Order<Text> {
-  fn answer(self, edit arrived: http.Arrived<Text>, steps: http.OrderSteps<Text>) -> http.Response {
+pub BeforeReply is http.Order<Bearer> {
+  fn answer(
+    self,
+    edit arrived: http.Arrived<Bearer>,
+    steps: http.OrderSteps<Bearer>,
+  ) -> http.Response {
     arrived.require_path()
     route = arrived.require_route()
     if arrived.pattern(route) != "/accounts/:id/token" { return arrived.run(steps, route) }
@@ -19,7 +24,7 @@ pub BeforeReply is http.Order<Text> {
     response = arrived.run(steps, route)
     if response.status >= 300 { return response }
 
-    admin = caller else panic("only an admin's change succeeds")
+    admin = caller?.account_id else panic("only an admin's change succeeds")
     id = arrived.values(route)[0].1.to_int() else panic("the handler read it as a number")
     write_or_fail(
       if route.method == "POST" {

@@ -10,8 +10,8 @@ import time
 from concurrent.futures import ThreadPoolExecutor
 
 from end_to_end import (
-    ADMIN, PORT, begin, call, encode, locked, observation, psql, running_server, save_filter, send,
-    wait_for_connections,
+    ADMIN, PORT, begin, call, encode, locked, observation, psql, rows_read_so_far, running_server,
+    save_filter, send, wait_for_connections,
 )
 
 OTHER_PORT = PORT + 1
@@ -114,6 +114,31 @@ def a_token_that_renews_itself_loses_every_race():
     send(old, "GET", "/accounts", status=401)
 
 
+def a_later_write_waits_behind_the_revocation():
+    """If it could pass, writes that always overlapped would put the revocation off for good."""
+    probe = new_account("probe")
+    post = lambda zone: begin(probe.token, "POST", "/observations", observation(zone, [], []))
+    assert finish(post("slow.test"))[0] == 201
+    with locked("select from delegation where zone = 'slow.test' for update"):
+        earlier = post("slow.test")
+        wait_for_connections("wait_event_type = 'Lock'", lambda n: n == 1)
+        revoking = begin(ADMIN, "DELETE", probe.token_path, port=OTHER_PORT)
+        wait_for_connections("wait_event_type = 'Lock'", lambda n: n == 2)
+        later = post("later.test")
+        wait_for_connections("wait_event_type = 'Lock'", lambda n: n == 3)
+
+    assert [finish(one)[0] for one in [earlier, revoking, later]] == [201, 204, 401]
+
+
+def of_two_admins_who_revoke_each_other_one_is_left():
+    for _ in range(50):
+        one, other = new_account("admin"), new_account("admin")
+        asked = [begin(one.token, "DELETE", other.token_path), begin(other.token, "DELETE", one.token_path)]
+        statuses = [finish(connection)[0] for connection in asked]
+        left = [finish(begin(admin.token, "GET", "/accounts"))[0] for admin in [one, other]]
+        assert (statuses, left) in [([204, 401], [200, 401]), ([401, 204], [401, 200])], (statuses, left)
+
+
 def a_busy_token_cannot_put_off_its_revocation():
     """Its writes always overlap, so there's no gap in which a revocation could slip through."""
     for role, method, path, body in [
@@ -145,11 +170,16 @@ def main():
             held_writes_are_refused,
             the_admin_is_told_only_after_a_write_under_way,
             a_token_that_renews_itself_loses_every_race,
+            a_later_write_waits_behind_the_revocation,
+            of_two_admins_who_revoke_each_other_one_is_left,
             a_busy_token_cannot_put_off_its_revocation,
         ]:
             began = time.monotonic()
             check()
             print(f"{check.__name__}: {time.monotonic() - began:.1f} s", flush=True)
+
+    rows_read_so_far(["account"])  # That waits for Postgres's counts.
+    assert psql("select deadlocks from pg_stat_database where datname = current_database()") == "0\n"
 
 
 if __name__ == "__main__":
