@@ -236,8 +236,7 @@ test "whatever fails, an admin who is told of a change to a token is named in th
 
     // The first try may have been saved without a reply or a line.
     expect change_token(caller, 3, is_revoking).status() < 300
-    said = token_lines(since).last() else "nothing"
-    expect said == line_for(4, 3, is_revoking) or (is_revoking and said == retry_line)
+    expect (token_lines(since).last() else "nothing") == line_for(4, 3, is_revoking)
   })
 }
 
@@ -255,25 +254,29 @@ test "an admin can't keep a change out of the log by hanging up" {
   })
 }
 
-const retry_line: Str = "account 4 had already revoked account 3's token, and asked again"
-
-test "a revocation that's retried under the same key is done once" {
+test "a revocation is carried out and logged, even under a key that has been used" {
   with_server(() => {
-    caller = add_three_accounts()[2].with_header("idempotency-key", "k")
-    expect caller.delete("/accounts/3/token").status() == 204
+    _ = add_three_accounts()
+    (caller, since) = (admin().with_header("idempotency-key", "k"), checkpoint())
+    for _ in 0..2 { expect caller.delete("/accounts/3/token").status() == 204 }
     ann = with_token("ann", admin().post("/accounts/3/token", "").text_at("token"))
-
-    since = checkpoint()
     expect caller.delete("/accounts/3/token").status() == 204
-    expect ann.get("/filters").status() == 200
-    for reused in [
-      caller.delete("/accounts/2/token"),
-      caller.post("/accounts", `{"name":"bo","role":"probe"}`),
-    ] {
-      expect reused.status() == 409 and reused.contains("key_reused")
+    expect ann.get("/filters").status() == 401
+
+    (revoked, issued) = (line_for(1, 3, true), line_for(1, 3, false))
+    expect token_lines(since) == [revoked, revoked, issued, revoked]
+  })
+}
+
+test "another write still can't use a key twice" {
+  with_server(() => {
+    caller = admin().with_header("idempotency-key", "k")
+    for _ in 0..2 {
+      expect caller.post("/accounts", `{"name":"ann","role":"probe"}`).int_at("id") == 2
     }
 
-    expect token_lines(since) == [retry_line]
+    reused = caller.post("/accounts", `{"name":"bo","role":"probe"}`)
+    expect reused.status() == 409 and reused.contains("key_reused")
   })
 }
 
