@@ -268,6 +268,37 @@ test "a revocation is carried out and logged, even under a key that has been use
   })
 }
 
+test "whatever was asked before, under whatever keys, a change to a token ends all earlier ones" {
+  set_time_limit(2m)
+  var rng = random.new(each(1, 2, 3))
+  with_server(() => {
+    admins = [(1, admin()), (4, add_three_accounts()[2])]
+    var issued = List<(Int, TestClient)>()
+    for _ in 0..40 {
+      ((by, keyless), id, is_revoking) = (admins[rng.below(2)], 2 + rng.below(2), rng.below(2) == 0)
+      key = ["", "a", "b"][rng.below(3)]
+      caller = if key == "" { keyless } else { keyless.with_header("idempotency-key", key) }
+
+      // Some keys have been used for another kind of write.
+      if rng.below(8) == 0 { _ = caller.post("/accounts", `{"name":"bo","role":"probe"}`) }
+
+      since = checkpoint()
+      reply = change_token(caller, id, is_revoking)
+      expect reply.status() == if is_revoking { 204 } else { 201 }
+      expect token_lines(since) == [line_for(by, id, is_revoking)]
+      for (owner, holder) in issued {
+        if owner == id { expect holder.get("/accounts").status() == 401 }
+      }
+
+      if not is_revoking {
+        holder = with_token("holder", reply.text_at("token"))
+        expect holder.get("/accounts").status() == 403
+        issued.push((id, holder))
+      }
+    }
+  })
+}
+
 test "another write still can't use a key twice" {
   with_server(() => {
     caller = admin().with_header("idempotency-key", "k")
