@@ -20,7 +20,8 @@
    my filters. If an admin issues a token for my account, my old one stops working and the log says
    who did it.
 7. Once the admin is told that a token is replaced or revoked, it no longer signs in, and it changes
-   nothing more, even by a request that began earlier.
+   nothing more, even by a request that began earlier. When a revocation gets 204, no token that was
+   issued for that account before the admin asked still works.
 8. Whenever an admin is told that a token was issued or revoked, the log says who did it, and to which
    account. A refused request gets no such line, and no line holds a token or its whole hash.
 9. A zone's changes are exactly those that its observations give, however late, often or

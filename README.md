@@ -61,8 +61,8 @@ Earlier versions don't keep this rule, so stop them when you upgrade.
 
 Both forms of the results and of the changes take `?label=bogus`, or another label. A list comes in
 pages of `items`: pass its `next` as `?after=`, and `?limit=` for shorter ones. A write that's
-retried with the same `Idempotency-Key` header within a day is done once, except that each request
-for a token gets a new one.
+retried with the same `Idempotency-Key` header within a day is done once, except that the token
+routes ignore the key. Each request for a token gets a new one, and every revocation is carried out.
 
 **An observation** needs every field in the example. `parent_status` is a label. A `digest` is hex,
 a `public_key` is base64, and a key may also give its `protocol`, which is otherwise 3. Its
@@ -134,11 +134,10 @@ start, and one that's still running gets 500 for any post that would alter a zon
 
 ## The log
 The log goes to standard error. Before an admin is told that a token was issued or revoked, it gets
-one of these lines. The last is for a retry under the same `Idempotency-Key`, which changes nothing.
+one of these lines.
 
     token: account 1 issued a token for account 3
     token: account 4 revoked account 3's token
-    token: account 4 had already revoked account 3's token, and asked again
 
 If the log can't take the line, as when its disk is full, the admin gets 500 and no token, though
 the old token has stopped working. A crash or a lost connection to the database can also end an old
@@ -246,7 +245,8 @@ for it get 409. The first three checks cost about a fifth of the peak rate of po
 - That one operator's slow filters leave room for another's, and that probes can post however many
   are running. Several busy operators can still make the others wait.
 - That a token which is replaced or revoked stops working, and that no write outlasts it, on any route
-  or a second server. That a token can't put off its revocation by writing all the time.
+  or a second server. That a token can't put off its revocation by writing all the time. That a
+  revocation ends every earlier token, whatever its `Idempotency-Key`.
 - That the log names the admin and the account, with races, crashes, retries and a full disk, and has
   no such line for a refusal. That it doesn't hold the token or its whole hash.
 - That every route keeps each role to its own job, and operators' filters apart.

@@ -15,9 +15,10 @@ pub fn add_routes(edit router: http.Router<Bearer>) {
   router.read("GET /accounts", list_accounts)
 
   // src/token_log.stet knows these two by their path, and logs what they've done.
-  // A token is never stored, so a retry can't be sent the same one. It gets a new one.
+  // Each is done every time, whatever its idempotency key. A token is never stored, so a retry
+  // can't be sent the same one, and there may be a newer token to revoke.
   router.change("POST /accounts/:id/token", replace_token, key: :ignored)
-  router.change("DELETE /accounts/:id/token", revoke_token)
+  router.change("DELETE /accounts/:id/token", revoke_token, key: :ignored)
 }
 
 type Name = Text where 1 <= it.char_count() <= 100

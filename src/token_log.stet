@@ -1,7 +1,7 @@
 // The log's record of who changed whose token. An admin who issues a token can act as its account,
 // so none is told of a change until its line is in the log.
 //
-// A handler can't see to that. It ends before its commit, and a retry is answered without it.
+// A handler can't see to that. It ends before its commit.
 import error
 import runtime
 import server/http
@@ -29,9 +29,6 @@ pub BeforeReply is http.Order<Bearer> {
     write_or_fail(
       if route.method == "POST" {
         "token: account {admin} issued a token for account {id}"
-      } else if response.is_repeat {
-        // The first try may have been saved without its line, as in a crash.
-        "token: account {admin} had already revoked account {id}'s token, and asked again"
       } else {
         "token: account {admin} revoked account {id}'s token"
       }
