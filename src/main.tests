@@ -2059,6 +2059,44 @@ test "only a filter's operator reads its sorted results" {
   })
 }
 
+// ## Parts of names
+
+// Every view of the filter has to list just these zones, which were each seen once, as bogus.
+fn expect_in_every_view(operator: TestClient, filter: Str, zones: [Text]) {
+  path = save_filter(operator, filter, filter)
+  wanted = zones.map(name => "{name} bogus").sorted()
+  for query in ["", "sort=-label_since"] {
+    expect (filter, results_of(operator, path, query).sorted()) == (filter, wanted)
+    expect (filter, download_of(operator, path, query).sorted()) == (filter, wanted)
+  }
+
+  expect operator.get("{path}/summary").int_at("bogus") == zones.size
+  expect changes_of(operator, path, ["zone"]).sorted() == zones.map(name => briefly(name)).sorted()
+}
+
+test "contains and starts_with find a full name with its final dot" {
+  with_server(() => {
+    (probe, ann) = (add_account("probe", "probe"), add_account("ann", "operator"))
+    for name in "example.net shop.example.net shopping.net example.network example.net.au".words() {
+      _ = observe_zone(probe, name, "01:00", "failed")
+    }
+
+    for (filter, zones) in [
+      ("zone contains 'example.net.'", "example.net shop.example.net example.net.au"),
+      ("not (zone contains 'example.net.')", "shopping.net example.network"),
+      (
+        "zone contains 'example.net'",
+        "example.net shop.example.net example.network example.net.au",
+      ),
+      ("zone starts_with 'Shop.Example.Net.'", "shop.example.net"),
+      ("zone starts_with 'shop.'", "shop.example.net"),
+      ("registrar contains 'north.'", ""),
+    ] {
+      expect_in_every_view(ann, filter, zones.words().map(name => Text(name)))
+    }
+  })
+}
+
 // ## Every route
 
 test "only an operator reads a zone's history, or a filter and its results" {
