@@ -2097,6 +2097,42 @@ test "contains and starts_with find a full name with its final dot" {
   })
 }
 
+// In SQL's patterns `_` is a wildcard, so some of these differ only there.
+const alike_names: List<Text> = [
+  "net", "a_b.net", "axb.net", "a_b.net.axb.net", "a_b.net-a", "a.a_b",
+]
+
+test "any part of a name as dig prints it finds just the zones that have that part" {
+  set_time_limit(2m)
+  printed = "{each(alike_names)}."
+  var rng = random.new(printed.size), parts = Set<Text>()
+  for at in 0..=printed.size {
+    for part in [printed[..at], printed[at..], printed[rng.below(at + 1)..at]] {
+      parts.add(if rng.below(3) == 0 { part.upper_ascii() } else { Text(part) })
+    }
+  }
+
+  with_server(() => {
+    (probe, ann) = (add_account("probe", "probe"), add_account("ann", "operator"))
+    for name in alike_names { _ = observe_zone(probe, name, "01:00", "failed") }
+    for part in parts {
+      sought = part.lower_ascii()
+      (comparison, matches) = if rng.below(3) == 0 {
+        ("starts_with", alike_names.filter(name => "{name}.".starts_with(sought)))
+      } else {
+        ("contains", alike_names.filter(name => "{name}.".contains(sought)))
+      }
+
+      if rng.below(4) == 0 {
+        others = alike_names.filter(name => not matches.has(name))
+        expect_in_every_view(ann, "zone not {comparison} '{part}'", others)
+      } else {
+        expect_in_every_view(ann, "zone {comparison} '{part}'", matches)
+      }
+    }
+  })
+}
+
 // ## Every route
 
 test "only an operator reads a zone's history, or a filter and its results" {
