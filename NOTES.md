@@ -62,8 +62,9 @@
   One that's less far ahead counts by the time that it gives.
 - A zone's name is ASCII (use the xn-- form), of letters, digits, `-`, `_` and `/`. Its case and a
   final dot are ignored, and it's shown without them. The root can't be observed.
-  But `contains` and `starts_with` look in the name as it's shown, and keep a final dot, so
-  `zone starts_with 'shop.'` doesn't match shopping.net.
+- When `contains` or `starts_with` looks for a quoted text in `zone`, it keeps the text's final dot, so
+  `zone starts_with 'shop.'` doesn't match shopping.net. No dot is added to the name if it's compared
+  with another field, or is what's looked for, as in `'a.net' contains zone`.
 - A registrar is compared exactly, so `north` isn't `North`. `contains`, `starts_with` and `like`
   ignore the case of ASCII letters.
 - A filter that can't be applied is refused when it's saved. So is one that tests for equality with a

@@ -90,6 +90,10 @@ It has `and`, `or`, `not`, parentheses, `=`, `!=`, `<`, `<=`, `>`, `>=`, `in`, `
 `previous_label = null` finds the zones that have only had one label, and `previous_label != 'secure'`
 includes them.
 
+`contains` and `starts_with` look for a quoted text in a `zone` with a dot added at its end, as dig
+prints it. So `zone contains 'example.net.'` finds shop.example.net and example.net.au, but not
+example.network.
+
 ## Sorting by age
 Results are in tree order, unless you give either form of them `?sort=label_since` for the earliest
 `label_since` first, or `?sort=-label_since` for the latest. Ties are in tree order both ways. Any other
@@ -226,7 +230,8 @@ for it get 409. The first three checks cost about a fifth of the peak rate of po
 ### Only tested
 - Key tags and digests, against the RFCs' examples and Python's hashes.
 - The wording of the explanations, including which DS record and which of a key's flaws they name.
-- That a zone's name has one spelling, in filters too.
+- That a zone's name has one spelling, in filters too. That any part of a name, with or without its
+  final dot, finds the same zones in every view as in a plain model.
 - That a valid observation is accepted, with races, crashes and lost replies, and that each of the
   database's checks refuses a bad write.
 - Which zones a whole filter selects, and that pages, counts and downloads agree, against a plain

@@ -908,6 +908,8 @@ test "a filter that couldn't be applied is never saved" {
       "label_since = 'yesterday'",
       "until = null",
       "place = null",
+      "dotted_zone contains 'net.'",
+      "zone = dotted_zone",
       "snapshot = null",
       "true; drop table delegation",
       "true{" ".repeat(3997)}",

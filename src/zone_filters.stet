@@ -2,11 +2,14 @@
 //
 // `suffix` isn't one value, since a zone has a suffix for each of its labels. In the query that
 // name stands for the zone's tree key, and `parse` turns each test of it into a range of keys.
+// Likewise it points a search for part of a `zone` at `dotted_zone`, the name with its final dot.
 import error
 import filters { Filter, Name, Operand, Value }
-import sql
+import sql { Row }
 import server/db_query
-import ./access { Changes, Operator }
+import ./access { Operator }
+import ./changes { Change }
+import ./delegations { Delegation }
 import ./labels { Label, Reason }
 import ./names { ZoneName }
 import ./sorting { Direction }
@@ -34,6 +37,9 @@ pub fn query(
   db_query.build("zones", parse(text), sort, _ => table_of(operator, subject, label), limits)
 }
 
+data ResultRow is Row { tree_key: Text, dotted_zone: Text, delegation: Delegation }
+data ChangeRow is Row { tree_key: Text, dotted_zone: Text, change: Change }
+
 // The label is the table's rule, so that it doesn't count toward the limits on a saved filter.
 // That filter can't use `until`, since it's tried on results when it's saved.
 fn table_of(operator: Operator, subject: Subject, label: Label?) -> db_query.Table {
@@ -41,15 +47,19 @@ fn table_of(operator: Operator, subject: Subject, label: Label?) -> db_query.Tab
 
   rule = label.map(wanted => filters.compare("label", :equal, :text(wanted.name)))
     else filters.everything()
-  :changes(from, to) = subject
-    else return db_query.table(access.delegations(operator), result_fields(), rule, key: ["suffix"])
+  :changes(from, to) = subject else {
+    results: sql.Rows<ResultRow> =
+      "select *, zone || '.' as dotted_zone from {access.delegations(operator)}"
+    return db_query.table(results, result_fields(), rule, key: ["suffix"])
+  }
 
   // A rule can't hold a time in the year 0, though a probe can post one.
   var rows = access.changes(operator)
   if from is some(start) { rows = rows.where("observed_at >= {start}") }
   if to is some(end) { rows = rows.where("observed_at < {end}") }
-  fields = result_fields<Changes>() + [db_query.column("until", :time)]
-  db_query.table(rows, fields, rule, key: ["observed_at", "suffix"])
+  dotted: sql.Rows<ChangeRow> = "select *, zone || '.' as dotted_zone from {rows}"
+  fields = result_fields<ChangeRow>() + [db_query.column("until", :time)]
+  db_query.table(dotted, fields, rule, key: ["observed_at", "suffix"])
 }
 
 fn result_fields<T: sql.Named>() -> List<db_query.FieldOf<T>> {
@@ -58,6 +68,7 @@ fn result_fields<T: sql.Named>() -> List<db_query.FieldOf<T>> {
   [
     db_query.column("tree_key", :text, named: "suffix"),
     db_query.column("zone", :text),
+    db_query.column("dotted_zone", :text),
     db_query.column("label", :text),
     db_query.column("reason", :text),
     db_query.column("explanation", :text),
@@ -70,7 +81,16 @@ fn result_fields<T: sql.Named>() -> List<db_query.FieldOf<T>> {
   ]
 }
 
-fn parse(text: Str) -> Filter { translate(filters.parse(text)) }
+fn parse(text: Str) -> Filter {
+  filter = filters.parse(text)
+
+  // That field is only for `translate` to use.
+  if filter.paths() is some(paths) and paths.any(path => path.has(dotted_zone.text)) {
+    fail error.bad_request("there's no field named dotted_zone")
+  }
+
+  translate(filter)
+}
 
 // The parser has limited the depth.
 fn translate(filter: Filter, is_negated: Bool = false) -> Filter {
@@ -88,7 +108,11 @@ fn translate(filter: Filter, is_negated: Bool = false) -> Filter {
       filter
     }
 
-    // These take part of a name, in which a final dot marks the end of a label.
+    // These take part of a name, in which a final dot marks the end of a label. Only a part that
+    // ends with one could reach the name's own.
+    :compare(:field(name), comparison, :value(:text(part)))
+      if name == zone_field and comparison is :contains | :starts_with and part.ends_with(".") =>
+        filters.compare(dotted_zone.text, comparison, :text(part))
     :compare(_, :contains | :starts_with, _) => filter
     :compare(left, comparison, right) =>
       :compare(spelled_for(right, left), comparison, spelled_for(left, right))
@@ -106,6 +130,8 @@ fn spelled_for(other_side: Operand, operand: Operand) -> Operand {
 }
 
 const suffix = Name { text: "suffix" }
+const zone_field = Name { text: "zone" }
+const dotted_zone = Name { text: "dotted_zone" }
 
 fn is_suffix(operand: Operand) -> Bool { operand is :field(name) and name == suffix }
 

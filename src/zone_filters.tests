@@ -2,6 +2,7 @@ fn selects(filter: Str, name: Str, registrar: Str = "north") -> Bool {
   zone = zone_name(:text(name))
   record: filters.Record = Map.of_pairs([
     ("zone", Value.text("{zone}")),
+    ("dotted_zone", Value.text("{zone}.")),
     ("suffix", Value.text(zone.tree_key())),
     ("registrar", Value.text(registrar)),
   ])
