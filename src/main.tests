@@ -531,6 +531,21 @@ test "an observation from the future is refused, beyond a little clock skew" {
   })
 }
 
+test "an observation from before 2010 is refused, and nothing is stored" {
+  with_everything_filter((probe, ann, path) => {
+    for at in ["1970-01-01T00:05:00Z", "2009-12-31T23:59:59Z", "2010-01-01T00:30:00+01:00"] {
+      refused = probe.post("/observations", seen("a.net", :bogus, at))
+      expect refused.status() == 400 and refused.text_at("field") == "observed_at"
+      expect ann.get("/observations?zone=a.net").int_at("items.size") == 0
+    }
+
+    expect probe.post("/observations", seen("a.net", :bogus, "2010-01-01T00:00:00Z")).status()
+      == 201
+    expect changes_of(ann, path, query: "from=1970-01-01T00:00:00Z")
+      == ["a.net 2010-01-01T00:00:00.000Z"]
+  })
+}
+
 test "a retry under the same key is stored once, even if a reply is lost" {
   with_server(() => {
     probe = add_account("probe", "probe").with_header("idempotency-key", "k")
