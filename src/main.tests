@@ -546,6 +546,38 @@ test "an observation from before 2010 is refused, and nothing is stored" {
   })
 }
 
+test "an observation is stored just if its time is from 2010 on, in whichever time zone" {
+  with_server(() => {
+    (probe, ann) = (add_account("probe", "probe"), add_account("ann", "operator"))
+    var stored = 0
+    for (local, minutes_into_2010) in [
+      ("1970-01-01T00:00:00", -21_038_400),
+      ("2000-01-01T00:00:00", -5_260_320),
+      ("2009-12-31T10:00:00", -840),
+      ("2009-12-31T23:59:59.9999999", -1),
+      ("2010-01-01T00:00:00", 0),
+      ("2010-01-01T00:00:59.9999999", 0),
+      ("2010-01-01T14:00:00", 840),
+    ] {
+      for (offset, minutes_ahead) in [
+        ("Z", 0),
+        ("+00:01", 1),
+        ("-00:01", -1),
+        ("+14:00", 840),
+        ("-14:00", -840),
+      ] {
+        at = "{local}{offset}"
+        is_believed = minutes_into_2010 - minutes_ahead >= 0
+        status = probe.post("/observations", seen("a.net", :bogus, at)).status()
+        expect (at, status) == (at, if is_believed { 201 } else { 400 })
+        if is_believed { stored += 1 }
+      }
+    }
+
+    expect ann.get("/observations?zone=a.net").int_at("items.size") == stored
+  })
+}
+
 test "a retry under the same key is stored once, even if a reply is lost" {
   with_server(() => {
     probe = add_account("probe", "probe").with_header("idempotency-key", "k")

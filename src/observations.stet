@@ -82,6 +82,11 @@ fn add_observation(probe: Probe, edit tx: Tx, new: NewObservation) -> Created<Ob
       == labels.judge(stored.zone, stored.parent_status, stored.ds.value, stored.keys.value)
   }
 
+  // The harm: a clock that was never set is believed. That's 2010-01-01T00:00:00Z.
+  claim before db.Tx.insert<Observations, sql.Everyone, Observation>(_, _, stored) {
+    stored.observed_at >= Moment.from_seconds(1_262_304_000)
+  }
+
   claim if succeeds {
     any db.Tx.insert<Observations, sql.Everyone, Observation>(_, _, stored) returned _ {
       stored == result.value
