@@ -59,7 +59,8 @@
   labelled as it arrives, and keeps that label if the rule changes. So rules 1 to 3 are about the
   labels that are given now, and a zone is judged by a new rule when it's next observed.
 - An observation may have 256 KiB. One dated over five minutes ahead of the server's clock is refused.
-  One that's less far ahead counts by the time that it gives.
+  One that's less far ahead counts by the time that it gives. The limit of 2010 is only for new ones:
+  those already stored count whatever their times, and filters, `from` and `to` take earlier times.
 - A zone's name is ASCII (use the xn-- form), of letters, digits, `-`, `_` and `/`. Its case and a
   final dot are ignored, and it's shown without them. The root can't be observed.
 - When `contains` or `starts_with` looks for a quoted text in `zone`, it keeps the text's final dot, so

@@ -71,7 +71,9 @@ keys, but takes the probe's word for signatures.
 
 **Probes need true clocks.** `observed_at` decides which observation is the latest, and may be up to
 five minutes ahead of the server's clock. So a probe whose clock is fast can hide a newer observation,
-and a zone that breaks in those minutes keeps its old label until it's next probed.
+and a zone that breaks in those minutes keeps its old label until it's next probed. A time before
+2010-01-01T00:00:00Z gets 400, since that clock was never set. A clock that's slow by less is believed,
+so its observations count as late ones, and may leave a zone's label as it was.
 
 **Downloads** are built in memory, so several large ones at once may be refused, with 507 or 503. A
 null is an empty cell.
@@ -187,6 +189,7 @@ signatures and for the parent's status.
 - An observation is saved as it was posted, with its own label, reason and explanation, and the reply
   shows the same. Reading the JSON, and the database's part in saving and reading it back, are only
   tested.
+- None from before 2010 is added. That later ones are accepted is only tested.
 - Only `POST /observations` asks for the right to write observations.
 - Of two observations of a zone, the later one wins, and at a tie the worse label. That a zone's result
   shows the winner isn't proved, but the database checks it, as below.

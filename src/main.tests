@@ -450,7 +450,7 @@ test "the reply shows the stored time, however finely the probe gave it" {
   with_server(() => {
     (probe, ann) = (add_account("probe", "probe"), add_account("ann", "operator"))
     for at in [
-      "2027-03-01T08:00:00.1234567Z", "1969-12-31T23:59:59.9999999Z", "0001-01-01T00:00:00Z",
+      "2027-03-01T08:00:00.1234567Z", "2010-12-31T23:59:59.9999999Z", "2010-01-01T00:00:00Z",
     ] {
       posted = probe.post("/observations", seen("a.net", :secure, at))
       expect ann.get("/observations/{posted.int_at("id")}").body == posted.body
@@ -524,7 +524,7 @@ test "an observation from the future is refused, beyond a little clock skew" {
       ("2027-03-01T09:04:00Z", 201),
       ("2027-03-01T09:06:00Z", 400),
       ("9999-12-31T00:00:00Z", 400),
-      ("0001-01-01T00:00:00Z", 201),
+      ("2010-01-01T00:00:00Z", 201),
     ] {
       expect probe.post("/observations", seen("a.net", :secure, at)).status() == status
     }
@@ -541,8 +541,7 @@ test "an observation from before 2010 is refused, and nothing is stored" {
 
     expect probe.post("/observations", seen("a.net", :bogus, "2010-01-01T00:00:00Z")).status()
       == 201
-    expect changes_of(ann, path, query: "from=1970-01-01T00:00:00Z")
-      == ["a.net 2010-01-01T00:00:00.000Z"]
+    expect changes_of(ann, path, query: "from=1970-01-01T00:00:00Z") == ["a.net 2010-01-01T00:00"]
   })
 }
 
@@ -575,6 +574,43 @@ test "an observation is stored just if its time is from 2010 on, in whichever ti
     }
 
     expect ann.get("/observations?zone=a.net").int_at("items.size") == stored
+  })
+}
+
+// What an earlier version stored for a zone's first observation, by account 2, at any time at all.
+fn stored_earlier(name: Str, reason: Reason, written: Str) -> Sql {
+  at = json.try_decode<Moment>(json.quote(written)) else panic("the test's time is invalid")
+  """
+    with added as (
+      insert into observation
+        (probe_id, zone, observed_at, registrar, parent_status, ds, keys, label, reason, explanation)
+      values (2, {name}, {at}, 'north', 'secure', '[]', '[]', {reason.label}, {reason}, '')
+      returning *
+    ), noted as (
+      insert into delegation
+      select {zone(name).tree_key()}, zone, label, reason, explanation, registrar, parent_status,
+        observed_at, id, observed_at
+      from added
+      returning *)
+    insert into label_change select * from noted
+    """
+}
+
+test "an observation from before 2010 that's already stored still counts" {
+  inserts: [Sql] = [
+    "insert into account (name, role) values ('old probe', 'probe')",
+    stored_earlier("a.example.net", :signature_failed, "1970-01-01T00:05:00Z"),
+  ]
+  test_db.run(main, database.Migrations.steps[..16], inserts: inserts, () => {
+    (probe, ann) = (add_account("probe", "probe"), add_account("ann", "operator"))
+    (path, long_ago) = (save_filter(ann, "true"), "1970-01-01T00:05:00.000Z")
+    expect ann.get("/observations?zone=a.example.net").text_at("items.0.observed_at") == long_ago
+    expect results_of(ann, save_filter(ann, "observed_at < 1971-01-01", "old"))
+      == ["a.example.net bogus"]
+
+    _ = observe(probe, "a", "00:00", "verified")
+    expect first_result(ann, path) == "secure 00:00 00:00 bogus"
+    expect changes_of(ann, path) == ["a {briefly(long_ago)}", "a 00:00"]
   })
 }
 
@@ -1464,7 +1500,24 @@ test "changes can be narrowed to a period or a label" {
   })
 }
 
-test "from and to take just the times that a probe can write, and pages get past each" {
+// Only an earlier version took these from a probe.
+const ancient_times: List<Text> = [
+  "0000-01-01T00:00:00+01:00",
+  "0000-01-01T00:00:00Z",
+  "0001-01-01T00:00:00Z",
+  "1969-12-31T23:59:59.9999999Z",
+]
+
+// Whether a secure observation at this time was stored, by a post if that's possible today.
+fn store_at(probe: TestClient, name: Str, written: Str) -> Bool {
+  if ancient_times.has(Text(written)) {
+    return refusal_of([stored_earlier(name, :validated, written)]) is none
+  }
+
+  probe.post("/observations", seen(name, :secure, written)).status() == 201
+}
+
+test "from and to take just the times that can have been stored, and pages get past each" {
   with_everything_filter((probe, ann, path) => {
     var stored = 0
     for at, written in [
@@ -1478,21 +1531,16 @@ test "from and to take just the times that a probe can write, and pages get past
       "2026-12-01",
       "2026-02-30T00:00:00Z",
       "2016-12-31T23:59:60Z",
-      "1969-12-31T23:59:59.9999999Z",
-      "0001-01-01T00:00:00Z",
-      "0000-01-01T00:00:00Z",
-      "0000-01-01T00:00:00+01:00",
       "1796094000",
-    ] {
-      posted = probe.post("/observations", seen("z{at}.example.net", :secure, written))
-      time = written.percent_encode()
-      if posted.status() == 201 {
+    ] + ancient_times {
+      encoded = written.percent_encode()
+      if store_at(probe, "z{at}.example.net", written) {
         stored += 1
-        expect changes_of(ann, path, ["zone"], "from={time}").has("z{at}")
-        expect not changes_of(ann, path, ["zone"], "to={time}").has("z{at}")
+        expect changes_of(ann, path, ["zone"], "from={encoded}").has("z{at}")
+        expect not changes_of(ann, path, ["zone"], "to={encoded}").has("z{at}")
       } else {
         for bound in ["from", "to"] {
-          expect (written, ann.get("{path}/changes?{bound}={time}").status()) == (written, 400)
+          expect (written, ann.get("{path}/changes?{bound}={encoded}").status()) == (written, 400)
         }
       }
     }
@@ -2024,21 +2072,14 @@ test "between sorted pages, the filter goes by the present, and a restart loses 
   })
 }
 
-test "sorted pages get past any time that a probe can write, before and after a move" {
-  times = [
-    "0000-01-01T00:00:00+01:00",
-    "0000-01-01T00:00:00Z",
-    "0001-01-01T00:00:00Z",
-    "1969-12-31T23:59:59.9999999Z",
+test "sorted pages get past any time that can have been stored, before and after a move" {
+  times = ancient_times + [
     "2026-12-01T03:00:00.123456Z",
     "2026-12-01T03:00:00.123457Z",
     "2027-03-01T09:04:00Z",
   ]
   with_everything_filter((probe, ann, path) => {
-    for at, time in times {
-      expect probe.post("/observations", seen("z{9 - at}.example.net", :secure, time)).status()
-        == 201
-    }
+    for at, written in times { expect store_at(probe, "z{9 - at}.example.net", written) }
 
     pages = pages_of(ann, "{path}/results?sort=-label_since&limit=1", _ => {})
     expect pages.map(page => zones_in(page)).join(" ") == "z3 z4 z5 z6 z7 z8 z9"

@@ -3,6 +3,7 @@
 import error
 import json { Json }
 import sql { Row }
+import time
 import server/db { Page, Tx }
 import server/http { Created }
 import server/owned
@@ -71,6 +72,9 @@ fn Observation.as_delegation(self) -> Delegation {
 // An observation from the future would stay the latest, and hide all that came after it.
 const max_clock_skew = 5m
 
+// A time before 2010 comes from a clock that was never set.
+const earliest_time = time.parse("2010-01-01T00:00:00Z") else panic("it's a valid time")
+
 fn add_observation(probe: Probe, edit tx: Tx, new: NewObservation) -> Created<Observation> {
   // What's stored is what was posted, with its own verdict. The reply shows the same.
   claim before db.Tx.insert<Observations, sql.Everyone, Observation>(_, _, stored) {
@@ -95,6 +99,13 @@ fn add_observation(probe: Probe, edit tx: Tx, new: NewObservation) -> Created<Ob
 
   if new.observed_at > Clock.now() + max_clock_skew {
     fail error.with_field(error.bad_request("observed_at is in the future"), "observed_at")
+  }
+
+  if new.observed_at < earliest_time {
+    fail error.with_field(
+      error.bad_request("observed_at is before 2010, so check the probe's clock"),
+      "observed_at",
+    )
   }
 
   verdict = labels.judge(new.zone, new.parent_status, new.ds, new.keys)

@@ -53,7 +53,7 @@ fn table_of(operator: Operator, subject: Subject, label: Label?) -> db_query.Tab
     return db_query.table(results, result_fields(), rule, key: ["suffix"])
   }
 
-  // A rule can't hold a time in the year 0, though a probe can post one.
+  // A rule can't hold a time in the year 0, though `from` and `to` can be then.
   var rows = access.changes(operator)
   if from is some(start) { rows = rows.where("observed_at >= {start}") }
   if to is some(end) { rows = rows.where("observed_at < {end}") }
