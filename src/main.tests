@@ -481,6 +481,31 @@ test "a zone's history is listed newest first" {
   })
 }
 
+// Reads every page of a zone's history, and returns the ids.
+fn history_of(operator: TestClient, name: Str, limit: Int) -> List<Int> {
+  var ids = List<Int>(), after = ""
+  loop {
+    page = json.parse(operator.get("/observations?zone={name}&limit={limit}&after={after}").body)
+    for item in page.at("items").items() { ids.push(item.at("id").int()) }
+    after = page.at("next").opt_text() else return ids
+  }
+}
+
+test "at one time, a history has the worst label first, and then the last to arrive" {
+  with_everything_filter((probe, ann, path) => {
+    a = observe(probe, "a", "01:00", "failed")
+    b = observe(probe, "a", "01:00", "failed")
+    c = observe(probe, "a", "01:00", "insecure")
+    d = observe(probe, "a", "01:00", "verified")
+    e = observe(probe, "a", "00:00", "failed")
+    for limit in [20, 1] {
+      expect history_of(ann, "a.example.net", limit) == [b, a, c, d, e]
+    }
+
+    expect ann.get("{path}/results").int_at("items.0.observation_id") == b
+  })
+}
+
 test "only probes post observations, and only operators read them" {
   with_server(() => {
     (probe, ann) = (add_account("probe", "probe"), add_account("ann", "operator"))
