@@ -506,6 +506,37 @@ test "at one time, a history has the worst label first, and then the last to arr
   })
 }
 
+// A plain model, from the ticket's words. Each of `sent` is an observation and its id.
+fn model_history(sent: [(Posted, Int)], name: Str) -> List<Int> {
+  var ids = List<Int>()
+  for minute in reverse 0..60 {
+    for label in [Label.bogus, :insecure, :secure] {
+      tied =
+        sent.filter(((one, _)) => (one.name, one.minute, one.label) == (Text(name), minute, label))
+      ids.append(tied.map(one => one.1).sorted().reversed())
+    }
+  }
+
+  ids
+}
+
+test "after random and racing posts, each history is in order, and begins as its result does" {
+  set_time_limit(2m)
+  (all, at_once) = (random_posts(each(1, 2), 42), each(1, 6))
+  with_everything_filter((probe, ann, path) => {
+    var sent = List<(Posted, Int)>()
+    for batch in all.chunks(at_once) {
+      sent.append(tasks.map_index(batch.size, i => (batch[i], batch[i].send(probe))))
+      for result in json.parse(ann.get("{path}/results").body).at("items").items() {
+        name = result.at("zone").text()
+        history = history_of(ann, name, 2 + sent.size % 5)
+        expect history[0] == result.at("observation_id").int()
+        expect history == model_history(sent, briefly(name))
+      }
+    }
+  })
+}
+
 test "only probes post observations, and only operators read them" {
   with_server(() => {
     (probe, ann) = (add_account("probe", "probe"), add_account("ann", "operator"))
