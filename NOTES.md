@@ -30,6 +30,7 @@
 11. My list of changes has every change that matches, once, and no other. No other account's token
     shows it.
 12. A sorted download is in the order that I asked for, with ties in tree order.
+13. A zone's history begins with the observation that its result shows.
 
 ## Other rules
 - A DS record matches a key if its key tag, algorithm and digest are those computed from the child's
@@ -83,6 +84,7 @@
 - A sorted page's `next` doesn't expire, unless the database is restored from a backup. It holds
   Postgres's transaction numbers, so an operator can tell roughly how many writes there have been,
   though not by whom or what they were.
+- A history's `next` from a version that ordered ties only by arrival gets 400, so begin again.
 - Changes are listed oldest first, and in tree order at the same time. A download shows one moment.
   Pages may show different moments, but never repeat a change, or skip one that matched throughout.
   A change is known by its zone and time, so one that a late observation moves is another change.

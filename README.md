@@ -75,6 +75,10 @@ and a zone that breaks in those minutes keeps its old label until it's next prob
 2010-01-01T00:00:00Z gets 400, since that clock was never set. A clock that's slow by less is believed,
 so its observations count as late ones, and may leave a zone's label as it was.
 
+**A zone's history** is newest first, by `observed_at`. At one time it has bogus, then insecure and
+then secure, and within a label the last to arrive first. So it begins with the observation that the
+zone's result shows.
+
 **Downloads** are built in memory, so several large ones at once may be refused, with 507 or 503. A
 null is an empty cell.
 
@@ -237,6 +241,8 @@ for it get 409. The first three checks cost about a fifth of the peak rate of po
   final dot, finds the same zones in every view as in a plain model.
 - That a valid observation is accepted, with races, crashes and lost replies, and that each of the
   database's checks refuses a bad write.
+- That a zone's history is in order and begins with its result's observation, after tied and racing
+  posts, and that a page of it reads about a page.
 - Which zones a whole filter selects, and that pages, counts and downloads agree, against a plain
   model. That without `sort` they're in tree order.
 - That sorted pages and downloads are in the order that was asked for, with ties in tree order, against

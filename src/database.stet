@@ -255,5 +255,17 @@ pub Migrations is db.Schema {
           for each row when (old.label_since <> new.label_since) execute function note_move()
         """,
     ).ignorable(),
+
+    // Read backward, this is a zone's history. observation_by_rank has its ties the other way
+    // round.
+    db.step(
+      "index_observation_by_history",
+      """
+        create index concurrently if not exists observation_by_history
+          on observation (zone, observed_at, (label = 'bogus'), (label = 'insecure'), id)
+        """,
+    ),
+    db.step("drop_observation_by_zone", "drop index concurrently if exists observation_by_zone")
+      .ignorable(),
   ]
 }

@@ -148,13 +148,24 @@ spec fn is_as_posted(stored: Observation, posted: NewObservation) -> Bool {
 
 data OfZone is http.Query { zone: ZoneName }
 
+data Ranked is Row { observation: Observation, is_bogus: Bool, is_insecure: Bool }
+
+// Ties are settled as they are for a result, so the history begins with the result's observation.
 fn list_observations(
   operator: Operator,
   of: OfZone,
   paging: owned.Wanted<20>,
 ) -> Page<Observation> {
-  rows = access.observations(operator).where("zone = {of.zone}")
-  db.page<Observation>(rows, "observed_at desc, id desc", paging.page())
+  rows: sql.Rows<Ranked> = """
+    select *, label = 'bogus' as is_bogus, label = 'insecure' as is_insecure
+    from {access.observations(operator)} where zone = {of.zone}
+    """
+  found = db.page<Ranked>(
+    rows,
+    "observed_at desc, is_bogus desc, is_insecure desc, id desc",
+    paging.page(),
+  )
+  Page { items: found.items.map(ranked => ranked.observation), next: found.next }
 }
 
 fn show_observation(operator: Operator, id: Id<Observations>) -> Observation {

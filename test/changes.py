@@ -101,6 +101,14 @@ def long_histories_slow_nothing(probe, operator):
                 assert result["label_since"] == listed[2]["observed_at"]
     expect_few_rows(before, 2 * 8 * 3)
 
+    # Nearly all of the stuck zone's observations are tied, so its pages begin partway through those.
+    for zone in ["steady.long.test", "stuck.long.test"]:
+        before, after = rows_read_so_far(TABLES), ""
+        with running_server(SQL_POOL="1"):
+            for _ in range(8):
+                after = call(operator, "GET", f"/observations?zone={zone}&after={after}")["next"]
+        expect_few_rows(before, 8)
+
 
 def all_changes(operator, path, limit):
     found, after = [], ""
