@@ -1,10 +1,7 @@
 # Notes
 
 ## Open questions about the spec
-- Where should a zone go if its `label_since` changes between two sorted pages? At its new time it
-  could be listed twice or not at all, against rule 4. So it keeps the place that it had at the first
-  page, and looks out of order there. The other way to keep rule 4 is to refuse the next page, but
-  then a long list of a busy fleet might never be finished.
+None.
 
 ## Rules that must always hold
 1. A zone is never called secure unless its parent is secure, and one of the parent's DS records
@@ -77,9 +74,9 @@
 - Without `sort`, results are in tree order: a zone, and then those below it. A download shows one
   moment. Pages may show different moments, but never repeat a zone, or skip one that matched
   throughout, whether or not they're sorted.
-- Sorted pages keep the order that the zones had at the first page, and a zone that's first observed
-  after that goes by its first `label_since`. The filter and the fields are always a zone's present
-  ones.
+- Sorted pages keep the order that the zones had at the first page, even if a zone's `label_since`
+  changes between them. A zone that's first observed after that page goes by its first `label_since`.
+  The filter and the fields are always a zone's present ones.
 - A `sort` that's given twice gets 400 even if both are the same, or empty.
 - A sorted page's `next` doesn't expire, unless the database is restored from a backup. It holds
   Postgres's transaction numbers, so an operator can tell roughly how many writes there have been,

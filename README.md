@@ -75,6 +75,9 @@ and a zone that breaks in those minutes keeps its old label until it's next prob
 2010-01-01T00:00:00Z gets 400, since that clock was never set. A clock that's slow by less is believed,
 so its observations count as late ones, and may leave a zone's label as it was.
 
+**Times are cut to the microsecond,** in `observed_at`, in filters, and in `from` and `to`. So two
+observations that differ by less can be a tie.
+
 **A zone's history** is newest first, by `observed_at`. At one time it has bogus, then insecure and
 then secure, and within a label the last to arrive first. So it begins with the observation that the
 zone's result shows.
