@@ -99,6 +99,19 @@ def the_admin_is_told_only_after_a_write_under_way():
             assert status == 401 or (status == write.status and not is_told_first), (write[1:], status)
 
 
+def a_write_that_begins_during_the_revocation_is_refused():
+    """It signs in, and takes its snapshot, while the revocation is stopped partway by a lock."""
+    for method in TOLD:
+        for write in one_of_each_write():
+            with locked(f"select from account where id = {write.by.id} for key share"):
+                ending = begin(ADMIN, method, write.by.token_path, port=OTHER_PORT)
+                wait_for_connections("wait_event_type = 'Lock'", lambda n: n == 1)
+                writing = begin(write.by.token, write.method, write.path, write.body)
+                wait_for_connections("wait_event_type = 'Lock'", lambda n: n == 2)
+
+            assert [finish(ending)[0], finish(writing)[0]] == [TOLD[method], 401], write[1:]
+
+
 def a_token_that_renews_itself_loses_every_race():
     path = new_account("admin").token_path
     for attempt in range(200):
@@ -161,7 +174,9 @@ def a_busy_token_cannot_put_off_its_revocation():
             finally:
                 done.set()
 
-        assert [writer.result() for writer in writers] and stored() == when_told, role
+        for writer in writers:
+            writer.result()
+        assert stored() == when_told, role
 
 
 def main():
@@ -169,6 +184,7 @@ def main():
         for check in [
             held_writes_are_refused,
             the_admin_is_told_only_after_a_write_under_way,
+            a_write_that_begins_during_the_revocation_is_refused,
             a_token_that_renews_itself_loses_every_race,
             a_later_write_waits_behind_the_revocation,
             of_two_admins_who_revoke_each_other_one_is_left,
