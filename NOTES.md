@@ -94,6 +94,4 @@ None.
   five minutes.
 - In a download, a cell that a spreadsheet would run as a formula or change as a number begins with `'`.
 - A role does only its own job. The admin can't post observations or read results or changes.
-- A write whose token ends while it's arriving may get the 400 for a bad body, or the usual answer to
-  a used `Idempotency-Key`, in place of 401. It changes nothing either way.
 - The log's `audit:` lines name a caller by the first 16 of the 64 hex digits of its token's hash.

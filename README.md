@@ -55,8 +55,10 @@ Account 1 is the first admin, whose token is `ADMIN_TOKEN`. To replace that, res
 value. The token routes answer 409 for that account.
 
 **Once you're told that a token is revoked or replaced, it changes nothing more,** on any server. A
-write with it either took effect first, or gets 401. So your request waits for any of that token's
-writes that are being saved. A read that had already begun may finish, and a download may take minutes.
+write with it either took effect first, or gets 401. The exception is a write whose token ends while
+it's arriving. That may get its 400, or the usual answer to a used `Idempotency-Key`, and it changes
+nothing either way. Your request waits for any of that token's writes that are being saved. A read
+that had already begun may finish, and a download may take minutes.
 Earlier versions don't keep this rule, so stop them when you upgrade.
 
 Both forms of the results and of the changes take `?label=bogus`, or another label. A list comes in
