@@ -426,6 +426,24 @@ test "a write that's held while another account's token is revoked succeeds" {
   })
 }
 
+test "a held write that would change nothing gets its usual answer, though its token has ended" {
+  with_everything_filter((probe, ann, _) => {
+    (keyed, body) = (probe.with_header("idempotency-key", "k"), seen("a.net", :bogus))
+    expect keyed.post("/observations", body).status() == 201
+    repeated = hold(keyed, "POST", "/observations", body, () => {
+      expect admin().delete("/accounts/2/token").status() == 204
+    })
+
+    expect repeated == 201 and history_of(ann, "a.net", 20) == [1]
+
+    malformed = hold(add_account("west", "probe"), "POST", "/observations", `{}`, () => {
+      expect admin().delete("/accounts/4/token").status() == 204
+    })
+
+    expect malformed == 400
+  })
+}
+
 // ## Observations
 
 test "an observation is labelled, and is kept as it was posted" {
@@ -489,6 +507,18 @@ fn history_of(operator: TestClient, name: Str, limit: Int) -> List<Int> {
     for item in page.at("items").items() { ids.push(item.at("id").int()) }
     after = page.at("next").opt_text() else return ids
   }
+}
+
+test "a history needs a valid zone, and is empty if that was never observed" {
+  with_server(() => {
+    ann = add_account("ann", "operator")
+    empty = ann.get("/observations?zone=never.example")
+    expect empty.status() == 200 and empty.body == `{"items":[]}`
+    for path in ["/observations?zone=a..net", "/observations"] {
+      refused = ann.get(path)
+      expect refused.status() == 400 and refused.text_at("field") == "zone"
+    }
+  })
 }
 
 test "at one time, a history has the worst label first, and then the last to arrive" {
@@ -570,6 +600,15 @@ test "a malformed observation is refused, and nothing is guessed" {
     }
 
     expect test_db.rows("select id from observation").is_empty()
+  })
+}
+
+test "an observation may have 256 KiB, and no more" {
+  with_everything_filter((probe, ann, _) => {
+    largest = seen("a.net", :secure).pad_end(262_144)
+    expect probe.post("/observations", largest).status() == 201
+    expect probe.post("/observations", "{largest} ").status() == 413
+    expect history_of(ann, "a.net", 20) == [1]
   })
 }
 
@@ -2279,7 +2318,75 @@ test "any part of a name as dig prints it finds just the zones that have that pa
   })
 }
 
+test "results and changes agree on searches that involve a registrar, or just dots" {
+  with_everything_filter((probe, ann, _) => {
+    for (name, registrar) in [
+      ("net", "North"),
+      ("a.net", "a.net"),
+      ("shop.a.net", "north"),
+      ("b.net", "net."),
+    ] {
+      _ = observe_zone(probe, name, "01:00", "failed", registrar)
+    }
+
+    for (filter, zones) in [
+      ("'a.net' contains zone", "net a.net"),
+      ("zone contains registrar", "a.net"),
+      ("zone contains '.'", "net a.net shop.a.net b.net"),
+      ("zone contains '..'", ""),
+      ("registrar contains 'NOR'", "net shop.a.net"),
+      ("registrar starts_with 'NOR'", "net shop.a.net"),
+      ("registrar like 'NOR%'", "net shop.a.net"),
+      ("registrar = 'NORTH'", ""),
+    ] {
+      expect_in_every_view(ann, filter, zones.words().map(name => Text(name)))
+    }
+  })
+}
+
 // ## Every route
+
+test "anyone can ask whether the server is up" {
+  with_server(() => {
+    reply = anonymous().get("/healthz")
+    expect reply.status() == 200 and reply.body == "ok"
+  })
+}
+
+test "a name or a registrar has from 1 to 100 characters, however many bytes they take" {
+  with_everything_filter((probe, ann, _) => {
+    for size in [0, 100, 101] {
+      name = "é".repeat(size)
+      account = json.object().put("name", name).put("role", "probe").finish()
+      for (reply, field) in [
+        (admin().post("/accounts", account), "name"),
+        (ann.post("/filters", filter_body(name, "true")), "name"),
+        (probe.post("/observations", seen("a.net", :secure, registrar: name)), "registrar"),
+      ] {
+        expect reply.status() == if size == 100 { 201 } else { 400 }
+        if size != 100 { expect reply.text_at("field") == field }
+      }
+    }
+  })
+}
+
+test "a view refuses a bad query of its own before it looks for the filter" {
+  with_server(() => {
+    ann = add_account("ann", "operator")
+    for (query, field, refused_by) in [
+      ("", "", ""),
+      ("sort=x", "sort", "results results.csv"),
+      ("from=2026-12-02T00:00:00Z&to=2026-12-01T00:00:00Z", "from", "changes changes.csv"),
+    ] {
+      for view in ["results", "results.csv", "summary", "changes", "changes.csv"] {
+        reply = ann.get("/filters/9999/{view}?{query}")
+        is_refused = refused_by.words().has(view)
+        expect (view, query, reply.status()) == (view, query, if is_refused { 400 } else { 404 })
+        if is_refused { expect reply.text_at("field") == field }
+      }
+    }
+  })
+}
 
 test "only an operator reads a zone's history, or a filter and its results" {
   with_server(() => {

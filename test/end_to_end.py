@@ -400,7 +400,22 @@ def no_token_is_handed_out_unlogged(probe):
         send(probe, "POST", "/observations", observation("unlogged.test", [], []), status=201)
 
 
+def a_bad_setting_stops_the_start():
+    others = {name: value for name, value in os.environ.items() if name not in ["ADMIN_TOKEN", "DATABASE_URL"]}
+    database = {"DATABASE_URL": os.environ["DATABASE_URL"]}
+    for settings, named in [
+        (database, "ADMIN_TOKEN"),
+        ({**database, "ADMIN_TOKEN": "t" * 15}, "ADMIN_TOKEN"),
+        ({"ADMIN_TOKEN": "t" * 16}, "DATABASE_URL"),
+    ]:
+        ended = subprocess.run(
+            [os.environ["PROGRAM"]], env={**others, **settings}, capture_output=True, text=True, timeout=60
+        )
+        assert ended.returncode == 2 and named in ended.stderr, ended
+
+
 def main():
+    a_bad_setting_stops_the_start()
     with running_server():
         probe, operator = add_account("probe"), add_account("operator")
         for check in [
