@@ -13,13 +13,14 @@ import server/request_search
 import server/scenarios { TestClient, anonymous, as_user, checkpoint, kill, start, wait }
 import server/test_db
 import server/two_worlds
-import ./dnssec { Ds, Key }
+import ./helpers {
+  add_account, admin, admin_token, at_minute, briefly, changes_of, clock_of, download_of,
+  filter_body, first_result, history_of, minute_past, observe, observe_zone, on_the_day, pages_of,
+  recently, results_of, save_filter, seen, with_token, zone, zones_in,
+}
 import ./labels { Label, Reason }
-import ./names
 
 with scenarios
-
-const admin_token: Str = "the admin's token for tests"
 
 // The test database accepts any client, so its password is empty.
 with Keys, KeyChecks =
@@ -27,51 +28,12 @@ with Keys, KeyChecks =
 
 fn with_server(scene: fn()) { test_db.run(main, database.Migrations.steps, scene) }
 
-fn with_token(name: Str, token: Str) -> TestClient {
-  as_user(name).with_header("authorization", "Bearer {token}")
-}
-
-fn admin() -> TestClient { with_token("admin", admin_token) }
-
-fn add_account(name: Str, role: Str) -> TestClient {
-  body = json.object().put("name", name).put("role", role).finish()
-  id = admin().post("/accounts", body).int_at("id")
-  with_token(name, admin().post("/accounts/{id}/token", "").text_at("token"))
-}
-
-fn zone(text: Str) -> names.ZoneName { names.parse(text) else panic("the test's name is invalid") }
-
-// A minute before a scene begins.
-const recently: Str = "2027-03-01T08:59:00.000Z"
-
-// The body of an observation that should get `label`. A bogus one has an orphan beside a good DS.
-fn seen(name: Str, label: Label, at: Str = recently, registrar: Str = "north") -> Text {
-  key = Key { flags: 257, algorithm: 13, public_key: [1, 2, 3], signature: :verified }
-  (good, orphan) = (key.matching_ds(zone(name))[1], key.matching_ds(zone("other.{name}"))[1])
-  ds: List<Ds> = match label {
-    :secure => [good]
-    :insecure => []
-    :bogus => [good, orphan]
-  }
-
-  keys: List<Key> = [key]
-  json.object()
-    .put("zone", name)
-    .put("observed_at", at)
-    .put("registrar", registrar)
-    .put("parent_status", "secure")
-    .put("ds", ds)
-    .put("keys", keys)
-    .finish()
-}
-
-fn filter_body(name: Str, filter: Str) -> Text {
-  json.object().put("name", name).put("filter", filter).finish()
-}
-
-// Returns the new filter's path.
-fn save_filter(operator: TestClient, filter: Str, name: Str = "mine") -> Text {
-  "/filters/{operator.post("/filters", filter_body(name, filter)).int_at("id")}"
+// The scene gets a probe, an operator, and the path of that operator's filter `true`.
+fn with_everything_filter(scene: fn(TestClient, TestClient, Text)) {
+  with_server(() => {
+    (probe, ann) = (add_account("probe", "probe"), add_account("ann", "operator"))
+    scene(probe, ann, save_filter(ann, "true"))
+  })
 }
 
 // ## Accounts
@@ -499,16 +461,6 @@ test "a zone's history is listed newest first" {
   })
 }
 
-// Reads every page of a zone's history, and returns the ids.
-fn history_of(operator: TestClient, name: Str, limit: Int) -> List<Int> {
-  var ids = List<Int>(), after = ""
-  loop {
-    page = json.parse(operator.get("/observations?zone={name}&limit={limit}&after={after}").body)
-    for item in page.at("items").items() { ids.push(item.at("id").int()) }
-    after = page.at("next").opt_text() else return ids
-  }
-}
-
 test "a history needs a valid zone, and is empty if that was never observed" {
   with_server(() => {
     ann = add_account("ann", "operator")
@@ -536,7 +488,7 @@ test "at one time, a history has the worst label first, and then the last to arr
   })
 }
 
-// A plain model, from the ticket's words. Each of `sent` is an observation and its id.
+// A plain model, from the words of README.md. Each of `sent` is an observation and its id.
 fn model_history(sent: [(Posted, Int)], name: Str) -> List<Int> {
   var ids = List<Int>()
   for minute in reverse 0..60 {
@@ -891,8 +843,6 @@ fn current_state() -> List<Text> {
     .map(row => copy row[0] else panic("no column is null"))
 }
 
-fn at_minute(minute: Int) -> Text { "2027-03-01T08:{minute.zero_pad(2)}:00Z" }
-
 test "a later observation replaces a zone's label, and a delayed one doesn't" {
   with_server(() => {
     probe = add_account("probe", "probe")
@@ -1142,25 +1092,6 @@ test "an operator can't get past the quota, even with requests that race" {
 
 // ## Results
 
-// Reads every page, and returns each zone with its label.
-fn results_of(operator: TestClient, path: Str, query: Str = "") -> List<Text> {
-  var found = List<Text>(), after = ""
-  loop {
-    page = json.parse(operator.get("{path}/results?limit=4&after={after}&{query}").body)
-    for item in page.at("items").items() {
-      found.push("{item.at("zone").text()} {item.at("label").text()}")
-    }
-
-    after = page.at("next").opt_text() else return found
-  }
-}
-
-// The same, from the download.
-fn download_of(operator: TestClient, path: Str, query: Str = "") -> List<Text> {
-  sheet = operator.get("{path}/results.csv?{query}").body
-  csv.rows(sheet, ',')[1..].map(cells => "{cells[0]} {cells[1]}")
-}
-
 test "the filter in SPEC.md labels and explains each child that matches" {
   with_server(() => {
     (probe, ann) = (add_account("probe", "probe"), add_account("ann", "operator"))
@@ -1310,32 +1241,6 @@ test "after random observations, each filter's result agrees with a plain model"
 
 // ## Changes
 
-fn on_the_day(clock: Str) -> Text { "2026-12-01T{clock}:00.000Z" }
-
-// A time on that day as in 01:00, or a null as it is.
-fn clock_of(written: Str) -> Text { written.trim_prefix("2026-12-01T").trim_suffix(":00.000Z") }
-
-// Posts an observation of NAME.example.net, and returns its id. `state` is `insecure`, or else that
-// of its one key's signature.
-fn observe(probe: TestClient, name: Str, clock: Str, state: Str, registrar: Str = "north") -> Int {
-  observe_zone(probe, "{name}.example.net", clock, state, registrar)
-}
-
-fn observe_zone(
-  probe: TestClient,
-  name: Str,
-  clock: Str,
-  state: Str,
-  registrar: Str = "north",
-) -> Int {
-  label = if state == "insecure" { Label.insecure } else { Label.secure }
-  body = seen(name, label, on_the_day(clock), registrar)
-  signature = if label == :secure { state } else { "verified" }
-  posted = probe.post("/observations", body.replace("verified", signature))
-  expect posted.status() == 201
-  posted.int_at("id")
-}
-
 const six_of_a: [(Str, Str)] = [
   ("01:00", "verified"),
   ("02:00", "verified"),
@@ -1344,22 +1249,6 @@ const six_of_a: [(Str, Str)] = [
   ("05:00", "verified"),
   ("06:00", "verified"),
 ]
-
-// The scene gets a probe, an operator, and the path of that operator's filter `true`.
-fn with_everything_filter(scene: fn(TestClient, TestClient, Text)) {
-  with_server(() => {
-    (probe, ann) = (add_account("probe", "probe"), add_account("ann", "operator"))
-    scene(probe, ann, save_filter(ann, "true"))
-  })
-}
-
-// The first result's label, observed_at, label_since and previous_label.
-fn first_result(operator: TestClient, path: Str) -> Text {
-  page = operator.get("{path}/results")
-  ["label", "observed_at", "label_since", "previous_label"]
-    .map(field => briefly(page.json_at("items.0.{field}")))
-    .join(" ")
-}
 
 test "a result says since when it has had its label, and what it had before" {
   with_everything_filter((probe, ann, path) => {
@@ -1425,34 +1314,6 @@ test "a filter can test when a label began, and what it was before" {
     }
   })
 }
-
-// Reads every page, and returns these fields of each change. The download has to say the same.
-fn changes_of(
-  operator: TestClient,
-  path: Str,
-  fields: [Str] = ["zone", "observed_at"],
-  query: Str = "limit=4",
-) -> List<Text> {
-  var found = List<Text>(), after = ""
-  loop {
-    page = json.parse(operator.get("{path}/changes?after={after}&{query}").body)
-    for item in page.at("items").items() {
-      found.push(fields.map(field => briefly(item.at(field).json())).join(" "))
-    }
-
-    after = page.at("next").opt_text() else break
-  }
-
-  sheet = csv.rows(operator.get("{path}/changes.csv?{query}").body, ',')
-  columns = fields.map(field => sheet[0].find(field) else panic("the sheet has every field"))
-  expect found == sheet[1..].map(cells => {
-    columns.map(at => if cells[at].is_empty() { "null" } else { briefly(cells[at]) }).join(" ")
-  })
-
-  found
-}
-
-fn briefly(value: Str) -> Text { clock_of(value.trim_chars("\"")).trim_suffix(".example.net") }
 
 const spell: [Str] = ["observed_at", "label_since", "label", "reason", "previous_label", "until"]
 
@@ -1718,8 +1579,6 @@ const modelled: [Str] = [
   "zone", "label_since", "label", "previous_label", "until", "observation_id",
 ]
 
-fn minute_past(minute: Int) -> Text { "00:{minute.zero_pad(2)}" }
-
 // There are few times, so many are tied.
 fn random_posts(seed: Int, count: Int) -> List<Posted> {
   var rng = random.new(seed), all = List<Posted>()
@@ -1881,7 +1740,7 @@ test "an upgrade agrees with the model, and later posts carry on from it" {
 
 // ## Sorted results
 
-// The zones of the ticket's cases. `state` is as for `observe`.
+// Three of these are tied on label_since. `state` is as for `observe`.
 const five_zones: [(Str, Str, Str)] = [
   ("example.net", "04:00", "insecure"),
   ("a.example.net", "01:00", "verified"),
@@ -1901,9 +1760,6 @@ fn with_five_zones(scene: fn(TestClient, TestClient, Text)) {
     scene(probe, ann, path)
   })
 }
-
-// The zones of some results, with example.net left off those below it.
-fn zones_in(results: [Text]) -> Text { results.map(result => briefly(result.cut(' ').0)).join(" ") }
 
 test "results can be sorted by label_since either way, with ties in tree order" {
   with_five_zones((_, ann, _) => {
@@ -1963,21 +1819,6 @@ test "a late observation can move a zone in the sorted order" {
     expect zones_in(download_of(ann, path, "sort=label_since")) == "example.net a a.example.org c b"
     expect results_of(ann, path, "sort=label_since") == download_of(ann, path, "sort=label_since")
   })
-}
-
-// Follows `next`, and calls `between` with the number of pages that have been read so far. Each
-// page is a list of its results, as their zone, label and label_since.
-fn pages_of(operator: TestClient, asked: Str, between: fn(Int)) -> List<List<Text>> {
-  var pages = List<List<Text>>(), after = ""
-  loop {
-    page = json.parse(operator.get("{asked}&after={after}").body)
-    pages.push(page.at("items").items().map(item => {
-      ["zone", "label", "label_since"].map(field => briefly(item.at(field).json())).join(" ")
-    }))
-
-    after = page.at("next").opt_text() else return pages
-    between(pages.size)
-  }
 }
 
 test "sorted results come in pages, which can end within a tie" {
@@ -2070,8 +1911,8 @@ test "a zone whose label_since changes between two sorted pages is listed once, 
   })
 }
 
-// A plain model, from the ticket's words. It gives each zone's result, in the form of `pages_of`.
-// The names here have one letter, so their tree order is alphabetical.
+// A plain model, from the words of README.md. It gives each zone's result, in the form of
+// `pages_of`. The names here have one letter, so their tree order is alphabetical.
 fn model_sorted(all: [Posted], sort: Str) -> List<Text> {
   var found = List<(Int, Text)>()
   for line in model_changes(all) {

@@ -1,0 +1,188 @@
+// What the scenes in main.tests share: clients, observations, and ways to read the lists.
+import csv
+import json
+import server/scenarios { TestClient, as_user }
+import ./dnssec { Ds, Key }
+import ./labels { Label }
+import ./names
+
+// ## Clients
+
+pub const admin_token: Str = "the admin's token for tests"
+
+pub fn with_token(name: Str, token: Str) -> TestClient {
+  as_user(name).with_header("authorization", "Bearer {token}")
+}
+
+pub fn admin() -> TestClient { with_token("admin", admin_token) }
+
+pub fn add_account(name: Str, role: Str) -> TestClient {
+  body = json.object().put("name", name).put("role", role).finish()
+  id = admin().post("/accounts", body).int_at("id")
+  with_token(name, admin().post("/accounts/{id}/token", "").text_at("token"))
+}
+
+pub fn filter_body(name: Str, filter: Str) -> Text {
+  json.object().put("name", name).put("filter", filter).finish()
+}
+
+// Returns the new filter's path.
+pub fn save_filter(operator: TestClient, filter: Str, name: Str = "mine") -> Text {
+  "/filters/{operator.post("/filters", filter_body(name, filter)).int_at("id")}"
+}
+
+// ## Times
+
+// A minute before a scene begins.
+pub const recently: Str = "2027-03-01T08:59:00.000Z"
+
+pub fn at_minute(minute: Int) -> Text { "2027-03-01T08:{minute.zero_pad(2)}:00Z" }
+
+pub fn on_the_day(clock: Str) -> Text { "2026-12-01T{clock}:00.000Z" }
+
+pub fn minute_past(minute: Int) -> Text { "00:{minute.zero_pad(2)}" }
+
+// A time on that day as in 01:00, or a null as it is.
+pub fn clock_of(written: Str) -> Text { written.trim_prefix("2026-12-01T").trim_suffix(":00.000Z") }
+
+// ## Observations
+
+pub fn zone(text: Str) -> names.ZoneName {
+  names.parse(text) else panic("the test's name is invalid")
+}
+
+// The body of an observation that should get `label`. A bogus one has an orphan beside a good DS.
+pub fn seen(name: Str, label: Label, at: Str = recently, registrar: Str = "north") -> Text {
+  key = Key { flags: 257, algorithm: 13, public_key: [1, 2, 3], signature: :verified }
+  (good, orphan) = (key.matching_ds(zone(name))[1], key.matching_ds(zone("other.{name}"))[1])
+  ds: List<Ds> = match label {
+    :secure => [good]
+    :insecure => []
+    :bogus => [good, orphan]
+  }
+
+  keys: List<Key> = [key]
+  json.object()
+    .put("zone", name)
+    .put("observed_at", at)
+    .put("registrar", registrar)
+    .put("parent_status", "secure")
+    .put("ds", ds)
+    .put("keys", keys)
+    .finish()
+}
+
+// Posts an observation of NAME.example.net, and returns its id. `state` is `insecure`, or else that
+// of its one key's signature.
+pub fn observe(
+  probe: TestClient,
+  name: Str,
+  clock: Str,
+  state: Str,
+  registrar: Str = "north",
+) -> Int {
+  observe_zone(probe, "{name}.example.net", clock, state, registrar)
+}
+
+pub fn observe_zone(
+  probe: TestClient,
+  name: Str,
+  clock: Str,
+  state: Str,
+  registrar: Str = "north",
+) -> Int {
+  label = if state == "insecure" { Label.insecure } else { Label.secure }
+  body = seen(name, label, on_the_day(clock), registrar)
+  signature = if label == :secure { state } else { "verified" }
+  posted = probe.post("/observations", body.replace("verified", signature))
+  expect posted.status() == 201
+  posted.int_at("id")
+}
+
+// ## Reading lists
+
+// A value without its quotes, its day, or the example.net that a zone is below.
+pub fn briefly(value: Str) -> Text { clock_of(value.trim_chars("\"")).trim_suffix(".example.net") }
+
+// Reads every page of a zone's history, and returns the ids.
+pub fn history_of(operator: TestClient, name: Str, limit: Int) -> List<Int> {
+  var ids = List<Int>(), after = ""
+  loop {
+    page = json.parse(operator.get("/observations?zone={name}&limit={limit}&after={after}").body)
+    for item in page.at("items").items() { ids.push(item.at("id").int()) }
+    after = page.at("next").opt_text() else return ids
+  }
+}
+
+// Reads every page, and returns each zone with its label.
+pub fn results_of(operator: TestClient, path: Str, query: Str = "") -> List<Text> {
+  var found = List<Text>(), after = ""
+  loop {
+    page = json.parse(operator.get("{path}/results?limit=4&after={after}&{query}").body)
+    for item in page.at("items").items() {
+      found.push("{item.at("zone").text()} {item.at("label").text()}")
+    }
+
+    after = page.at("next").opt_text() else return found
+  }
+}
+
+// The same, from the download.
+pub fn download_of(operator: TestClient, path: Str, query: Str = "") -> List<Text> {
+  sheet = operator.get("{path}/results.csv?{query}").body
+  csv.rows(sheet, ',')[1..].map(cells => "{cells[0]} {cells[1]}")
+}
+
+// The first result's label, observed_at, label_since and previous_label.
+pub fn first_result(operator: TestClient, path: Str) -> Text {
+  page = operator.get("{path}/results")
+  ["label", "observed_at", "label_since", "previous_label"]
+    .map(field => briefly(page.json_at("items.0.{field}")))
+    .join(" ")
+}
+
+// Reads every page, and returns these fields of each change. The download has to say the same.
+pub fn changes_of(
+  operator: TestClient,
+  path: Str,
+  fields: [Str] = ["zone", "observed_at"],
+  query: Str = "limit=4",
+) -> List<Text> {
+  var found = List<Text>(), after = ""
+  loop {
+    page = json.parse(operator.get("{path}/changes?after={after}&{query}").body)
+    for item in page.at("items").items() {
+      found.push(fields.map(field => briefly(item.at(field).json())).join(" "))
+    }
+
+    after = page.at("next").opt_text() else break
+  }
+
+  sheet = csv.rows(operator.get("{path}/changes.csv?{query}").body, ',')
+  columns = fields.map(field => sheet[0].find(field) else panic("the sheet has every field"))
+  expect found == sheet[1..].map(cells => {
+    columns.map(at => if cells[at].is_empty() { "null" } else { briefly(cells[at]) }).join(" ")
+  })
+
+  found
+}
+
+// Follows `next`, and calls `between` with the number of pages that have been read so far. Each
+// page is a list of its results, as their zone, label and label_since.
+pub fn pages_of(operator: TestClient, asked: Str, between: fn(Int)) -> List<List<Text>> {
+  var pages = List<List<Text>>(), after = ""
+  loop {
+    page = json.parse(operator.get("{asked}&after={after}").body)
+    pages.push(page.at("items").items().map(item => {
+      ["zone", "label", "label_since"].map(field => briefly(item.at(field).json())).join(" ")
+    }))
+
+    after = page.at("next").opt_text() else return pages
+    between(pages.size)
+  }
+}
+
+// The zones of some results, with example.net left off those below it.
+pub fn zones_in(results: [Text]) -> Text {
+  results.map(result => briefly(result.cut(' ').0)).join(" ")
+}
