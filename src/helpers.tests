@@ -104,27 +104,37 @@ pub fn observe_zone(
 // A value without its quotes, its day, or the example.net that a zone is below.
 pub fn briefly(value: Str) -> Text { clock_of(value.trim_chars("\"")).trim_suffix(".example.net") }
 
-// Reads every page of a zone's history, and returns the ids.
-pub fn history_of(operator: TestClient, name: Str, limit: Int) -> List<Int> {
-  var ids = List<Int>(), after = ""
+// These fields of a list's item, briefly and with spaces between them.
+pub fn fields_of(item: json.Tree, fields: [Str]) -> Text {
+  fields.map(field => briefly(item.at(field).json())).join(" ")
+}
+
+// Returns the items on each page of a list, whose path and query are `asked`. Between two pages, it
+// calls `between` with the number that have been read so far.
+fn pages_of(operator: TestClient, asked: Str, between: fn(Int)) -> List<List<json.Tree>> {
+  var pages = List<List<json.Tree>>(), after = ""
   loop {
-    page = json.parse(operator.get("/observations?zone={name}&limit={limit}&after={after}").body)
-    for item in page.at("items").items() { ids.push(item.at("id").int()) }
-    after = page.at("next").opt_text() else return ids
+    page = json.parse(operator.get("{asked}&after={after}").body)
+    pages.push(page.at("items").items().map(item => item.tree()))
+    after = page.at("next").opt_text() else return pages
+    between(pages.size)
   }
 }
 
-// Reads every page, and returns each zone with its label.
-pub fn results_of(operator: TestClient, path: Str, query: Str = "") -> List<Text> {
-  var found = List<Text>(), after = ""
-  loop {
-    page = json.parse(operator.get("{path}/results?limit=4&after={after}&{query}").body)
-    for item in page.at("items").items() {
-      found.push("{item.at("zone").text()} {item.at("label").text()}")
-    }
+// The items of all its pages.
+pub fn items_of(operator: TestClient, asked: Str) -> List<json.Tree> {
+  pages_of(operator, asked, _ => {}).flat_map(page => page)
+}
 
-    after = page.at("next").opt_text() else return found
-  }
+// The ids in a zone's history.
+pub fn history_of(operator: TestClient, name: Str, limit: Int) -> List<Int> {
+  items_of(operator, "/observations?zone={name}&limit={limit}").map(item => item.at("id").int())
+}
+
+// Each zone in a filter's results, with its label.
+pub fn results_of(operator: TestClient, path: Str, query: Str = "") -> List<Text> {
+  items_of(operator, "{path}/results?limit=4&{query}")
+    .map(item => "{item.at("zone").text()} {item.at("label").text()}")
 }
 
 // The same, from the download.
@@ -133,31 +143,31 @@ pub fn download_of(operator: TestClient, path: Str, query: Str = "") -> List<Tex
   csv.rows(sheet, ',')[1..].map(cells => "{cells[0]} {cells[1]}")
 }
 
-// The first result's label, observed_at, label_since and previous_label.
-pub fn first_result(operator: TestClient, path: Str) -> Text {
-  page = operator.get("{path}/results")
-  ["label", "observed_at", "label_since", "previous_label"]
-    .map(field => briefly(page.json_at("items.0.{field}")))
-    .join(" ")
+// The results on each page, as their zone, label and label_since. `between` is as for `pages_of`.
+pub fn result_pages(operator: TestClient, asked: Str, between: fn(Int)) -> List<List<Text>> {
+  pages_of(operator, asked, between)
+    .map(page => page.map(item => fields_of(item, ["zone", "label", "label_since"])))
 }
 
-// Reads every page, and returns these fields of each change. The download has to say the same.
+// The zones of some results, briefly.
+pub fn zones_in(results: [Text]) -> Text {
+  results.map(result => briefly(result.cut(' ').0)).join(" ")
+}
+
+// The first result's label, observed_at, label_since and previous_label.
+pub fn first_result(operator: TestClient, path: Str) -> Text {
+  first = items_of(operator, "{path}/results?")[0]
+  fields_of(first, ["label", "observed_at", "label_since", "previous_label"])
+}
+
+// These fields of each of a filter's changes. The download has to say the same.
 pub fn changes_of(
   operator: TestClient,
   path: Str,
   fields: [Str] = ["zone", "observed_at"],
   query: Str = "limit=4",
 ) -> List<Text> {
-  var found = List<Text>(), after = ""
-  loop {
-    page = json.parse(operator.get("{path}/changes?after={after}&{query}").body)
-    for item in page.at("items").items() {
-      found.push(fields.map(field => briefly(item.at(field).json())).join(" "))
-    }
-
-    after = page.at("next").opt_text() else break
-  }
-
+  found = items_of(operator, "{path}/changes?{query}").map(item => fields_of(item, fields))
   sheet = csv.rows(operator.get("{path}/changes.csv?{query}").body, ',')
   columns = fields.map(field => sheet[0].find(field) else panic("the sheet has every field"))
   expect found == sheet[1..].map(cells => {
@@ -165,24 +175,4 @@ pub fn changes_of(
   })
 
   found
-}
-
-// Follows `next`, and calls `between` with the number of pages that have been read so far. Each
-// page is a list of its results, as their zone, label and label_since.
-pub fn pages_of(operator: TestClient, asked: Str, between: fn(Int)) -> List<List<Text>> {
-  var pages = List<List<Text>>(), after = ""
-  loop {
-    page = json.parse(operator.get("{asked}&after={after}").body)
-    pages.push(page.at("items").items().map(item => {
-      ["zone", "label", "label_since"].map(field => briefly(item.at(field).json())).join(" ")
-    }))
-
-    after = page.at("next").opt_text() else return pages
-    between(pages.size)
-  }
-}
-
-// The zones of some results, with example.net left off those below it.
-pub fn zones_in(results: [Text]) -> Text {
-  results.map(result => briefly(result.cut(' ').0)).join(" ")
 }

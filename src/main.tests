@@ -15,8 +15,8 @@ import server/test_db
 import server/two_worlds
 import ./helpers {
   add_account, admin, admin_token, at_minute, briefly, changes_of, clock_of, download_of,
-  filter_body, first_result, history_of, minute_past, observe, observe_zone, on_the_day, pages_of,
-  recently, results_of, save_filter, seen, with_token, zone, zones_in,
+  filter_body, first_result, fields_of, history_of, items_of, minute_past, observe, observe_zone,
+  on_the_day, result_pages, recently, results_of, save_filter, seen, with_token, zone, zones_in,
 }
 import ./labels { Label, Reason }
 
@@ -509,7 +509,7 @@ test "after random and racing posts, each history is in order, and begins as its
     var sent = List<(Posted, Int)>()
     for batch in all.chunks(at_once) {
       sent.append(tasks.map_index(batch.size, i => (batch[i], batch[i].send(probe))))
-      for result in json.parse(ann.get("{path}/results").body).at("items").items() {
+      for result in items_of(ann, "{path}/results?") {
         name = result.at("zone").text()
         history = history_of(ann, name, 2 + sent.size % 5)
         expect history[0] == result.at("observation_id").int()
@@ -1602,9 +1602,7 @@ fn Posted.send(self, probe: TestClient) -> Int {
 fn expect_changes(operator: TestClient, path: Str, all: [Posted]) {
   wanted = model_changes(all)
   expect changes_of(operator, path, modelled, "") == wanted
-  results = json.parse(operator.get("{path}/results").body).at("items").items().map(item => {
-    modelled[..4].map(field => briefly(item.at(field).json())).join(" ")
-  })
+  results = items_of(operator, "{path}/results?").map(item => fields_of(item, modelled[..4]))
 
   last_changes =
     wanted.map(line => line.split(' ').map(word => Text(word))).filter(words => words[4] == "null")
@@ -1827,7 +1825,7 @@ test "sorted results come in pages, which can end within a tie" {
       ("label_since", "b example.net, a a.example.org, c"),
       ("-label_since", "c example.net, a a.example.org, b"),
     ] {
-      pages = pages_of(ann, "{path}/results?sort={sort}&limit=2", _ => {})
+      pages = result_pages(ann, "{path}/results?sort={sort}&limit=2", _ => {})
       expect pages.map(page => zones_in(page)).join(", ") == zones
     }
   })
@@ -1899,7 +1897,7 @@ test "a zone whose label_since changes between two sorted pages is listed once, 
     }
 
     // The first zone and the last change ends, and b moves twice.
-    pages = pages_of(ann, "{path}/results?sort={sort}&limit=1", pages_read => {
+    pages = result_pages(ann, "{path}/results?sort={sort}&limit=1", pages_read => {
       if pages_read > 1 { return }
       _ = observe(probe.with_header("idempotency-key", "k"), "b", "08:00", "verified")
       _ = observe(probe, "b", "09:00", "failed")
@@ -1912,7 +1910,7 @@ test "a zone whose label_since changes between two sorted pages is listed once, 
 }
 
 // A plain model, from the words of README.md. It gives each zone's result, in the form of
-// `pages_of`. The names here have one letter, so their tree order is alphabetical.
+// `result_pages`. The names here have one letter, so their tree order is alphabetical.
 fn model_sorted(all: [Posted], sort: Str) -> List<Text> {
   var found = List<(Int, Text)>()
   for line in model_changes(all) {
@@ -1946,7 +1944,7 @@ test "whatever is posted between sorted pages, they list the zones in the order 
       expect download_of(ann, path, "sort={sort}") == results_of(ann, path, "sort={sort}")
 
       var at_each_page = [copy at_first] + List<List<Text>>()
-      pages = pages_of(ann, "{path}/results?sort={sort}&limit=2", _ => {
+      pages = result_pages(ann, "{path}/results?sort={sort}&limit=2", _ => {
         for posted in all[sent..sent + 6] { _ = posted.send(probe) }
         sent += 6
         at_each_page.push(model_sorted(all[..sent], sort))
@@ -1977,8 +1975,11 @@ test "while probes post, sorted pages list each zone once" {
       }
 
       for _ in 0..8 {
-        pages =
-          pages_of(ann, "{path}/results?sort={["label_since", "-label_since"][i]}&limit=2", _ => {})
+        pages = result_pages(
+          ann,
+          "{path}/results?sort={["label_since", "-label_since"][i]}&limit=2",
+          _ => {},
+        )
         expect pages.flat_map(page => page.map(line => Text(line[..1]))).sorted() == names
       }
     })
@@ -1987,7 +1988,7 @@ test "while probes post, sorted pages list each zone once" {
 
 test "between sorted pages, the filter goes by the present, and a restart loses no place" {
   with_five_zones((probe, ann, path) => {
-    pages = pages_of(ann, "{path}/results?label=bogus&sort=label_since&limit=1", pages_read => {
+    pages = result_pages(ann, "{path}/results?label=bogus&sort=label_since&limit=1", pages_read => {
       if pages_read > 1 { return }
 
       // b is mended and breaks again, a is mended, and d is new.
@@ -2017,10 +2018,10 @@ test "sorted pages get past any time that can have been stored, before and after
   with_everything_filter((probe, ann, path) => {
     for at, written in times { expect store_at(probe, "z{9 - at}.example.net", written) }
 
-    pages = pages_of(ann, "{path}/results?sort=-label_since&limit=1", _ => {})
+    pages = result_pages(ann, "{path}/results?sort=-label_since&limit=1", _ => {})
     expect pages.map(page => zones_in(page)).join(" ") == "z3 z4 z5 z6 z7 z8 z9"
 
-    moved = pages_of(ann, "{path}/results?sort=label_since&limit=1", pages_read => {
+    moved = result_pages(ann, "{path}/results?sort=label_since&limit=1", pages_read => {
       _ = observe(probe, "z{9 - pages_read}", "12:00", "failed")
     })
 
@@ -2032,7 +2033,7 @@ test "zones from before an upgrade are sorted, and keep their places" {
   observed: List<(Text, Text, Reason)> = [("a", "02:00", :validated), ("b", "01:00", :no_ds)]
   with_old_database(observed, (ann, path) => {
     probe = add_account("new probe", "probe")
-    pages = pages_of(ann, "{path}/results?sort=label_since&limit=1", _ => {
+    pages = result_pages(ann, "{path}/results?sort=label_since&limit=1", _ => {
       _ = observe(probe, "b", "03:00", "failed")
     })
 
@@ -2047,7 +2048,7 @@ test "moves that were restored from another cluster don't disturb sorted pages" 
       select 9000000000, tree_key, '2020-01-01' from delegation
       """
     expect refusal_of([restore]) is none
-    pages = pages_of(ann, "{path}/results?sort=label_since&limit=2", _ => {})
+    pages = result_pages(ann, "{path}/results?sort=label_since&limit=2", _ => {})
     expect pages.map(page => zones_in(page)).join(" ") == "b example.net a a.example.org c"
   })
 }
