@@ -1,9 +1,9 @@
 // What the scenes in main.tests share: clients, observations, and ways to read the lists.
 import csv
 import json
-import server/scenarios { TestClient, as_user }
+import server/scenarios { Reply, TestClient, as_user }
 import ./dnssec { Ds, Key }
-import ./labels { Label }
+import ./labels { Label, Reason }
 import ./names
 
 // ## Clients
@@ -36,11 +36,11 @@ pub fn save_filter(operator: TestClient, filter: Str, name: Str = "mine") -> Tex
 // A minute before a scene begins.
 pub const recently: Str = "2027-03-01T08:59:00.000Z"
 
-pub fn at_minute(minute: Int) -> Text { "2027-03-01T08:{minute.zero_pad(2)}:00Z" }
-
+// A time such as 01:00, on a day that's well before that.
 pub fn on_the_day(clock: Str) -> Text { "2026-12-01T{clock}:00.000Z" }
 
-pub fn minute_past(minute: Int) -> Text { "00:{minute.zero_pad(2)}" }
+// A time in that day's first hour.
+pub fn at_minute(minute: Int) -> Text { on_the_day("00:{minute.zero_pad(2)}") }
 
 // A time on that day as in 01:00, or a null as it is.
 pub fn clock_of(written: Str) -> Text { written.trim_prefix("2026-12-01T").trim_suffix(":00.000Z") }
@@ -51,52 +51,65 @@ pub fn zone(text: Str) -> names.ZoneName {
   names.parse(text) else panic("the test's name is invalid")
 }
 
-// The body of an observation that should get `label`. A bogus one has an orphan beside a good DS.
-pub fn seen(name: Str, label: Label, at: Str = recently, registrar: Str = "north") -> Text {
-  key = Key { flags: 257, algorithm: 13, public_key: [1, 2, 3], signature: :verified }
-  (good, orphan) = (key.matching_ds(zone(name))[1], key.matching_ds(zone("other.{name}"))[1])
-  ds: List<Ds> = match label {
-    :secure => [good]
-    :insecure => []
-    :bogus => [good, orphan]
+// An observation, and the reason that it should get. Unless it has `records` of its own, it's
+// posted with some that give that reason.
+pub data Seen { zone: Text, reason: Reason, at: Text, registrar: Text, records: Records? = none }
+
+pub data Records { parent_status: Label = :secure, ds: List<Ds> = [], keys: List<Key> = [] }
+
+pub fn seen(name: Str, reason: Reason, at: Str = recently, registrar: Str = "north") -> Seen {
+  Seen { zone: name, reason, at, registrar }
+}
+
+// The zone has one key. An orphan stands beside a good DS record.
+fn records_for(name: Str, reason: Reason) -> Records {
+  key = Key {
+    flags: if reason == :key_unusable { 385 } else { 257 },
+    algorithm: 13,
+    public_key: [1, 2, 3],
+    signature: match reason {
+      :signature_failed => :failed
+      :signature_unchecked => :unchecked
+      else => :verified
+    },
   }
 
-  keys: List<Key> = [key]
+  (good, orphan) = (key.matching_ds(zone(name))[1], key.matching_ds(zone("other.{name}"))[1])
+  Records {
+    parent_status: match reason {
+      :parent_insecure => :insecure
+      :parent_bogus => :bogus
+      else => :secure
+    },
+    ds: match reason {
+      :no_ds => []
+      :orphaned_ds => [good, orphan]
+      else => [good]
+    },
+    keys: [key],
+  }
+}
+
+pub fn Seen.body(self) -> Text {
+  records = @records else records_for(@zone, @reason)
   json.object()
-    .put("zone", name)
-    .put("observed_at", at)
-    .put("registrar", registrar)
-    .put("parent_status", "secure")
-    .put("ds", ds)
-    .put("keys", keys)
+    .put("zone", @zone)
+    .put("observed_at", @at)
+    .put("registrar", @registrar)
+    .put("parent_status", records.parent_status)
+    .put("ds", records.ds)
+    .put("keys", records.keys)
     .finish()
 }
 
-// Posts an observation of NAME.example.net, and returns its id. `state` is `insecure`, or else that
-// of its one key's signature.
-pub fn observe(
-  probe: TestClient,
-  name: Str,
-  clock: Str,
-  state: Str,
-  registrar: Str = "north",
-) -> Int {
-  observe_zone(probe, "{name}.example.net", clock, state, registrar)
-}
+// Posts an observation that may be refused.
+pub fn post(probe: TestClient, one: Seen) -> Reply { probe.post("/observations", one.body()) }
 
-pub fn observe_zone(
-  probe: TestClient,
-  name: Str,
-  clock: Str,
-  state: Str,
-  registrar: Str = "north",
-) -> Int {
-  label = if state == "insecure" { Label.insecure } else { Label.secure }
-  body = seen(name, label, on_the_day(clock), registrar)
-  signature = if label == :secure { state } else { "verified" }
-  posted = probe.post("/observations", body.replace("verified", signature))
-  expect posted.status() == 201
-  posted.int_at("id")
+// Posts one that has to be stored with its reason, and returns its id.
+pub fn observe(probe: TestClient, one: Seen) -> Int {
+  reply = post(probe, one)
+  expect reply.status() == 201 and reply.text_at("reason") == one.reason.name
+  reply.int_at("id")
 }
 
 // ## Reading lists

@@ -14,10 +14,11 @@ import server/scenarios { TestClient, anonymous, as_user, checkpoint, kill, star
 import server/test_db
 import server/two_worlds
 import ./helpers {
-  add_account, admin, admin_token, at_minute, briefly, changes_of, clock_of, download_of,
-  filter_body, first_result, fields_of, history_of, items_of, minute_past, observe, observe_zone,
-  on_the_day, result_pages, recently, results_of, save_filter, seen, with_token, zone, zones_in,
+  Records, Seen, add_account, admin, admin_token, at_minute, briefly, changes_of, clock_of,
+  download_of, fields_of, filter_body, first_result, history_of, items_of, observe, on_the_day,
+  post, recently, result_pages, results_of, save_filter, seen, with_token, zone, zones_in,
 }
+import ./dnssec { Digest, Ds, Key, Signature }
 import ./labels { Label, Reason }
 
 with scenarios
@@ -313,7 +314,7 @@ data Write { route: Text, by: Role, path: Text, body: Text = "\{}", status: Int 
 
 fn one_of_each_write() -> List<Write> {
   (account, filter) = (`{"name":"bo","role":"admin"}`, filter_body("new", "false"))
-  observed = seen("a.net", :bogus)
+  observed = seen("a.net", :orphaned_ds).body()
   [
     Write { route: "POST /accounts", by: :admin, path: "/accounts", body: account, status: 201 },
     Write { route: "POST /accounts/:id/token", by: :admin, path: "/accounts/3/token", status: 201 },
@@ -390,7 +391,7 @@ test "a write that's held while another account's token is revoked succeeds" {
 
 test "a held write that would change nothing gets its usual answer, though its token has ended" {
   with_everything_filter((probe, ann, _) => {
-    (keyed, body) = (probe.with_header("idempotency-key", "k"), seen("a.net", :bogus))
+    (keyed, body) = (probe.with_header("idempotency-key", "k"), seen("a.net", :orphaned_ds).body())
     expect keyed.post("/observations", body).status() == 201
     repeated = hold(keyed, "POST", "/observations", body, () => {
       expect admin().delete("/accounts/2/token").status() == 204
@@ -411,7 +412,7 @@ test "a held write that would change nothing gets its usual answer, though its t
 test "an observation is labelled, and is kept as it was posted" {
   with_server(() => {
     (probe, ann) = (add_account("probe", "probe"), add_account("ann", "operator"))
-    body = seen("Shop.Example.NET.", :bogus)
+    body = seen("Shop.Example.NET.", :orphaned_ds).body()
     posted = probe.post("/observations", body)
     expect posted.status() == 201 and posted.text_at("reason") == "orphaned_ds"
 
@@ -432,7 +433,7 @@ test "the reply shows the stored time, however finely the probe gave it" {
     for at in [
       "2027-03-01T08:00:00.1234567Z", "2010-12-31T23:59:59.9999999Z", "2010-01-01T00:00:00Z",
     ] {
-      posted = probe.post("/observations", seen("a.net", :secure, at))
+      posted = post(probe, seen("a.net", :validated, at))
       expect ann.get("/observations/{posted.int_at("id")}").body == posted.body
     }
   })
@@ -441,9 +442,12 @@ test "the reply shows the stored time, however finely the probe gave it" {
 test "the parent's status decides before the child's records do" {
   with_server(() => {
     probe = add_account("probe", "probe")
-    for status in Label.all {
-      body = seen("a.net", :secure).replace(`"secure"`, json.quote(status.name))
-      expect probe.post("/observations", body).text_at("label") == status.name
+    for (reason, label) in [
+      (Reason.validated, "secure"),
+      (:parent_insecure, "insecure"),
+      (:parent_bogus, "bogus"),
+    ] {
+      expect post(probe, seen("a.net", reason)).text_at("label") == label
     }
   })
 }
@@ -451,9 +455,9 @@ test "the parent's status decides before the child's records do" {
 test "a zone's history is listed newest first" {
   with_server(() => {
     (probe, ann) = (add_account("probe", "probe"), add_account("ann", "operator"))
-    _ = probe.post("/observations", seen("0/25.a.net", :secure, "2027-02-02T00:00:00Z"))
-    _ = probe.post("/observations", seen("0/25.a.net", :insecure, "2027-02-01T00:00:00Z"))
-    _ = probe.post("/observations", seen("b.net", :bogus))
+    _ = observe(probe, seen("0/25.a.net", :validated, "2027-02-02T00:00:00Z"))
+    _ = observe(probe, seen("0/25.a.net", :no_ds, "2027-02-01T00:00:00Z"))
+    _ = observe(probe, seen("b.net", :orphaned_ds))
     first = ann.get("/observations?zone=0/25.A.net.&limit=1")
     second = ann.get("/observations?zone=0/25.a.net&after={first.text_at("next")}")
     expect first.text_at("items.0.label") == "secure"
@@ -475,11 +479,11 @@ test "a history needs a valid zone, and is empty if that was never observed" {
 
 test "at one time, a history has the worst label first, and then the last to arrive" {
   with_everything_filter((probe, ann, path) => {
-    a = observe(probe, "a", "01:00", "failed")
-    b = observe(probe, "a", "01:00", "failed")
-    c = observe(probe, "a", "01:00", "insecure")
-    d = observe(probe, "a", "01:00", "verified")
-    e = observe(probe, "a", "00:00", "failed")
+    a = observe(probe, seen("a.example.net", :signature_failed, on_the_day("01:00")))
+    b = observe(probe, seen("a.example.net", :signature_failed, on_the_day("01:00")))
+    c = observe(probe, seen("a.example.net", :no_ds, on_the_day("01:00")))
+    d = observe(probe, seen("a.example.net", :validated, on_the_day("01:00")))
+    e = observe(probe, seen("a.example.net", :signature_failed, on_the_day("00:00")))
     for limit in [20, 1] {
       expect history_of(ann, "a.example.net", limit) == [b, a, c, d, e]
     }
@@ -489,12 +493,13 @@ test "at one time, a history has the worst label first, and then the last to arr
 }
 
 // A plain model, from the words of README.md. Each of `sent` is an observation and its id.
-fn model_history(sent: [(Posted, Int)], name: Str) -> List<Int> {
+fn model_history(sent: [(Seen, Int)], name: Str) -> List<Int> {
   var ids = List<Int>()
   for minute in reverse 0..60 {
     for label in [Label.bogus, :insecure, :secure] {
-      tied =
-        sent.filter(((one, _)) => (one.name, one.minute, one.label) == (Text(name), minute, label))
+      tied = sent.filter(
+        ((one, _)) => (one.zone, one.at, one.reason.label) == (Text(name), at_minute(minute), label)
+      )
       ids.append(tied.map(one => one.1).sorted().reversed())
     }
   }
@@ -506,14 +511,14 @@ test "after random and racing posts, each history is in order, and begins as its
   set_time_limit(2m)
   (all, at_once) = (random_posts(each(1, 2), 42), each(1, 6))
   with_everything_filter((probe, ann, path) => {
-    var sent = List<(Posted, Int)>()
+    var sent = List<(Seen, Int)>()
     for batch in all.chunks(at_once) {
-      sent.append(tasks.map_index(batch.size, i => (batch[i], batch[i].send(probe))))
+      sent.append(tasks.map_index(batch.size, i => (batch[i], observe(probe, batch[i]))))
       for result in items_of(ann, "{path}/results?") {
         name = result.at("zone").text()
         history = history_of(ann, name, 2 + sent.size % 5)
         expect history[0] == result.at("observation_id").int()
-        expect history == model_history(sent, briefly(name))
+        expect history == model_history(sent, name)
       }
     }
   })
@@ -522,7 +527,7 @@ test "after random and racing posts, each history is in order, and begins as its
 test "only probes post observations, and only operators read them" {
   with_server(() => {
     (probe, ann) = (add_account("probe", "probe"), add_account("ann", "operator"))
-    body = seen("a.net", :secure)
+    body = seen("a.net", :validated).body()
     expect anonymous().post("/observations", body).status() == 401
     for other in [ann, admin()] { expect other.post("/observations", body).status() == 403 }
     expect probe.post("/observations", body).int_at("id") == 1
@@ -532,7 +537,7 @@ test "only probes post observations, and only operators read them" {
 
 test "a malformed observation is refused, and nothing is guessed" {
   with_server(() => {
-    (probe, good) = (add_account("probe", "probe"), seen("a.net", :insecure))
+    (probe, good) = (add_account("probe", "probe"), seen("a.net", :no_ds).body())
     for body in [
       good.replace(`"ds":[],`, ""),
       good.replace(`"ds":[]`, `"ds":null`),
@@ -557,7 +562,7 @@ test "a malformed observation is refused, and nothing is guessed" {
 
 test "an observation may have 256 KiB, and no more" {
   with_everything_filter((probe, ann, _) => {
-    largest = seen("a.net", :secure).pad_end(262_144)
+    largest = seen("a.net", :validated).body().pad_end(262_144)
     expect probe.post("/observations", largest).status() == 201
     expect probe.post("/observations", "{largest} ").status() == 413
     expect history_of(ann, "a.net", 20) == [1]
@@ -573,7 +578,7 @@ test "an observation from the future is refused, beyond a little clock skew" {
       ("9999-12-31T00:00:00Z", 400),
       ("2010-01-01T00:00:00Z", 201),
     ] {
-      expect probe.post("/observations", seen("a.net", :secure, at)).status() == status
+      expect post(probe, seen("a.net", :validated, at)).status() == status
     }
   })
 }
@@ -581,13 +586,12 @@ test "an observation from the future is refused, beyond a little clock skew" {
 test "an observation from before 2010 is refused, and nothing is stored" {
   with_everything_filter((probe, ann, path) => {
     for at in ["1970-01-01T00:05:00Z", "2009-12-31T23:59:59Z", "2010-01-01T00:30:00+01:00"] {
-      refused = probe.post("/observations", seen("a.net", :bogus, at))
+      refused = post(probe, seen("a.net", :orphaned_ds, at))
       expect refused.status() == 400 and refused.text_at("field") == "observed_at"
       expect ann.get("/observations?zone=a.net").int_at("items.size") == 0
     }
 
-    expect probe.post("/observations", seen("a.net", :bogus, "2010-01-01T00:00:00Z")).status()
-      == 201
+    expect post(probe, seen("a.net", :orphaned_ds, "2010-01-01T00:00:00Z")).status() == 201
     expect changes_of(ann, path, query: "from=1970-01-01T00:00:00Z") == ["a.net 2010-01-01T00:00"]
   })
 }
@@ -614,7 +618,7 @@ test "an observation is stored just if its time is from 2010 on, in whichever ti
       ] {
         at = "{local}{offset}"
         is_believed = minutes_into_2010 - minutes_ahead >= 0
-        status = probe.post("/observations", seen("a.net", :bogus, at)).status()
+        status = post(probe, seen("a.net", :orphaned_ds, at)).status()
         expect (at, status) == (at, if is_believed { 201 } else { 400 })
         if is_believed { stored += 1 }
       }
@@ -655,7 +659,7 @@ test "an observation from before 2010 that's already stored still counts" {
     expect results_of(ann, save_filter(ann, "observed_at < 1971-01-01", "old"))
       == ["a.example.net bogus"]
 
-    _ = observe(probe, "a", "00:00", "verified")
+    _ = observe(probe, seen("a.example.net", :validated, on_the_day("00:00")))
     expect first_result(ann, path) == "secure 00:00 00:00 bogus"
     expect changes_of(ann, path) == ["a {briefly(long_ago)}", "a 00:00"]
   })
@@ -664,62 +668,57 @@ test "an observation from before 2010 that's already stored still counts" {
 test "a retry under the same key is stored once, even if a reply is lost" {
   with_server(() => {
     probe = add_account("probe", "probe").with_header("idempotency-key", "k")
-    _ = simulate(only: [:lost_reply], () => probe.post("/observations", seen("a.net", :secure)))
-    expect probe.post("/observations", seen("a.net", :secure)).status() == 201
+    _ = simulate(only: [:lost_reply], () => post(probe, seen("a.net", :validated)))
+    expect post(probe, seen("a.net", :validated)).status() == 201
     expect test_db.rows("select id from observation").size == 1
   })
 }
 
 // ## Keys that resolvers won't use
 
-const revoked_key: Str = `{"flags":385,"protocol":3,"algorithm":15,"public_key":"l02Woi0iS8Aa25FQkUd9RMzZHJpBoRQwAQEX1SxZJA4=","signature":"verified"}`
-const good_key: Str = `{"flags":257,"protocol":3,"algorithm":15,"public_key":"zPnZ/QwEe7S8C5SPz2OfS5RR40ATk2/rYnE9xHIEijs=","signature":"verified"}`
-
-fn ds_json(tag: Int, digest: Str) -> Text {
-  json.object()
-    .put("key_tag", tag)
-    .put("algorithm", 15)
-    .put("digest_type", 2)
-    .put("digest", digest)
-    .finish()
+fn key_of(flags: u16, public_key: Str) -> Key {
+  Key {
+    flags,
+    algorithm: 15,
+    public_key: codec.from_base64(public_key) else panic("the test's key is invalid"),
+    signature: :verified,
+  }
 }
 
-fn revoked_ds() -> Text {
-  ds_json(3741, "46642280d5286055932ca86b5adfb891e49a4c3e1b0af67f44745637a42e9f35")
+fn ds_of(key_tag: u16, digest: Str) -> Ds {
+  bytes = codec.from_hex(digest) else panic("the test's digest is invalid")
+  Ds { key_tag, algorithm: 15, digest_type: 2, digest: Digest { bytes } }
 }
 
-fn good_ds() -> Text {
-  ds_json(35217, "401781b934e392de492ec77ae2e15d70f6575a1c0bc59c5275c04ebe80c6614c")
-}
+// These are example.com's.
+const revoked_key = key_of(385, "l02Woi0iS8Aa25FQkUd9RMzZHJpBoRQwAQEX1SxZJA4=")
+const good_key = key_of(257, "zPnZ/QwEe7S8C5SPz2OfS5RR40ATk2/rYnE9xHIEijs=")
+const revoked_ds = ds_of(3741, "46642280d5286055932ca86b5adfb891e49a4c3e1b0af67f44745637a42e9f35")
+const good_ds = ds_of(35217, "401781b934e392de492ec77ae2e15d70f6575a1c0bc59c5275c04ebe80c6614c")
+const only_revoked = Records { ds: [revoked_ds], keys: [revoked_key] }
 
-// The body of an observation of example.com, whose records are given as JSON.
-fn example_com(ds: [Text], keys: [Text], parent: Label = :secure) -> Text {
-  json.object()
-    .put("zone", "example.com")
-    .put("observed_at", recently)
-    .put("registrar", "north")
-    .put("parent_status", parent.name)
-    .put("ds", json.parse("[{ds.join(",")}]").root().tree())
-    .put("keys", json.parse("[{keys.join(",")}]").root().tree())
-    .finish()
-}
-
-// Posts an observation, and returns its label, reason and explanation.
-fn verdict_on(probe: TestClient, ds: [Text], keys: [Text], parent: Label = :secure) -> Text {
-  posted = probe.post("/observations", example_com(ds, keys, parent))
+// Posts these records of example.com's, which have to get this label and reason. Returns the
+// explanation.
+fn judged_as(probe: TestClient, records: Records, label: Label, reason: Reason) -> Text {
+  posted = post(probe, Seen { ..seen("example.com", reason), records })
   expect posted.status() == 201
-  "{posted.text_at("label")} {posted.text_at("reason")}: {posted.text_at("explanation")}"
+  expect posted.text_at("label") == label.name and posted.text_at("reason") == reason.name
+  posted.text_at("explanation")
 }
 
 test "a zone whose only DS record matches a revoked key is bogus" {
   with_server(() => {
     probe = add_account("probe", "probe")
-    for signature in ["verified", "failed", "unchecked"] {
-      key: Text = revoked_key.replace("verified", signature)
-      expected = "bogus key_unusable: No matching key is usable: "
+    for signature in Signature.all {
+      key = Key { ..revoked_key, signature }
+      expected = "No matching key is usable: "
         + "DS 3741 (algorithm 15, digest type 2) matches a key that is revoked."
-      expect verdict_on(probe, [revoked_ds()], [key]) == expected
-      expect verdict_on(probe, [revoked_ds()], [key, good_key]) == expected
+      for records in [
+        Records { ds: [revoked_ds], keys: [key] },
+        Records { ds: [revoked_ds], keys: [key, good_key] },
+      ] {
+        expect judged_as(probe, records, :bogus, :key_unusable) == expected
+      }
     }
   })
 }
@@ -727,8 +726,8 @@ test "a zone whose only DS record matches a revoked key is bogus" {
 test "a filter finds the zones whose keys are unusable" {
   with_server(() => {
     (probe, ann) = (add_account("probe", "probe"), add_account("ann", "operator"))
-    _ = verdict_on(probe, [revoked_ds()], [revoked_key])
-    _ = probe.post("/observations", seen("a.net", :bogus))
+    _ = judged_as(probe, only_revoked, :bogus, :key_unusable)
+    _ = observe(probe, seen("a.net", :orphaned_ds))
     path = save_filter(ann, "reason = 'key_unusable'")
     expect results_of(ann, path) == ["example.com bogus"]
     expect download_of(ann, path) == ["example.com bogus"]
@@ -738,36 +737,34 @@ test "a filter finds the zones whose keys are unusable" {
 
 test "a key needs the zone key flag, protocol 3 and a public key, and no other flag" {
   with_server(() => {
-    (probe, key) = (add_account("probe", "probe"), revoked_key.replace("385", "257"))
-    for (part, changed, ds, flaw) in [
+    (probe, usable) = (add_account("probe", "probe"), Key { ..revoked_key, flags: 257 })
+    for (key, ds, flaw) in [
       (
-        "257",
-        "1",
-        ds_json(3357, "f9777a1475cbd952985ee9271ee6f2e5edba00ddda197457037aafe315683f25"),
+        Key { ..usable, flags: 1 },
+        ds_of(3357, "f9777a1475cbd952985ee9271ee6f2e5edba00ddda197457037aafe315683f25"),
         "lacks the zone key flag",
       ),
       (
-        `"protocol":3`,
-        `"protocol":2`,
-        ds_json(3357, "cfeda812ff30ebd5a36ff5380d49b57d9e62e808dcdc6c67c18c35ef2b476e70"),
+        Key { ..usable, protocol: 2 },
+        ds_of(3357, "cfeda812ff30ebd5a36ff5380d49b57d9e62e808dcdc6c67c18c35ef2b476e70"),
         "has a protocol other than 3",
       ),
       (
-        "l02Woi0iS8Aa25FQkUd9RMzZHJpBoRQwAQEX1SxZJA4=",
-        "",
-        ds_json(1040, "184f6aa80414c9478ab2131ba1e6bf766f18c45fffa47113c458e5ef527e8c44"),
+        Key { ..usable, public_key: [] },
+        ds_of(1040, "184f6aa80414c9478ab2131ba1e6bf766f18c45fffa47113c458e5ef527e8c44"),
         "has an empty public key",
       ),
     ] {
-      verdict = verdict_on(probe, [ds], [key.replace(part, changed)])
-      expect verdict.starts_with("bogus key_unusable:") and verdict.ends_with("a key that {flaw}.")
+      explanation = judged_as(probe, Records { ds: [ds], keys: [key] }, :bogus, :key_unusable)
+      expect explanation.ends_with("a key that {flaw}.")
     }
 
     for (flags, ds) in [
-      ("256", ds_json(3612, "98c8f7b354d3ec98d8c63fc11e8c7d64e596a7c017f64c0a00e6e407abc7e3b7")),
-      ("259", ds_json(3615, "dc471be1b7e393319a77135b1de144b778069792ebc6de84c4a8259a1016c776")),
+      (256, ds_of(3612, "98c8f7b354d3ec98d8c63fc11e8c7d64e596a7c017f64c0a00e6e407abc7e3b7")),
+      (259, ds_of(3615, "dc471be1b7e393319a77135b1de144b778069792ebc6de84c4a8259a1016c776")),
     ] {
-      expect verdict_on(probe, [ds], [key.replace("257", flags)]).starts_with("secure validated:")
+      records = Records { ds: [ds], keys: [Key { ..usable, flags: u16(flags) }] }
+      _ = judged_as(probe, records, :secure, :validated)
     }
   })
 }
@@ -775,18 +772,18 @@ test "a key needs the zone key flag, protocol 3 and a public key, and no other f
 test "beside a revoked key, the usable one decides" {
   with_server(() => {
     probe = add_account("probe", "probe")
-    for (signature, expected) in [
-      ("verified", "secure validated:"),
-      ("failed", "bogus signature_failed:"),
-      ("unchecked", "bogus signature_unchecked:"),
+    for (signature, label, reason) in [
+      (Signature.verified, Label.secure, Reason.validated),
+      (:failed, :bogus, :signature_failed),
+      (:unchecked, :bogus, :signature_unchecked),
     ] {
-      verdict = verdict_on(
-        probe,
-        [revoked_ds(), good_ds()],
-        [revoked_key, good_key.replace("verified", signature)],
-      )
-      expect verdict.starts_with(expected)
-      expect verdict.contains("DS 35217") and not verdict.contains("DS 3741")
+      records = Records {
+        ds: [revoked_ds, good_ds],
+        keys: [revoked_key, Key { ..good_key, signature }],
+      }
+
+      explanation = judged_as(probe, records, label, reason)
+      expect explanation.contains("DS 35217") and not explanation.contains("DS 3741")
     }
   })
 }
@@ -794,11 +791,12 @@ test "beside a revoked key, the usable one decides" {
 test "an orphan, no DS records or an insecure parent decides before a revoked key does" {
   with_server(() => {
     probe = add_account("probe", "probe")
-    expect verdict_on(probe, [revoked_ds(), good_ds()], [revoked_key])
-      == "bogus orphaned_ds: The parent's DS 35217 (algorithm 15, digest type 2) matches none of the child's keys."
-    expect verdict_on(probe, [], [revoked_key]).starts_with("insecure no_ds:")
-    expect verdict_on(probe, [revoked_ds()], [revoked_key], :insecure)
-      .starts_with("insecure parent_insecure:")
+    orphaned = Records { ..only_revoked, ds: [revoked_ds, good_ds] }
+    expect judged_as(probe, orphaned, :bogus, :orphaned_ds)
+      == "The parent's DS 35217 (algorithm 15, digest type 2) matches none of the child's keys."
+    _ = judged_as(probe, Records { ..only_revoked, ds: [] }, :insecure, :no_ds)
+    below_insecure = Records { ..only_revoked, parent_status: :insecure }
+    _ = judged_as(probe, below_insecure, :insecure, :parent_insecure)
   })
 }
 
@@ -826,7 +824,7 @@ test "a zone that was called secure by a revoked key keeps that label until it's
     path = save_filter(ann, "true")
     expect results_of(ann, path) == ["example.com secure"]
 
-    _ = verdict_on(probe, [revoked_ds()], [revoked_key])
+    _ = judged_as(probe, only_revoked, :bogus, :key_unusable)
     expect results_of(ann, path) == ["example.com bogus"]
     history = ann.get("/observations?zone=example.com")
     expect history.int_at("items.size") == 2
@@ -846,14 +844,14 @@ fn current_state() -> List<Text> {
 test "a later observation replaces a zone's label, and a delayed one doesn't" {
   with_server(() => {
     probe = add_account("probe", "probe")
-    _ = probe.post("/observations", seen("a.net", :bogus, at_minute(1)))
-    _ = probe.post("/observations", seen("A.NET.", :secure, at_minute(3), "south"))
+    _ = observe(probe, seen("a.net", :orphaned_ds, at_minute(1)))
+    _ = observe(probe, seen("A.NET.", :validated, at_minute(3), "south"))
     expect current_state() == ["a.net secure south"]
-    expect probe.post("/observations", seen("a.net", :bogus, at_minute(2))).status() == 201
+    expect post(probe, seen("a.net", :orphaned_ds, at_minute(2))).status() == 201
     expect current_state() == ["a.net secure south"]
 
     // That's earlier too, though it's written with a later hour.
-    _ = probe.post("/observations", seen("a.net", :bogus, "2027-03-01T10:02:00+02:00"))
+    _ = observe(probe, seen("a.net", :orphaned_ds, "2026-12-01T02:02:00+02:00"))
     expect current_state() == ["a.net secure south"]
   })
 }
@@ -861,15 +859,15 @@ test "a later observation replaces a zone's label, and a delayed one doesn't" {
 test "of two observations at the same time, the worse wins, and then the last to arrive" {
   with_server(() => {
     probe = add_account("probe", "probe")
-    for body in [
-      seen("a.net", :bogus),
-      seen("a.net", :secure),
-      seen("b.net", :secure),
-      seen("b.net", :insecure),
-      seen("c.net", :secure),
-      seen("c.net", :secure, registrar: "south"),
+    for one in [
+      seen("a.net", :orphaned_ds),
+      seen("a.net", :validated),
+      seen("b.net", :validated),
+      seen("b.net", :no_ds),
+      seen("c.net", :validated),
+      seen("c.net", :validated, registrar: "south"),
     ] {
-      expect probe.post("/observations", body).status() == 201
+      _ = observe(probe, one)
     }
 
     expect current_state() == ["a.net bogus north", "b.net insecure north", "c.net secure south"]
@@ -881,8 +879,8 @@ test "when probes post a new zone at once, all are stored and the latest wins" {
     probes = [add_account("east", "probe"), add_account("west", "probe")]
     minutes = [2, 6, 1, 5, 3, 4]
     statuses = tasks.map_index(6, i => {
-      body = seen("a.net", if minutes[i] == 6 { :bogus } else { :secure }, at_minute(minutes[i]))
-      probes[i % 2].post("/observations", body).status()
+      reason: Reason = if minutes[i] == 6 { :orphaned_ds } else { :validated }
+      post(probes[i % 2], seen("a.net", reason, at_minute(minutes[i]))).status()
     })
 
     expect statuses.all(status => status == 201)
@@ -895,8 +893,8 @@ test "whatever fails, an observation and its zone's label are saved together" {
   set_time_limit(5m)
   with_server(() => {
     probe = add_account("probe", "probe")
-    _ = probe.post("/observations", seen("a.net", :secure, at_minute(1)))
-    reply = simulate(() => probe.post("/observations", seen("a.net", :bogus, at_minute(2))))
+    _ = observe(probe, seen("a.net", :validated, at_minute(1)))
+    reply = simulate(() => post(probe, seen("a.net", :orphaned_ds, at_minute(2))))
     is_stored = test_db.rows("select id from observation").size == 2
     expect is_stored or reply.end is not :status(201)
     expect current_state() == [if is_stored { "a.net bogus north" } else { "a.net secure north" }]
@@ -936,8 +934,8 @@ fn add_observation_only(name: Str, minute: Int, label: Label) -> Sql {
 test "the database refuses any write that parts a zone from its latest observation" {
   with_server(() => {
     probe = add_account("probe", "probe")
-    for (label, minute) in [(Label.bogus, 1), (:insecure, 2), (:insecure, 2), (:secure, 2)] {
-      _ = probe.post("/observations", seen("a.net", label, at_minute(minute)))
+    for (reason, minute) in [(Reason.orphaned_ds, 1), (:no_ds, 2), (:no_ds, 2), (:validated, 2)] {
+      _ = observe(probe, seen("a.net", reason, at_minute(minute)))
     }
 
     start_zone_as_secure: Sql = """
@@ -986,7 +984,7 @@ test "a database from before those rules keeps its zones, and takes new observat
     """
       insert into observation
         (probe_id, zone, observed_at, registrar, parent_status, ds, keys, label, reason, explanation)
-      values (2, 'a.net', '2027-03-01T08:02:00Z', 'east', 'bogus', '[]', '[]', 'bogus', 'parent_bogus', '');
+      values (2, 'a.net', '2026-12-01T00:02:00Z', 'east', 'bogus', '[]', '[]', 'bogus', 'parent_bogus', '');
       insert into delegation
       select 'net.a.', zone, label, reason, explanation, registrar, parent_status, observed_at, id
       from observation
@@ -995,7 +993,7 @@ test "a database from before those rules keeps its zones, and takes new observat
   test_db.run(main, database.Migrations.steps[..6], inserts: inserts, () => {
     probe = add_account("probe", "probe")
     for (minute, state) in [(1, "a.net bogus east"), (3, "a.net secure north")] {
-      expect probe.post("/observations", seen("a.net", :secure, at_minute(minute))).status() == 201
+      expect post(probe, seen("a.net", :validated, at_minute(minute))).status() == 201
       expect current_state() == [state]
     }
 
@@ -1097,14 +1095,14 @@ test "the filter in SPEC.md labels and explains each child that matches" {
     (probe, ann) = (add_account("probe", "probe"), add_account("ann", "operator"))
     path = save_filter(ann, "suffix = 'example.net' and registrar = 'north'")
     expect ann.get("{path}/summary").body == `{"secure":0,"insecure":0,"bogus":0}`
-    for body in [
-      seen("c.example.net", :secure),
-      seen("b.example.net", :insecure),
-      seen("a.example.net", :bogus),
-      seen("d.example.net", :bogus, registrar: "south"),
-      seen("a.example.org", :bogus),
+    for one in [
+      seen("c.example.net", :validated),
+      seen("b.example.net", :no_ds),
+      seen("a.example.net", :orphaned_ds),
+      seen("d.example.net", :orphaned_ds, registrar: "south"),
+      seen("a.example.org", :orphaned_ds),
     ] {
-      expect probe.post("/observations", body).status() == 201
+      _ = observe(probe, one)
     }
 
     expect results_of(ann, path)
@@ -1128,7 +1126,7 @@ test "results list a zone, and then all those below it" {
   with_server(() => {
     (probe, ann) = (add_account("probe", "probe"), add_account("ann", "operator"))
     in_order = ["net", "a-b.net", "a.net", "z.a.net", "a.z.a.net", "a0.net", "a.org"]
-    for name in in_order.sorted() { _ = probe.post("/observations", seen(name, :secure)) }
+    for name in in_order.sorted() { _ = observe(probe, seen(name, :validated)) }
     (path, wanted) = (save_filter(ann, "true"), in_order.map(name => "{name} secure"))
     expect results_of(ann, path) == wanted and download_of(ann, path) == wanted
   })
@@ -1138,12 +1136,10 @@ test "a zone that changes between two pages is still listed once" {
   with_server(() => {
     (probe, ann) = (add_account("probe", "probe"), add_account("ann", "operator"))
     path = save_filter(ann, "true")
-    for name in ["a.net", "b.net"] {
-      _ = probe.post("/observations", seen(name, :bogus, at_minute(1)))
-    }
+    for name in ["a.net", "b.net"] { _ = observe(probe, seen(name, :orphaned_ds, at_minute(1))) }
 
     next = ann.get("{path}/results?limit=1").text_at("next")
-    _ = probe.post("/observations", seen("a.net", :secure, at_minute(2), "south"))
+    _ = observe(probe, seen("a.net", :validated, at_minute(2), "south"))
     rest = ann.get("{path}/results?after={next}")
     expect rest.int_at("items.size") == 1 and rest.text_at("items.0.zone") == "b.net"
   })
@@ -1152,7 +1148,7 @@ test "a zone that changes between two pages is still listed once" {
 test "a download is a CSV file with a header, and a row for each zone" {
   with_server(() => {
     (probe, ann) = (add_account("probe", "probe"), add_account("ann", "operator"))
-    _ = probe.post("/observations", seen("a.net", :insecure))
+    _ = observe(probe, seen("a.net", :no_ds))
     sheet = ann.get("{save_filter(ann, "true")}/results.csv")
     expect sheet.header("content-type") == "text/csv; charset=utf-8"
     expect sheet.header("content-disposition").contains("filter-1.csv")
@@ -1164,34 +1160,27 @@ test "a download is a CSV file with a header, and a row for each zone" {
 }
 
 // A plain model, from the words of SPEC.md and NOTES.md.
-data Posted { name: Text, label: Label, minute: Int, registrar: Text }
-
-fn latest_of_each(all: [Posted]) -> List<Posted> {
-  var latest = Map<Text, Posted>()
+fn latest_of_each(all: [Seen]) -> List<Seen> {
+  var latest = Map<Text, Seen>()
   for label in [Label.secure, Label.insecure, Label.bogus] {
-    for posted in all.filter(posted => posted.label == label) {
-      if posted.minute >= (latest.get(posted.name)?.minute else 0) { latest[posted.name] = posted }
+    for one in all.filter(one => one.reason.label == label) {
+      if one.at >= (latest.get(one.zone)?.at else "") { latest[one.zone] = one }
     }
   }
 
   latest.values()
 }
 
-fn Posted.is_under(self, top: Str) -> Bool { @name == top or @name.ends_with(".{top}") }
+fn Seen.is_under(self, top: Str) -> Bool { @zone == top or @zone.ends_with(".{top}") }
 
-fn expect_results(
-  operator: TestClient,
-  latest: [Posted],
-  filter: Str,
-  matches: fn(Posted) -> Bool,
-) {
+fn expect_results(operator: TestClient, latest: [Seen], filter: Str, matches: fn(Seen) -> Bool) {
   (path, wanted) = (save_filter(operator, filter, filter), latest.filter(matches))
   expect results_of(operator, path).sorted()
-    == wanted.map(zone => "{zone.name} {zone.label}").sorted()
+    == wanted.map(one => "{one.zone} {one.reason.label}").sorted()
   expect download_of(operator, path) == results_of(operator, path)
   summary = operator.get("{path}/summary")
   for label in Label.all {
-    names = wanted.filter(zone => zone.label == label).map(zone => "{zone.name} {label}")
+    names = wanted.filter(one => one.reason.label == label).map(one => "{one.zone} {label}")
     expect results_of(operator, path, "label={label}").sorted() == names.sorted()
     expect download_of(operator, path, "label={label}").sorted() == names.sorted()
     expect summary.int_at(label.name) == names.size
@@ -1200,60 +1189,57 @@ fn expect_results(
 
 test "after random observations, each filter's result agrees with a plain model" {
   set_time_limit(2m)
-  var rng = random.new(each(1, 2, 3)), all = List<Posted>()
+  var rng = random.new(each(1, 2, 3)), all = List<Seen>()
   for _ in 0..70 {
-    all.push(Posted {
-      name: ["", "a.", "b.", "a.b."][rng.below(4)]
+    all.push(Seen {
+      zone: ["", "a.", "b.", "a.b."][rng.below(4)]
         + ["a_b.net", "axb.net", "a_b-c.net", "a_b/c.net", "org"][rng.below(5)],
-      label: Label.all[rng.below(3)],
-      minute: rng.below(4),
+      reason: [Reason.validated, :no_ds, :orphaned_ds][rng.below(3)],
+      at: at_minute(rng.below(4)),
       registrar: ["north", "North", "o'south"][rng.below(3)],
     })
   }
 
   with_server(() => {
     (probe, ann) = (add_account("probe", "probe"), add_account("ann", "operator"))
-    for posted in all {
-      body = seen(posted.name, posted.label, at_minute(posted.minute), posted.registrar)
-      expect probe.post("/observations", body).status() == 201
-    }
+    for one in all { _ = observe(probe, one) }
 
     latest = latest_of_each(all)
     expect_results(ann, latest, "true", _ => true)
-    expect_results(ann, latest, "suffix = 'a_b.net'", zone => zone.is_under("a_b.net"))
-    expect_results(ann, latest, "suffix = 'NET.' and registrar = 'north'", zone => {
-      zone.is_under("net") and zone.registrar == "north"
+    expect_results(ann, latest, "suffix = 'a_b.net'", one => one.is_under("a_b.net"))
+    expect_results(ann, latest, "suffix = 'NET.' and registrar = 'north'", one => {
+      one.is_under("net") and one.registrar == "north"
     })
 
-    expect_results(ann, latest, "suffix not in ('b.org', 'axb.net')", zone => {
-      not zone.is_under("b.org") and not zone.is_under("axb.net")
+    expect_results(ann, latest, "suffix not in ('b.org', 'axb.net')", one => {
+      not one.is_under("b.org") and not one.is_under("axb.net")
     })
 
-    expect_results(ann, latest, `registrar = "o'south" or zone = 'A.org'`, zone => {
-      zone.registrar == "o'south" or zone.name == "a.org"
+    expect_results(ann, latest, `registrar = "o'south" or zone = 'A.org'`, one => {
+      one.registrar == "o'south" or one.zone == "a.org"
     })
 
-    expect_results(ann, latest, "label != 'secure' and observed_at < {at_minute(3)}", zone => {
-      zone.label != :secure and zone.minute < 3
+    expect_results(ann, latest, "label != 'secure' and observed_at < {at_minute(3)}", one => {
+      one.reason.label != :secure and one.at < at_minute(3)
     })
   })
 }
 
 // ## Changes
 
-const six_of_a: [(Str, Str)] = [
-  ("01:00", "verified"),
-  ("02:00", "verified"),
-  ("03:00", "failed"),
-  ("04:00", "unchecked"),
-  ("05:00", "verified"),
-  ("06:00", "verified"),
+const six_of_a: List<Seen> = [
+  seen("a.example.net", :validated, on_the_day("01:00")),
+  seen("a.example.net", :validated, on_the_day("02:00")),
+  seen("a.example.net", :signature_failed, on_the_day("03:00")),
+  seen("a.example.net", :signature_unchecked, on_the_day("04:00")),
+  seen("a.example.net", :validated, on_the_day("05:00")),
+  seen("a.example.net", :validated, on_the_day("06:00")),
 ]
 
 test "a result says since when it has had its label, and what it had before" {
   with_everything_filter((probe, ann, path) => {
-    results = six_of_a.map(((clock, state)) => {
-      _ = observe(probe, "a", clock, state)
+    results = six_of_a.map(one => {
+      _ = observe(probe, one)
       first_result(ann, path)
     })
 
@@ -1270,24 +1256,24 @@ test "a result says since when it has had its label, and what it had before" {
 
 test "a late observation can alter when a result's label began, and what it was before" {
   with_everything_filter((probe, ann, path) => {
-    for (clock, state) in six_of_a { _ = observe(probe, "a", clock, state) }
-    for (clock, state, expected) in [
-      ("02:30", "failed", "secure 06:00 05:00 bogus"),
-      ("04:30", "insecure", "secure 06:00 05:00 insecure"),
-      ("04:45", "verified", "secure 06:00 04:45 insecure"),
-      ("05:30", "failed", "secure 06:00 06:00 bogus"),
-      ("06:00", "failed", "bogus 06:00 05:30 secure"),
+    for one in six_of_a { _ = observe(probe, one) }
+    for (clock, reason, expected) in [
+      ("02:30", Reason.signature_failed, "secure 06:00 05:00 bogus"),
+      ("04:30", Reason.no_ds, "secure 06:00 05:00 insecure"),
+      ("04:45", Reason.validated, "secure 06:00 04:45 insecure"),
+      ("05:30", Reason.signature_failed, "secure 06:00 06:00 bogus"),
+      ("06:00", Reason.signature_failed, "bogus 06:00 05:30 secure"),
     ] {
-      _ = observe(probe, "a", clock, state)
+      _ = observe(probe, seen("a.example.net", reason, on_the_day(clock)))
       expect first_result(ann, path) == expected
     }
   })
 }
 
 fn observe_a_and_c(probe: TestClient) {
-  for (clock, state) in six_of_a { _ = observe(probe, "a", clock, state) }
-  _ = observe(probe, "c", "01:00", "verified")
-  _ = observe(probe, "c", "03:00", "insecure", "south")
+  for one in six_of_a { _ = observe(probe, one) }
+  _ = observe(probe, seen("c.example.net", :validated, on_the_day("01:00")))
+  _ = observe(probe, seen("c.example.net", :no_ds, on_the_day("03:00"), "south"))
 }
 
 test "a filter can test when a label began, and what it was before" {
@@ -1297,7 +1283,7 @@ test "a filter can test when a label began, and what it was before" {
     expect sheet[1..].map(cells => cells[8..].map(cell => clock_of(cell)).join(" "))
       == ["05:00 bogus", "03:00 secure"]
 
-    _ = observe(probe, "d", "04:00", "verified")
+    _ = observe(probe, seen("d.example.net", :validated, on_the_day("04:00")))
     for (filter, zones) in [
       ("previous_label = 'secure'", "c"),
       ("previous_label != 'secure'", "a d"),
@@ -1327,12 +1313,9 @@ test "a zone that broke and recovered has three changes, in whatever order it wa
   order = each("012345", "543210", "305142", "250413", "135024", "at once")
   with_everything_filter((probe, ann, path) => {
     if order == "at once" {
-      _ = tasks.map_index(6, i => observe(probe, "a", six_of_a[i].0, six_of_a[i].1))
+      _ = tasks.map_index(6, i => observe(probe, six_of_a[i]))
     } else {
-      for digit in order.bytes {
-        (clock, state) = six_of_a[digit - '0']
-        _ = observe(probe, "a", clock, state)
-      }
+      for digit in order.bytes { _ = observe(probe, six_of_a[digit - '0']) }
     }
 
     expect changes_of(ann, path, spell) == three_of_a
@@ -1342,10 +1325,12 @@ test "a zone that broke and recovered has three changes, in whatever order it wa
 
 test "a change has the fields of the result that it gave, and then until" {
   with_everything_filter((probe, ann, path) => {
-    results = [("01:00", "verified"), ("02:00", "failed")].map(((clock, state)) => {
-      _ = observe(probe, "a", clock, state)
-      Text(ann.get("{path}/results").json_at("items.0").trim_suffix("}"))
-    })
+    results = [("01:00", Reason.validated), ("02:00", Reason.signature_failed)].map(
+      ((clock, reason)) => {
+        _ = observe(probe, seen("a.example.net", reason, on_the_day(clock)))
+        Text(ann.get("{path}/results").json_at("items.0").trim_suffix("}"))
+      }
+    )
 
     page = ann.get("{path}/changes")
     expect page.json_at("items.0") == results[0] + `,"until":"2026-12-01T02:00:00.000Z"}`
@@ -1365,16 +1350,16 @@ const after_late_posts: List<Text> = [
 
 test "a late observation can move a change, or add some" {
   with_everything_filter((probe, ann, path) => {
-    for (clock, state) in six_of_a { _ = observe(probe, "a", clock, state) }
-    expect observe(probe, "a", "02:30", "failed") == 7
+    for one in six_of_a { _ = observe(probe, one) }
+    expect observe(probe, seen("a.example.net", :signature_failed, on_the_day("02:30"))) == 7
     expect changes_of(ann, path, ["observed_at", "observation_id"])
       == ["01:00 1", "02:30 7", "05:00 5"]
 
-    _ = observe(probe, "a", "03:30", "verified")
+    _ = observe(probe, seen("a.example.net", :validated, on_the_day("03:30")))
     expect changes_of(ann, path, spell)
       == after_late_posts[..4] + ["05:00 05:00 secure validated bogus null"]
 
-    _ = observe(probe, "a", "05:30", "failed")
+    _ = observe(probe, seen("a.example.net", :signature_failed, on_the_day("05:30")))
     expect changes_of(ann, path, spell) == after_late_posts
     expect first_result(ann, path) == "secure 06:00 06:00 bogus"
     expect ann.get("{path}/results").int_at("items.0.observation_id") == 6
@@ -1383,17 +1368,21 @@ test "a late observation can move a change, or add some" {
 
 test "an observation that wins a tie can remove changes, or take one over" {
   with_everything_filter((probe, ann, path) => {
-    for (clock, state) in [("01:00", "failed"), ("02:00", "verified"), ("03:00", "failed")] {
-      _ = observe(probe, "b", clock, state)
+    for (clock, reason) in [
+      ("01:00", Reason.signature_failed),
+      ("02:00", Reason.validated),
+      ("03:00", Reason.signature_failed),
+    ] {
+      _ = observe(probe, seen("b.example.net", reason, on_the_day(clock)))
     }
 
     expect changes_of(ann, path) == ["b 01:00", "b 02:00", "b 03:00"]
-    for (clock, state, registrar, only_change) in [
-      ("02:00", "failed", "north", "01:00 null 1 north"),
-      ("03:00", "verified", "north", "01:00 null 1 north"),
-      ("01:00", "failed", "south", "01:00 null 6 south"),
+    for (clock, reason, registrar, only_change) in [
+      ("02:00", Reason.signature_failed, "north", "01:00 null 1 north"),
+      ("03:00", Reason.validated, "north", "01:00 null 1 north"),
+      ("01:00", Reason.signature_failed, "south", "01:00 null 6 south"),
     ] {
-      _ = observe(probe, "b", clock, state, registrar)
+      _ = observe(probe, seen("b.example.net", reason, on_the_day(clock), registrar))
       expect changes_of(ann, path, ["observed_at", "until", "observation_id", "registrar"])
         == [only_change]
       expect first_result(ann, path) == "bogus 03:00 01:00 null"
@@ -1470,7 +1459,7 @@ fn store_at(probe: TestClient, name: Str, written: Str) -> Bool {
     return refusal_of([stored_earlier(name, :validated, written)]) is none
   }
 
-  probe.post("/observations", seen(name, :secure, written)).status() == 201
+  post(probe, seen(name, :validated, written)).status() == 201
 }
 
 test "from and to take just the times that can have been stored, and pages get past each" {
@@ -1524,7 +1513,10 @@ test "the download of changes has a result's columns and then until, and null is
 test "changes at the same time are in tree order" {
   with_everything_filter((probe, ann, path) => {
     in_order: List<Text> = ["a-b", "a", "z.a", "a.z.a", "a0"]
-    for name in in_order.sorted() { _ = observe(probe, name, "01:00", "verified") }
+    for name in in_order.sorted() {
+      _ = observe(probe, seen("{name}.example.net", :validated, on_the_day("01:00")))
+    }
+
     expect changes_of(ann, path, ["zone"], "limit=2") == in_order
   })
 }
@@ -1535,9 +1527,9 @@ test "late observations between two pages neither repeat a change nor hide one" 
     next = ann.get("{path}/changes?limit=3").text_at("next")
 
     // These move the page's last change back, replace one before it, and add one after it.
-    _ = observe(probe, "a", "02:30", "failed")
-    _ = observe(probe, "c", "01:00", "verified", "south")
-    _ = observe(probe, "a", "06:00", "failed")
+    _ = observe(probe, seen("a.example.net", :signature_failed, on_the_day("02:30")))
+    _ = observe(probe, seen("c.example.net", :validated, on_the_day("01:00"), "south"))
+    _ = observe(probe, seen("a.example.net", :signature_failed, on_the_day("06:00")))
     rest = json.parse(ann.get("{path}/changes?after={next}").body)
     expect rest.at("items").items().map(item => briefly(item.at("observed_at").json()))
       == ["03:00", "05:00", "06:00"]
@@ -1547,28 +1539,30 @@ test "late observations between two pages neither repeat a change nor hide one" 
 
 // A plain model, from the words of NOTES.md. An observation's id is its place in `all`, from 1.
 // Each line has the `modelled` fields.
-fn model_changes(all: [Posted]) -> List<Text> {
-  var lines = List<(Int, Text, Text)>()
-  for name in Set.of(all.map(posted => posted.name)) {
-    var changes = List<(Int, Posted)>()
+fn model_changes(all: [Seen]) -> List<Text> {
+  var lines = List<(Text, Text, Text)>()
+  for name in Set.of(all.map(posted => posted.zone)) {
+    var changes = List<(Int, Seen)>()
     for minute in 0..60 {
-      var counts: (Int, Posted)? = none
+      var counts: (Int, Seen)? = none
       for label in [Label.secure, Label.insecure, Label.bogus] {
         for at, posted in all {
-          if (posted.name, posted.minute, posted.label) == (name, minute, label) {
+          if (posted.zone, posted.at, posted.reason.label) == (name, at_minute(minute), label) {
             counts = (at + 1, posted)
           }
         }
       }
 
-      if counts is some(one) and changes.last()?.1.label != one.1.label { changes.push(one) }
+      if counts is some(one) and changes.last()?.1.reason.label != one.1.reason.label {
+        changes.push(one)
+      }
     }
 
     for at, (id, posted) in changes {
-      previous = changes.get(at - 1)?.1.label.name else "null"
-      until = changes.get(at + 1).map(next => minute_past(next.1.minute)) else "null"
-      line = "{name} {minute_past(posted.minute)} {posted.label} {previous} {until} {id}"
-      lines.push((posted.minute, name, line))
+      previous = changes.get(at - 1)?.1.reason.label.name else "null"
+      until = changes.get(at + 1).map(next => clock_of(next.1.at)) else "null"
+      line = "{briefly(name)} {clock_of(posted.at)} {posted.reason.label} {previous} {until} {id}"
+      lines.push((posted.at, name, line))
     }
   }
 
@@ -1580,26 +1574,19 @@ const modelled: [Str] = [
 ]
 
 // There are few times, so many are tied.
-fn random_posts(seed: Int, count: Int) -> List<Posted> {
-  var rng = random.new(seed), all = List<Posted>()
-  for _ in 0..count {
-    all.push(Posted {
-      name: ["a", "b", "c"][rng.below(3)],
-      label: [Label.secure, :secure, :insecure, :bogus][rng.below(4)],
-      minute: rng.below(9),
-      registrar: "north",
-    })
-  }
-
-  all
+fn random_posts(seed: Int, count: Int) -> List<Seen> {
+  var rng = random.new(seed)
+  List.filled_by(
+    count,
+    _ => seen(
+      ["a.example.net", "b.example.net", "c.example.net"][rng.below(3)],
+      [Reason.validated, :validated, :no_ds, :orphaned_ds][rng.below(4)],
+      at_minute(rng.below(9)),
+    ),
+  )
 }
 
-fn Posted.send(self, probe: TestClient) -> Int {
-  body = seen("{@name}.example.net", @label, on_the_day(minute_past(@minute)), @registrar)
-  probe.post("/observations", body).int_at("id")
-}
-
-fn expect_changes(operator: TestClient, path: Str, all: [Posted]) {
+fn expect_changes(operator: TestClient, path: Str, all: [Seen]) {
   wanted = model_changes(all)
   expect changes_of(operator, path, modelled, "") == wanted
   results = items_of(operator, "{path}/results?").map(item => fields_of(item, modelled[..4]))
@@ -1614,7 +1601,7 @@ test "after each random observation, the changes and the results agree with a pl
   all = random_posts(each(1, 2, 3, 4), 50)
   with_everything_filter((probe, ann, path) => {
     for at, posted in all {
-      expect posted.send(probe) == at + 1
+      expect observe(probe, posted) == at + 1
       expect_changes(ann, path, all[..at + 1])
     }
   })
@@ -1624,10 +1611,10 @@ test "when probes post late and tied observations at once, the changes agree wit
   set_time_limit(2m)
   all = random_posts(each(5, 6, 7), 30)
   with_everything_filter((probe, ann, path) => {
-    ids = tasks.map_index(all.size, i => all[i].send(probe))
+    ids = tasks.map_index(all.size, i => observe(probe, all[i]))
 
     // A transaction that runs again leaves a gap in the ids.
-    var by_id = List.filled(ids.max() else 0, Posted { ..all[0], minute: -1 })
+    var by_id = List.filled(ids.max() else 0, Seen { ..all[0], at: "" })
     for at, id in ids { by_id[id - 1] = all[at] }
     expect_changes(ann, path, by_id)
   })
@@ -1636,9 +1623,11 @@ test "when probes post late and tied observations at once, the changes agree wit
 test "whatever fails, a late observation and the changes that it makes are saved together" {
   set_time_limit(5m)
   with_everything_filter((probe, ann, path) => {
-    for clock in ["01:00", "03:00"] { _ = observe(probe, "a", clock, "verified") }
-    body = seen("a.example.net", :bogus, on_the_day("02:00"))
-    reply = simulate(() => probe.post("/observations", body))
+    for clock in ["01:00", "03:00"] {
+      _ = observe(probe, seen("a.example.net", :validated, on_the_day(clock)))
+    }
+
+    reply = simulate(() => post(probe, seen("a.example.net", :orphaned_ds, on_the_day("02:00"))))
     is_stored = test_db.rows("select id from observation").size == 3
     expect is_stored or reply.end is not :status(201)
     expect (changes_of(ann, path).join(", "), first_result(ann, path))
@@ -1652,26 +1641,23 @@ test "whatever fails, a late observation and the changes that it makes are saved
 
 test "the database refuses just those posts of an older build that would alter the changes" {
   set_time_limit(2m)
-  all = [(1, Label.secure), (3, :secure), (5, :bogus), (7, :bogus)]
-  (minute, label) = (each(0..=8), each(Label.all))
+  all: List<Seen> = [
+    seen("a.net", :validated, at_minute(1)),
+    seen("a.net", :validated, at_minute(3)),
+    seen("a.net", :orphaned_ds, at_minute(5)),
+    seen("a.net", :orphaned_ds, at_minute(7)),
+  ]
+  (minute, reason) = (each(0..=8), each(Reason.validated, :no_ds, :orphaned_ds))
   with_server(() => {
     probe = add_account("probe", "probe")
-    for (at, earlier) in all {
-      _ = probe.post("/observations", seen("a.net", earlier, at_minute(at)))
-    }
+    for one in all { _ = observe(probe, one) }
 
-    var statements: List<Sql> = [add_observation_only("a.net", minute, label)]
-    if minute == 8 or (minute == 7 and label == :bogus) { statements.push(point_zone_at(5)) }
-
-    posts = (all[..] + [(minute, label)]).map(((at, given)) => Posted {
-      name: "a",
-      label: given,
-      minute: at,
-      registrar: "north",
-    })
+    new = seen("a.net", reason, at_minute(minute))
+    var statements: List<Sql> = [add_observation_only("a.net", minute, reason.label)]
+    if minute == 8 or (minute == 7 and reason.label == :bogus) { statements.push(point_zone_at(5)) }
 
     why = refusal_of(statements) else "committed"
-    is_altered = model_changes(posts) != model_changes(posts[..4])
+    is_altered = model_changes(all + [new]) != model_changes(all)
     expect why.contains(if is_altered { "change_is_noted" } else { "committed" })
   })
 }
@@ -1726,35 +1712,34 @@ test "an upgrade finds the changes in the observations that are already stored" 
 test "an upgrade agrees with the model, and later posts carry on from it" {
   set_time_limit(2m)
   all = random_posts(each(8, 9), 50)
-  reasons = [Reason.validated, :no_ds, :orphaned_ds]
-  observed = all[..35].map(one => (one.name, minute_past(one.minute), reasons[Int(one.label)]))
+  observed = all[..35].map(one => (briefly(one.zone), clock_of(one.at), one.reason))
   with_old_database(observed, (ann, path) => {
     expect_changes(ann, path, all[..35])
     probe = add_account("new probe", "probe")
-    for posted in all[35..] { _ = posted.send(probe) }
+    for posted in all[35..] { _ = observe(probe, posted) }
     expect_changes(ann, path, all)
   })
 }
 
 // ## Sorted results
 
-// Three of these are tied on label_since. `state` is as for `observe`.
-const five_zones: [(Str, Str, Str)] = [
-  ("example.net", "04:00", "insecure"),
-  ("a.example.net", "01:00", "verified"),
-  ("a.example.net", "04:00", "failed"),
-  ("a.example.net", "06:00", "failed"),
-  ("b.example.net", "02:00", "failed"),
-  ("b.example.net", "07:00", "failed"),
-  ("c.example.net", "01:00", "failed"),
-  ("c.example.net", "05:00", "verified"),
-  ("a.example.org", "03:00", "verified"),
-  ("a.example.org", "04:00", "failed"),
+// Three of these are tied on label_since.
+const five_zones: List<Seen> = [
+  seen("example.net", :no_ds, on_the_day("04:00")),
+  seen("a.example.net", :validated, on_the_day("01:00")),
+  seen("a.example.net", :signature_failed, on_the_day("04:00")),
+  seen("a.example.net", :signature_failed, on_the_day("06:00")),
+  seen("b.example.net", :signature_failed, on_the_day("02:00")),
+  seen("b.example.net", :signature_failed, on_the_day("07:00")),
+  seen("c.example.net", :signature_failed, on_the_day("01:00")),
+  seen("c.example.net", :validated, on_the_day("05:00")),
+  seen("a.example.org", :validated, on_the_day("03:00")),
+  seen("a.example.org", :signature_failed, on_the_day("04:00")),
 ]
 
 fn with_five_zones(scene: fn(TestClient, TestClient, Text)) {
   with_everything_filter((probe, ann, path) => {
-    for (name, clock, state) in reverse five_zones { _ = observe_zone(probe, name, clock, state) }
+    for one in reverse five_zones { _ = observe(probe, one) }
     scene(probe, ann, path)
   })
 }
@@ -1813,7 +1798,7 @@ test "any other sort is refused, and so is a second one" {
 
 test "a late observation can move a zone in the sorted order" {
   with_five_zones((probe, ann, path) => {
-    _ = observe(probe, "b", "03:00", "verified")
+    _ = observe(probe, seen("b.example.net", :validated, on_the_day("03:00")))
     expect zones_in(download_of(ann, path, "sort=label_since")) == "example.net a a.example.org c b"
     expect results_of(ann, path, "sort=label_since") == download_of(ann, path, "sort=label_since")
   })
@@ -1888,20 +1873,23 @@ test "a zone whose label_since changes between two sorted pages is listed once, 
     ("-label_since", "c secure 05:00, d secure 03:00, b bogus 09:00"),
   )
   with_everything_filter((probe, ann, path) => {
-    for (name, clock, state) in [
-      ("b", "02:00", "failed"),
-      ("c", "05:00", "verified"),
-      ("d", "03:00", "verified"),
+    for (name, clock, reason) in [
+      ("b", "02:00", Reason.signature_failed),
+      ("c", "05:00", Reason.validated),
+      ("d", "03:00", Reason.validated),
     ] {
-      _ = observe(probe, name, clock, state)
+      _ = observe(probe, seen("{name}.example.net", reason, on_the_day(clock)))
     }
 
     // The first zone and the last change ends, and b moves twice.
     pages = result_pages(ann, "{path}/results?sort={sort}&limit=1", pages_read => {
       if pages_read > 1 { return }
-      _ = observe(probe.with_header("idempotency-key", "k"), "b", "08:00", "verified")
-      _ = observe(probe, "b", "09:00", "failed")
-      _ = observe(probe, "c", "01:00", "verified")
+      _ = observe(
+        probe.with_header("idempotency-key", "k"),
+        seen("b.example.net", :validated, on_the_day("08:00")),
+      )
+      _ = observe(probe, seen("b.example.net", :signature_failed, on_the_day("09:00")))
+      _ = observe(probe, seen("c.example.net", :validated, on_the_day("01:00")))
     })
 
     expect pages.map(page => page.join(", ")).join(", ") == expected
@@ -1911,7 +1899,7 @@ test "a zone whose label_since changes between two sorted pages is listed once, 
 
 // A plain model, from the words of README.md. It gives each zone's result, in the form of
 // `result_pages`. The names here have one letter, so their tree order is alphabetical.
-fn model_sorted(all: [Posted], sort: Str) -> List<Text> {
+fn model_sorted(all: [Seen], sort: Str) -> List<Text> {
   var found = List<(Int, Text)>()
   for line in model_changes(all) {
     [name, since, label, _, until, _] = line.split(' ').list() else panic("those are `modelled`")
@@ -1925,10 +1913,10 @@ fn model_sorted(all: [Posted], sort: Str) -> List<Text> {
 }
 
 // These are about eight zones, a to h.
-fn scattered_posts(seed: Int, count: Int) -> List<Posted> {
+fn scattered_posts(seed: Int, count: Int) -> List<Seen> {
   var rng = random.new(seed + 1000)
   random_posts(seed, count)
-    .map(posted => Posted { ..posted, name: "{Char('a' + u8(rng.below(8)))}" })
+    .map(posted => Seen { ..posted, zone: "{Char('a' + u8(rng.below(8)))}.example.net" })
 }
 
 test "whatever is posted between sorted pages, they list the zones in the order that they began with" {
@@ -1936,7 +1924,7 @@ test "whatever is posted between sorted pages, they list the zones in the order 
   (all, sort) = (scattered_posts(each(1, 2, 3), 120), each("label_since", "-label_since"))
   with_everything_filter((probe, ann, path) => {
     var sent = 8
-    for posted in all[..sent] { _ = posted.send(probe) }
+    for posted in all[..sent] { _ = observe(probe, posted) }
     while sent < 80 {
       at_first = model_sorted(all[..sent], sort)
       expect results_of(ann, path, "sort={sort}")
@@ -1945,7 +1933,7 @@ test "whatever is posted between sorted pages, they list the zones in the order 
 
       var at_each_page = [copy at_first] + List<List<Text>>()
       pages = result_pages(ann, "{path}/results?sort={sort}&limit=2", _ => {
-        for posted in all[sent..sent + 6] { _ = posted.send(probe) }
+        for posted in all[sent..sent + 6] { _ = observe(probe, posted) }
         sent += 6
         at_each_page.push(model_sorted(all[..sent], sort))
       })
@@ -1965,12 +1953,14 @@ test "while probes post, sorted pages list each zone once" {
   all = scattered_posts(each(4, 5, 6), 40)
   with_everything_filter((probe, ann, path) => {
     names: List<Text> = ["a", "b", "c", "d", "e", "f", "g", "h"]
-    for name in names { _ = observe(probe, name, "00:04", "verified") }
+    for name in names {
+      _ = observe(probe, seen("{name}.example.net", :validated, on_the_day("00:04")))
+    }
 
     // Two of the tasks read, and four post.
     _ = tasks.map_index(6, i => {
       if i >= 2 {
-        for posted in all[10 * (i - 2)..10 * (i - 1)] { _ = posted.send(probe) }
+        for posted in all[10 * (i - 2)..10 * (i - 1)] { _ = observe(probe, posted) }
         return
       }
 
@@ -1992,13 +1982,13 @@ test "between sorted pages, the filter goes by the present, and a restart loses 
       if pages_read > 1 { return }
 
       // b is mended and breaks again, a is mended, and d is new.
-      for (name, clock, state) in [
-        ("b", "08:00", "verified"),
-        ("b", "09:00", "failed"),
-        ("a", "08:00", "verified"),
-        ("d", "08:00", "failed"),
+      for (name, clock, reason) in [
+        ("b", "08:00", Reason.validated),
+        ("b", "09:00", Reason.signature_failed),
+        ("a", "08:00", Reason.validated),
+        ("d", "08:00", Reason.signature_failed),
       ] {
-        _ = observe(probe, name, clock, state)
+        _ = observe(probe, seen("{name}.example.net", reason, on_the_day(clock)))
       }
 
       kill()
@@ -2022,7 +2012,10 @@ test "sorted pages get past any time that can have been stored, before and after
     expect pages.map(page => zones_in(page)).join(" ") == "z3 z4 z5 z6 z7 z8 z9"
 
     moved = result_pages(ann, "{path}/results?sort=label_since&limit=1", pages_read => {
-      _ = observe(probe, "z{9 - pages_read}", "12:00", "failed")
+      _ = observe(
+        probe,
+        seen("z{9 - pages_read}.example.net", :signature_failed, on_the_day("12:00")),
+      )
     })
 
     expect moved.map(page => zones_in(page)).join(" ") == "z9 z8 z7 z6 z5 z4 z3"
@@ -2034,7 +2027,7 @@ test "zones from before an upgrade are sorted, and keep their places" {
   with_old_database(observed, (ann, path) => {
     probe = add_account("new probe", "probe")
     pages = result_pages(ann, "{path}/results?sort=label_since&limit=1", _ => {
-      _ = observe(probe, "b", "03:00", "failed")
+      _ = observe(probe, seen("b.example.net", :signature_failed, on_the_day("03:00")))
     })
 
     expect pages.map(page => zones_in(page)).join(" ") == "b a"
@@ -2105,7 +2098,7 @@ test "contains and starts_with find a full name with its final dot" {
   with_server(() => {
     (probe, ann) = (add_account("probe", "probe"), add_account("ann", "operator"))
     for name in "example.net shop.example.net shopping.net example.network example.net.au".words() {
-      _ = observe_zone(probe, name, "01:00", "failed")
+      _ = observe(probe, seen(name, :signature_failed, on_the_day("01:00")))
     }
 
     for (filter, zones) in [
@@ -2141,7 +2134,10 @@ test "any part of a name as dig prints it finds just the zones that have that pa
 
   with_server(() => {
     (probe, ann) = (add_account("probe", "probe"), add_account("ann", "operator"))
-    for name in alike_names { _ = observe_zone(probe, name, "01:00", "failed") }
+    for name in alike_names {
+      _ = observe(probe, seen(name, :signature_failed, on_the_day("01:00")))
+    }
+
     for part in parts {
       sought = part.lower_ascii()
       (comparison, matches) = if rng.below(3) == 0 {
@@ -2168,7 +2164,7 @@ test "results and changes agree on searches that involve a registrar, or just do
       ("shop.a.net", "north"),
       ("b.net", "net."),
     ] {
-      _ = observe_zone(probe, name, "01:00", "failed", registrar)
+      _ = observe(probe, seen(name, :signature_failed, on_the_day("01:00"), registrar))
     }
 
     for (filter, zones) in [
@@ -2203,7 +2199,7 @@ test "a name or a registrar has from 1 to 100 characters, however many bytes the
       for (reply, field) in [
         (admin().post("/accounts", account), "name"),
         (ann.post("/filters", filter_body(name, "true")), "name"),
-        (probe.post("/observations", seen("a.net", :secure, registrar: name)), "registrar"),
+        (post(probe, seen("a.net", :validated, registrar: name)), "registrar"),
       ] {
         expect reply.status() == if size == 100 { 201 } else { 400 }
         if size != 100 { expect reply.text_at("field") == field }
@@ -2233,7 +2229,7 @@ test "a view refuses a bad query of its own before it looks for the filter" {
 test "only an operator reads a zone's history, or a filter and its results" {
   with_server(() => {
     (probe, ann) = (add_account("probe", "probe"), add_account("ann", "operator"))
-    _ = probe.post("/observations", seen("a.net", :bogus))
+    _ = observe(probe, seen("a.net", :orphaned_ds))
     filter = save_filter(ann, "true")
     for path in [
       "/observations?zone=a.net",
@@ -2254,7 +2250,7 @@ test "only an operator reads a zone's history, or a filter and its results" {
 
 fn set_up_operator(name: Str) -> Customer {
   (operator, probe) = (add_account(name, "operator"), add_account("probe of {name}", "probe"))
-  _ = probe.post("/observations", seen("a.net", :secure, at_minute(1)))  // It's not the latest.
+  _ = observe(probe, seen("a.net", :validated, at_minute(1)))  // It's not the latest.
 
   // The two operators' filters have different counts, so a summary shows whose filter it's of.
   label = if name == access_test.names[0] { "bogus" } else { "insecure" }
@@ -2290,8 +2286,8 @@ fn set_up_operator(name: Str) -> Customer {
 fn with_four_zones(scene: fn()) {
   with_server(() => {
     probe = add_account("probe", "probe")
-    for name in ["a.net", "b.net"] { _ = probe.post("/observations", seen(name, :bogus)) }
-    for name in ["c.net", "d.net"] { _ = probe.post("/observations", seen(name, :insecure)) }
+    for name in ["a.net", "b.net"] { _ = observe(probe, seen(name, :orphaned_ds)) }
+    for name in ["c.net", "d.net"] { _ = observe(probe, seen(name, :no_ds)) }
     scene()
   })
 }
