@@ -1,7 +1,11 @@
-// What the scenes in main.tests share: clients, observations, and ways to read the lists.
+// What the scenes in main.tests share: clients, observations, stored rows, and ways to read the
+// lists.
 import csv
 import json
+import sql
+import server/db
 import server/scenarios { Reply, TestClient, as_user }
+import server/test_db
 import ./dnssec { Ds, Key }
 import ./labels { Label, Reason }
 import ./names
@@ -16,10 +20,14 @@ pub fn with_token(name: Str, token: Str) -> TestClient {
 
 pub fn admin() -> TestClient { with_token("admin", admin_token) }
 
+// Has the admin issue a token for this account.
+pub fn with_new_token(name: Str, id: Int) -> TestClient {
+  with_token(name, admin().post("/accounts/{id}/token", "").text_at("token"))
+}
+
 pub fn add_account(name: Str, role: Str) -> TestClient {
   body = json.object().put("name", name).put("role", role).finish()
-  id = admin().post("/accounts", body).int_at("id")
-  with_token(name, admin().post("/accounts/{id}/token", "").text_at("token"))
+  with_new_token(name, admin().post("/accounts", body).int_at("id"))
 }
 
 pub fn filter_body(name: Str, filter: Str) -> Text {
@@ -110,6 +118,68 @@ pub fn observe(probe: TestClient, one: Seen) -> Int {
   reply = post(probe, one)
   expect reply.status() == 201 and reply.text_at("reason") == one.reason.name
   reply.int_at("id")
+}
+
+// ## Rows that no route wrote
+
+// Commits statements that no route would send. If the database refuses them, returns why.
+pub fn refusal_of(statements: [Sql]) -> Text? {
+  with db.Pool = db.new_pool(), db.Db = test_db.of_scene() {
+    db.transaction(
+      tx => for statement in statements { tx.execute(db.unchecked(statement)) }
+    ) catch e {
+      return "{e.code} {e}"
+    }
+  }
+
+  none
+}
+
+// Adds these observations in order, as account 2's, and nothing else. Each gets its own reason and
+// that reason's label. Its records are empty unless it has its own, so only that label can count.
+pub fn insert_observations(all: [Seen]) -> Sql {
+  rows = all.map(observation_row)
+  """
+    insert into observation
+      (probe_id, zone, observed_at, registrar, parent_status, ds, keys, label, reason, explanation)
+    values {Sql.join(rows, ", ")}
+    returning *
+    """
+}
+
+fn observation_row(one: Seen) -> Sql {
+  at = json.try_decode<Moment>(json.quote(one.at)) else panic("the test's time is invalid")
+  records = one.records else Records {}
+  """
+    (2, {one.zone}, {at}, {one.registrar}, {records.parent_status}, {json.AsText(records.ds)},
+      {json.AsText(records.keys)}, {one.reason.label}, {one.reason}, '')
+    """
+}
+
+// Adds them with their zones' results, as a version that had no changes did.
+pub fn insert_before_changes(all: [Seen]) -> Sql {
+  (zones, tree_keys) = (all.map(one => one.zone), all.map(one => zone(one.zone).tree_key()))
+  """
+    with added as ({insert_observations(all)})
+    insert into delegation
+    select distinct on (zone) tree_key, zone, label, reason, explanation, registrar, parent_status,
+      observed_at, id
+    from added join unnest({zones}::text[], {tree_keys}::text[]) as named (zone, tree_key) using (zone)
+    order by zone, observed_at desc, label = 'bogus' desc, label = 'insecure' desc, id desc
+    """
+}
+
+// Adds a zone's first observation, at any time at all, with its result and its change.
+pub fn insert_first(one: Seen) -> Sql {
+  """
+    with added as ({insert_observations([one])}), noted as (
+      insert into delegation
+      select {zone(one.zone).tree_key()}, zone, label, reason, explanation, registrar, parent_status,
+        observed_at, id, observed_at
+      from added
+      returning *)
+    insert into label_change select * from noted
+    """
 }
 
 // ## Reading lists

@@ -15,8 +15,9 @@ import server/test_db
 import server/two_worlds
 import ./helpers {
   Records, Seen, add_account, admin, admin_token, at_minute, briefly, changes_of, clock_of,
-  download_of, fields_of, filter_body, first_result, history_of, items_of, observe, on_the_day,
-  post, recently, result_pages, results_of, save_filter, seen, with_token, zone, zones_in,
+  download_of, fields_of, filter_body, first_result, history_of, insert_before_changes,
+  insert_first, insert_observations, refusal_of, items_of, observe, on_the_day, post, recently,
+  result_pages, results_of, save_filter, seen, with_new_token, with_token, zone, zones_in,
 }
 import ./dnssec { Digest, Ds, Key, Signature }
 import ./labels { Label, Reason }
@@ -34,6 +35,33 @@ fn with_everything_filter(scene: fn(TestClient, TestClient, Text)) {
   with_server(() => {
     (probe, ann) = (add_account("probe", "probe"), add_account("ann", "operator"))
     scene(probe, ann, save_filter(ann, "true"))
+  })
+}
+
+// The databases that earlier versions left, and how many of the migrations each had run. Steps are
+// only ever added at the end, so these numbers last.
+table OldDatabase         | steps: Size {
+  before_checks           | 6   // Its last step was create_saved_filter.
+  before_first_admin_rule | 11  // check_observation_is_noted
+  before_changes          | 12  // first_admin_has_no_stored_token
+  before_limit_of_2010    | 16  // create_label_since_move
+}
+
+// The server starts on that database, once `inserts` have run, and upgrades it.
+fn with_upgrade(earlier: OldDatabase, inserts: [Sql], scene: fn()) {
+  test_db.run(main, database.Migrations.steps[..earlier.steps], inserts: inserts, scene)
+}
+
+// Like `with_everything_filter`, but the operator, the filter and the `observed` rows are from
+// before an upgrade.
+fn with_old_rows(earlier: OldDatabase, observed: Sql, scene: fn(TestClient, TestClient, Text)) {
+  inserts: [Sql] = [
+    "insert into account (name, role) values ('probe', 'probe'), ('ann', 'operator')",
+    "insert into saved_filter (operator_id, name, expression) values (3, 'all', 'true')",
+    observed,
+  ]
+  with_upgrade(earlier, inserts, () => {
+    scene(add_account("new probe", "probe"), with_new_token("ann", 3), "/filters/1")
   })
 }
 
@@ -57,7 +85,7 @@ test "a token works until the admin replaces or revokes it" {
     expect ann.post("/accounts/2/token", "").status() == 403
     expect ann.delete("/accounts/2/token").status() == 403
 
-    renewed = with_token("ann", admin().post("/accounts/2/token", "").text_at("token"))
+    renewed = with_new_token("ann", 2)
     expect ann.get("/accounts").status() == 401 and renewed.get("/accounts").status() == 403
     expect admin().delete("/accounts/2/token").status() == 204
     expect renewed.get("/accounts").status() == 401
@@ -90,7 +118,7 @@ test "an upgrade ends a token that was issued to the first admin, and no other" 
     "update account set token_hash = sha256('first') where id = 1",
     "insert into account (name, role, token_hash) values ('second', 'admin', sha256('second'))",
   ]
-  test_db.run(main, database.Migrations.steps[..11], inserts: inserts, () => {
+  with_upgrade(:before_first_admin_rule, inserts, () => {
     expect with_token("first", "first").get("/accounts").status() == 401
     expect with_token("second", "second").get("/accounts").status() == 200
     expect admin().get("/accounts").status() == 200
@@ -222,7 +250,7 @@ test "a revocation is carried out and logged, even under a key that has been use
     _ = add_three_accounts()
     (caller, since) = (admin().with_header("idempotency-key", "k"), checkpoint())
     for _ in 0..2 { expect caller.delete("/accounts/3/token").status() == 204 }
-    ann = with_token("ann", admin().post("/accounts/3/token", "").text_at("token"))
+    ann = with_new_token("ann", 3)
     expect caller.delete("/accounts/3/token").status() == 204
     expect ann.get("/filters").status() == 401
 
@@ -628,33 +656,10 @@ test "an observation is stored just if its time is from 2010 on, in whichever ti
   })
 }
 
-// What an earlier version stored for a zone's first observation, by account 2, at any time at all.
-fn stored_earlier(name: Str, reason: Reason, written: Str) -> Sql {
-  at = json.try_decode<Moment>(json.quote(written)) else panic("the test's time is invalid")
-  """
-    with added as (
-      insert into observation
-        (probe_id, zone, observed_at, registrar, parent_status, ds, keys, label, reason, explanation)
-      values (2, {name}, {at}, 'north', 'secure', '[]', '[]', {reason.label}, {reason}, '')
-      returning *
-    ), noted as (
-      insert into delegation
-      select {zone(name).tree_key()}, zone, label, reason, explanation, registrar, parent_status,
-        observed_at, id, observed_at
-      from added
-      returning *)
-    insert into label_change select * from noted
-    """
-}
-
 test "an observation from before 2010 that's already stored still counts" {
-  inserts: [Sql] = [
-    "insert into account (name, role) values ('old probe', 'probe')",
-    stored_earlier("a.example.net", :signature_failed, "1970-01-01T00:05:00Z"),
-  ]
-  test_db.run(main, database.Migrations.steps[..16], inserts: inserts, () => {
-    (probe, ann) = (add_account("probe", "probe"), add_account("ann", "operator"))
-    (path, long_ago) = (save_filter(ann, "true"), "1970-01-01T00:05:00.000Z")
+  long_ago = "1970-01-01T00:05:00.000Z"
+  stored = insert_first(seen("a.example.net", :signature_failed, long_ago))
+  with_old_rows(:before_limit_of_2010, stored, (probe, ann, path) => {
     expect ann.get("/observations?zone=a.example.net").text_at("items.0.observed_at") == long_ago
     expect results_of(ann, save_filter(ann, "observed_at < 1971-01-01", "old"))
       == ["a.example.net bogus"]
@@ -801,27 +806,8 @@ test "an orphan, no DS records or an insecure parent decides before a revoked ke
 }
 
 test "a zone that was called secure by a revoked key keeps that label until it's next observed" {
-  inserts: [Sql] = [
-    "insert into account (name, role) values ('old probe', 'probe')",
-    """
-      with added as (
-        insert into observation
-          (probe_id, zone, observed_at, registrar, parent_status, ds, keys, label, reason, explanation)
-        values (2, 'example.com', '2027-03-01T08:00:00Z', 'north', 'secure',
-          '[\{"key_tag":3741,"algorithm":15,"digest_type":2,
-            "digest":"46642280d5286055932ca86b5adfb891e49a4c3e1b0af67f44745637a42e9f35"}]',
-          '[\{"flags":385,"protocol":3,"algorithm":15,"signature":"verified",
-            "public_key":"l02Woi0iS8Aa25FQkUd9RMzZHJpBoRQwAQEX1SxZJA4="}]',
-          'secure', 'validated', 'The parent is secure, and DS 3741 matches a key.')
-        returning *)
-      insert into delegation
-      select 'com.example.', zone, label, reason, explanation, registrar, parent_status, observed_at, id
-      from added
-      """,
-  ]
-  test_db.run(main, database.Migrations.steps[..12], inserts: inserts, () => {
-    (probe, ann) = (add_account("probe", "probe"), add_account("ann", "operator"))
-    path = save_filter(ann, "true")
+  mislabelled = Seen { ..seen("example.com", :validated, at_minute(0)), records: only_revoked }
+  with_old_rows(:before_changes, insert_before_changes([mislabelled]), (probe, ann, path) => {
     expect results_of(ann, path) == ["example.com secure"]
 
     _ = judged_as(probe, only_revoked, :bogus, :key_unusable)
@@ -901,19 +887,6 @@ test "whatever fails, an observation and its zone's label are saved together" {
   })
 }
 
-// Commits statements that no route would send. If the database refuses them, returns why.
-fn refusal_of(statements: [Sql]) -> Text? {
-  with db.Pool = db.new_pool(), db.Db = test_db.of_scene() {
-    db.transaction(
-      tx => for statement in statements { tx.execute(db.unchecked(statement)) }
-    ) catch e {
-      return "{e.code} {e}"
-    }
-  }
-
-  none
-}
-
 fn point_zone_at(id: Int) -> Sql {
   """
     update delegation
@@ -923,12 +896,8 @@ fn point_zone_at(id: Int) -> Sql {
     """
 }
 
-fn add_observation_only(name: Str, minute: Int, label: Label) -> Sql {
-  """
-    insert into observation
-      (probe_id, zone, observed_at, registrar, parent_status, ds, keys, label, reason, explanation)
-    values (2, {name}, {at_minute(minute)}::text::timestamptz, 'north', 'secure', '[]', '[]', {label}, '', '')
-    """
+fn observation_only(name: Str, reason: Reason, minute: Int) -> Sql {
+  insert_observations([seen(name, reason, at_minute(minute))])
 }
 
 test "the database refuses any write that parts a zone from its latest observation" {
@@ -958,40 +927,29 @@ test "the database refuses any write that parts a zone from its latest observati
       ("delegation_is_a_copy", ["update delegation set registrar = 'south'"]),
       ("delegation_is_a_copy", ["update delegation set parent_status = 'insecure'"]),
       ("delegation_is_a_copy", ["update delegation set observation_id = 4"]),
-      ("delegation_is_a_copy", [add_observation_only("b.net", 1, :bogus), start_zone_as_secure]),
+      ("delegation_is_a_copy", [observation_only("b.net", :orphaned_ds, 1), start_zone_as_secure]),
       ("delegation_only_advances", [point_zone_at(1)]),  // It's older,
       ("delegation_only_advances", [point_zone_at(2)]),  // or arrived first,
       ("delegation_only_advances", [point_zone_at(4)]),  // or has a better label.
       ("delegation_only_advances", ["update delegation set tree_key = 'net.b.'"]),
-      ("observation_is_noted", [add_observation_only("b.net", 1, :secure)]),
-      ("observation_is_noted", [add_observation_only("a.net", 3, :secure)]),
-      ("observation_is_noted", [add_observation_only("a.net", 2, :bogus)]),
-      ("observation_is_noted", [add_observation_only("a.net", 2, :insecure)]),
+      ("observation_is_noted", [observation_only("b.net", :validated, 1)]),
+      ("observation_is_noted", [observation_only("a.net", :validated, 3)]),
+      ("observation_is_noted", [observation_only("a.net", :orphaned_ds, 2)]),
+      ("observation_is_noted", [observation_only("a.net", :no_ds, 2)]),
     ]
     for (rule, statements) in cases {
       why = refusal_of(statements) else "it was committed"
       expect why.contains(rule)
     }
 
-    expect refusal_of([point_zone_at(3), add_observation_only("a.net", 1, :secure)]) is none
+    expect refusal_of([point_zone_at(3), observation_only("a.net", :validated, 1)]) is none
     expect current_state() == ["a.net insecure north"]
   })
 }
 
 test "a database from before those rules keeps its zones, and takes new observations" {
-  inserts: [Sql] = [
-    "insert into account (name, role) values ('old probe', 'probe')",
-    """
-      insert into observation
-        (probe_id, zone, observed_at, registrar, parent_status, ds, keys, label, reason, explanation)
-      values (2, 'a.net', '2026-12-01T00:02:00Z', 'east', 'bogus', '[]', '[]', 'bogus', 'parent_bogus', '');
-      insert into delegation
-      select 'net.a.', zone, label, reason, explanation, registrar, parent_status, observed_at, id
-      from observation
-      """,
-  ]
-  test_db.run(main, database.Migrations.steps[..6], inserts: inserts, () => {
-    probe = add_account("probe", "probe")
+  stored = insert_before_changes([seen("a.net", :orphaned_ds, at_minute(2), "east")])
+  with_old_rows(:before_checks, stored, (probe, _, _) => {
     for (minute, state) in [(1, "a.net bogus east"), (3, "a.net secure north")] {
       expect post(probe, seen("a.net", :validated, at_minute(minute))).status() == 201
       expect current_state() == [state]
@@ -1080,7 +1038,7 @@ test "an operator can't get past the quota, even with requests that race" {
     """
   inserts: [Sql] = ["insert into account (name, role) values ('ann', 'operator')", nearly_full]
   test_db.run(main, database.Migrations.steps, inserts: inserts, () => {
-    ann = with_token("ann", admin().post("/accounts/2/token", "").text_at("token"))
+    ann = with_new_token("ann", 2)
     statuses =
       tasks.map_index(3, i => ann.post("/filters", filter_body("new {i}", "true")).status())
     expect statuses.sorted() == [201, 409, 409]
@@ -1456,7 +1414,7 @@ const ancient_times: List<Text> = [
 // Whether a secure observation at this time was stored, by a post if that's possible today.
 fn store_at(probe: TestClient, name: Str, written: Str) -> Bool {
   if ancient_times.has(Text(written)) {
-    return refusal_of([stored_earlier(name, :validated, written)]) is none
+    return refusal_of([insert_first(seen(name, :validated, written))]) is none
   }
 
   post(probe, seen(name, :validated, written)).status() == 201
@@ -1653,7 +1611,7 @@ test "the database refuses just those posts of an older build that would alter t
     for one in all { _ = observe(probe, one) }
 
     new = seen("a.net", reason, at_minute(minute))
-    var statements: List<Sql> = [add_observation_only("a.net", minute, reason.label)]
+    var statements: List<Sql> = [insert_observations([new])]
     if minute == 8 or (minute == 7 and reason.label == :bogus) { statements.push(point_zone_at(5)) }
 
     why = refusal_of(statements) else "committed"
@@ -1662,47 +1620,13 @@ test "the database refuses just those posts of an older build that would alter t
   })
 }
 
-// Starts on what the build before changes would have stored: account 2 is a probe, and 3 is an
-// operator whose filter is `true`. The records are left empty, so only the stored labels can count.
-fn with_old_database(observed: [(Text, Text, Reason)], scene: fn(TestClient, Text)) {
-  var inserts: List<Sql> = [
-    "insert into account (name, role) values ('probe', 'probe'), ('ann', 'operator')",
-    "insert into saved_filter (operator_id, name, expression) values (3, 'all', 'true')",
-  ]
-  (zones, times) = (observed.map(one => one.0), observed.map(one => on_the_day(one.1)))
-  (labels, reasons) =
-    (observed.map(one => Text(one.2.label.name)), observed.map(one => Text(one.2.name)))
-  inserts.push("""
-    with added as (
-      insert into observation
-        (probe_id, zone, observed_at, registrar, parent_status, ds, keys, label, reason, explanation)
-      select 2, name || '.example.net', at::timestamptz, 'north', 'secure', '[]', '[]', label, reason, ''
-      from unnest({zones}::text[], {times}::text[], {labels}::text[], {reasons}::text[])
-        as given (name, at, label, reason)
-      returning *)
-    insert into delegation
-    select distinct on (zone) 'net.example.' || split_part(zone, '.', 1) || '.', zone, label, reason,
-      explanation, registrar, parent_status, observed_at, id
-    from added order by zone, observed_at desc, label = 'bogus' desc, label = 'insecure' desc, id desc
-    """)
-  test_db.run(main, database.Migrations.steps[..12], inserts: inserts, () => {
-    scene(with_token("ann", admin().post("/accounts/3/token", "").text_at("token")), "/filters/1")
-  })
-}
-
 test "an upgrade finds the changes in the observations that are already stored" {
-  observed: List<(Text, Text, Reason)> = [
-    ("a", "01:00", :validated),
-    ("a", "02:00", :validated),
-    ("a", "03:00", :signature_failed),
-    ("a", "04:00", :signature_unchecked),
-    ("a", "05:00", :validated),
-    ("a", "06:00", :validated),
-    ("a", "02:30", :signature_failed),
-    ("a", "03:30", :validated),
-    ("a", "05:30", :signature_failed),
+  observed = six_of_a + [
+    seen("a.example.net", :signature_failed, on_the_day("02:30")),
+    seen("a.example.net", :validated, on_the_day("03:30")),
+    seen("a.example.net", :signature_failed, on_the_day("05:30")),
   ]
-  with_old_database(observed, (ann, path) => {
+  with_old_rows(:before_changes, insert_before_changes(observed), (_, ann, path) => {
     expect changes_of(ann, path, spell) == after_late_posts
     expect first_result(ann, path) == "secure 06:00 06:00 bogus"
     expect ann.get("{path}/results").int_at("items.0.observation_id") == 6
@@ -1712,10 +1636,8 @@ test "an upgrade finds the changes in the observations that are already stored" 
 test "an upgrade agrees with the model, and later posts carry on from it" {
   set_time_limit(2m)
   all = random_posts(each(8, 9), 50)
-  observed = all[..35].map(one => (briefly(one.zone), clock_of(one.at), one.reason))
-  with_old_database(observed, (ann, path) => {
+  with_old_rows(:before_changes, insert_before_changes(all[..35]), (probe, ann, path) => {
     expect_changes(ann, path, all[..35])
-    probe = add_account("new probe", "probe")
     for posted in all[35..] { _ = observe(probe, posted) }
     expect_changes(ann, path, all)
   })
@@ -2023,9 +1945,11 @@ test "sorted pages get past any time that can have been stored, before and after
 }
 
 test "zones from before an upgrade are sorted, and keep their places" {
-  observed: List<(Text, Text, Reason)> = [("a", "02:00", :validated), ("b", "01:00", :no_ds)]
-  with_old_database(observed, (ann, path) => {
-    probe = add_account("new probe", "probe")
+  observed = [
+    seen("a.example.net", :validated, on_the_day("02:00")),
+    seen("b.example.net", :no_ds, on_the_day("01:00")),
+  ]
+  with_old_rows(:before_changes, insert_before_changes(observed), (probe, ann, path) => {
     pages = result_pages(ann, "{path}/results?sort=label_since&limit=1", _ => {
       _ = observe(probe, seen("b.example.net", :signature_failed, on_the_day("03:00")))
     })
