@@ -21,6 +21,7 @@ import ./helpers {
 }
 import ./dnssec { Digest, Ds, Key, Signature }
 import ./labels { Label, Reason }
+import ./model { Sent, is_under, numbered }
 
 with scenarios
 
@@ -520,33 +521,36 @@ test "at one time, a history has the worst label first, and then the last to arr
   })
 }
 
-// A plain model, from the words of README.md. Each of `sent` is an observation and its id.
-fn model_history(sent: [(Seen, Int)], name: Str) -> List<Int> {
-  var ids = List<Int>()
-  for minute in reverse 0..60 {
-    for label in [Label.bogus, :insecure, :secure] {
-      tied = sent.filter(
-        ((one, _)) => (one.zone, one.at, one.reason.label) == (Text(name), at_minute(minute), label)
-      )
-      ids.append(tied.map(one => one.1).sorted().reversed())
-    }
-  }
+// There are few times, so many are tied.
+fn random_posts(seed: Int, count: Int) -> List<Seen> {
+  var rng = random.new(seed)
+  List.filled_by(
+    count,
+    _ => seen(
+      ["a.example.net", "b.example.net", "c.example.net"][rng.below(3)],
+      [Reason.validated, :validated, :no_ds, :orphaned_ds][rng.below(4)],
+      at_minute(rng.below(9)),
+    ),
+  )
+}
 
-  ids
+// A transaction that runs again leaves a gap in the ids, so they can't be `numbered`.
+fn observe_at_once(probe: TestClient, all: [Seen]) -> List<Sent> {
+  tasks.map_index(all.size, i => Sent { id: observe(probe, all[i]), seen: all[i] })
 }
 
 test "after random and racing posts, each history is in order, and begins as its result does" {
   set_time_limit(2m)
   (all, at_once) = (random_posts(each(1, 2), 42), each(1, 6))
   with_everything_filter((probe, ann, path) => {
-    var sent = List<(Seen, Int)>()
+    var sent = List<Sent>()
     for batch in all.chunks(at_once) {
-      sent.append(tasks.map_index(batch.size, i => (batch[i], observe(probe, batch[i]))))
+      sent.append(observe_at_once(probe, batch))
       for result in items_of(ann, "{path}/results?") {
         name = result.at("zone").text()
         history = history_of(ann, name, 2 + sent.size % 5)
         expect history[0] == result.at("observation_id").int()
-        expect history == model_history(sent, name)
+        expect history == model.history(sent, name).map(one => one.id)
       }
     }
   })
@@ -1117,20 +1121,6 @@ test "a download is a CSV file with a header, and a row for each zone" {
   })
 }
 
-// A plain model, from the words of SPEC.md and NOTES.md.
-fn latest_of_each(all: [Seen]) -> List<Seen> {
-  var latest = Map<Text, Seen>()
-  for label in [Label.secure, Label.insecure, Label.bogus] {
-    for one in all.filter(one => one.reason.label == label) {
-      if one.at >= (latest.get(one.zone)?.at else "") { latest[one.zone] = one }
-    }
-  }
-
-  latest.values()
-}
-
-fn Seen.is_under(self, top: Str) -> Bool { @zone == top or @zone.ends_with(".{top}") }
-
 fn expect_results(operator: TestClient, latest: [Seen], filter: Str, matches: fn(Seen) -> Bool) {
   (path, wanted) = (save_filter(operator, filter, filter), latest.filter(matches))
   expect results_of(operator, path).sorted()
@@ -1162,15 +1152,15 @@ test "after random observations, each filter's result agrees with a plain model"
     (probe, ann) = (add_account("probe", "probe"), add_account("ann", "operator"))
     for one in all { _ = observe(probe, one) }
 
-    latest = latest_of_each(all)
+    latest = model.latest_of_each(numbered(all))
     expect_results(ann, latest, "true", _ => true)
-    expect_results(ann, latest, "suffix = 'a_b.net'", one => one.is_under("a_b.net"))
+    expect_results(ann, latest, "suffix = 'a_b.net'", one => is_under(one.zone, "a_b.net"))
     expect_results(ann, latest, "suffix = 'NET.' and registrar = 'north'", one => {
-      one.is_under("net") and one.registrar == "north"
+      is_under(one.zone, "net") and one.registrar == "north"
     })
 
     expect_results(ann, latest, "suffix not in ('b.org', 'axb.net')", one => {
-      not one.is_under("b.org") and not one.is_under("axb.net")
+      not is_under(one.zone, "b.org") and not is_under(one.zone, "axb.net")
     })
 
     expect_results(ann, latest, `registrar = "o'south" or zone = 'A.org'`, one => {
@@ -1495,63 +1485,28 @@ test "late observations between two pages neither repeat a change nor hide one" 
   })
 }
 
-// A plain model, from the words of NOTES.md. An observation's id is its place in `all`, from 1.
-// Each line has the `modelled` fields.
-fn model_changes(all: [Seen]) -> List<Text> {
-  var lines = List<(Text, Text, Text)>()
-  for name in Set.of(all.map(posted => posted.zone)) {
-    var changes = List<(Int, Seen)>()
-    for minute in 0..60 {
-      var counts: (Int, Seen)? = none
-      for label in [Label.secure, Label.insecure, Label.bogus] {
-        for at, posted in all {
-          if (posted.zone, posted.at, posted.reason.label) == (name, at_minute(minute), label) {
-            counts = (at + 1, posted)
-          }
-        }
-      }
-
-      if counts is some(one) and changes.last()?.1.reason.label != one.1.reason.label {
-        changes.push(one)
-      }
-    }
-
-    for at, (id, posted) in changes {
-      previous = changes.get(at - 1)?.1.reason.label.name else "null"
-      until = changes.get(at + 1).map(next => clock_of(next.1.at)) else "null"
-      line = "{briefly(name)} {clock_of(posted.at)} {posted.reason.label} {previous} {until} {id}"
-      lines.push((posted.at, name, line))
-    }
-  }
-
-  lines.sorted().map(line => line.2)
+// A modelled change, as `fields_of` shows these fields of a real one.
+fn shown(change: model.Change, fields: [Str]) -> Text {
+  fields
+    .map(field => match field {
+      "zone" => briefly(change.zone)
+      "label" => Text(change.label.name)
+      "label_since" => clock_of(at_minute(change.minute))
+      "previous_label" => Text(change.previous_label?.name else "null")
+      "until" => change.until.map(minute => clock_of(at_minute(minute))) else "null"
+      "observation_id" => "{change.observation_id}"
+      else => panic("the model has no such field")
+    })
+    .join(" ")
 }
 
-const modelled: [Str] = [
-  "zone", "label_since", "label", "previous_label", "until", "observation_id",
-]
-
-// There are few times, so many are tied.
-fn random_posts(seed: Int, count: Int) -> List<Seen> {
-  var rng = random.new(seed)
-  List.filled_by(
-    count,
-    _ => seen(
-      ["a.example.net", "b.example.net", "c.example.net"][rng.below(3)],
-      [Reason.validated, :validated, :no_ds, :orphaned_ds][rng.below(4)],
-      at_minute(rng.below(9)),
-    ),
-  )
-}
-
-fn expect_changes(operator: TestClient, path: Str, all: [Seen]) {
-  wanted = model_changes(all)
-  expect changes_of(operator, path, modelled, "") == wanted
-  results = items_of(operator, "{path}/results?").map(item => fields_of(item, modelled[..4]))
-
-  last_changes =
-    wanted.map(line => line.split(' ').map(word => Text(word))).filter(words => words[4] == "null")
-  expect results == last_changes.map(words => words[..4].join(" ")).sorted()
+fn expect_changes(operator: TestClient, path: Str, sent: [Sent]) {
+  of_result: [Str] = ["zone", "label_since", "label", "previous_label"]
+  of_change = of_result + ["until", "observation_id"]
+  expect changes_of(operator, path, of_change, "")
+    == model.changes(sent).map(change => shown(change, of_change))
+  expect items_of(operator, "{path}/results?").map(item => fields_of(item, of_result))
+    == model.results(sent).map(change => shown(change, of_result))
 }
 
 test "after each random observation, the changes and the results agree with a plain model" {
@@ -1560,7 +1515,7 @@ test "after each random observation, the changes and the results agree with a pl
   with_everything_filter((probe, ann, path) => {
     for at, posted in all {
       expect observe(probe, posted) == at + 1
-      expect_changes(ann, path, all[..at + 1])
+      expect_changes(ann, path, numbered(all[..at + 1]))
     }
   })
 }
@@ -1569,12 +1524,7 @@ test "when probes post late and tied observations at once, the changes agree wit
   set_time_limit(2m)
   all = random_posts(each(5, 6, 7), 30)
   with_everything_filter((probe, ann, path) => {
-    ids = tasks.map_index(all.size, i => observe(probe, all[i]))
-
-    // A transaction that runs again leaves a gap in the ids.
-    var by_id = List.filled(ids.max() else 0, Seen { ..all[0], at: "" })
-    for at, id in ids { by_id[id - 1] = all[at] }
-    expect_changes(ann, path, by_id)
+    expect_changes(ann, path, observe_at_once(probe, all))
   })
 }
 
@@ -1615,7 +1565,7 @@ test "the database refuses just those posts of an older build that would alter t
     if minute == 8 or (minute == 7 and reason.label == :bogus) { statements.push(point_zone_at(5)) }
 
     why = refusal_of(statements) else "committed"
-    is_altered = model_changes(all + [new]) != model_changes(all)
+    is_altered = model.changes(numbered(all + [new])) != model.changes(numbered(all))
     expect why.contains(if is_altered { "change_is_noted" } else { "committed" })
   })
 }
@@ -1637,9 +1587,9 @@ test "an upgrade agrees with the model, and later posts carry on from it" {
   set_time_limit(2m)
   all = random_posts(each(8, 9), 50)
   with_old_rows(:before_changes, insert_before_changes(all[..35]), (probe, ann, path) => {
-    expect_changes(ann, path, all[..35])
+    expect_changes(ann, path, numbered(all[..35]))
     for posted in all[35..] { _ = observe(probe, posted) }
-    expect_changes(ann, path, all)
+    expect_changes(ann, path, numbered(all))
   })
 }
 
@@ -1819,19 +1769,10 @@ test "a zone whose label_since changes between two sorted pages is listed once, 
   })
 }
 
-// A plain model, from the words of README.md. It gives each zone's result, in the form of
-// `result_pages`. The names here have one letter, so their tree order is alphabetical.
-fn model_sorted(all: [Seen], sort: Str) -> List<Text> {
-  var found = List<(Int, Text)>()
-  for line in model_changes(all) {
-    [name, since, label, _, until, _] = line.split(' ').list() else panic("those are `modelled`")
-    minute = since.trim_prefix("00:").to_int() else panic("it's in the first hour")
-    if until == "null" {
-      found.push((if sort == "-label_since" { -minute } else { minute }, "{name} {label} {since}"))
-    }
-  }
-
-  found.sorted().map(one => one.1)
+// What the model's results are after these posts, in the form of `result_pages`.
+fn lines_after(all: [Seen], sort: Str) -> List<Text> {
+  model.sorted_results(numbered(all), sort)
+    .map(last => shown(last, ["zone", "label", "label_since"]))
 }
 
 // These are about eight zones, a to h.
@@ -1848,23 +1789,23 @@ test "whatever is posted between sorted pages, they list the zones in the order 
     var sent = 8
     for posted in all[..sent] { _ = observe(probe, posted) }
     while sent < 80 {
-      at_first = model_sorted(all[..sent], sort)
+      at_first = model.sorted_results(numbered(all[..sent]), sort)
       expect results_of(ann, path, "sort={sort}")
-        == at_first.map(line => line.cut_last(' ').0.replace(" ", ".example.net "))
+        == at_first.map(last => "{last.zone} {last.label}")
       expect download_of(ann, path, "sort={sort}") == results_of(ann, path, "sort={sort}")
 
-      var at_each_page = [copy at_first] + List<List<Text>>()
+      var at_each_page: List<List<Text>> = [lines_after(all[..sent], sort)]
       pages = result_pages(ann, "{path}/results?sort={sort}&limit=2", _ => {
         for posted in all[sent..sent + 6] { _ = observe(probe, posted) }
         sent += 6
-        at_each_page.push(model_sorted(all[..sent], sort))
+        at_each_page.push(lines_after(all[..sent], sort))
       })
 
       // A zone that's new since the first page may be listed or not, but never twice.
       listed = pages.flat_map(page => page.map(line => Text(line[..1])))
       expect Set.of(listed).size == listed.size
-      expect listed.filter(name => at_first.any(line => line.starts_with(name))).join(" ")
-        == zones_in(at_first)
+      known = at_first.map(last => briefly(last.zone))
+      expect listed.filter(name => known.has(name)) == known
       for at, page in pages { expect page.all(line => at_each_page[at].has(line)) }
     }
   })
