@@ -5,7 +5,7 @@ import itertools
 import random
 from concurrent.futures import ThreadPoolExecutor
 
-from end_to_end import (
+from harness import (
     add_account, call, download, ds_for, new_key, observation, psql, rows_read_so_far, running_server,
     save_filter, send,
 )
@@ -163,7 +163,7 @@ def racing_late_posts(probe, operator):
 
 def main():
     with running_server():
-        probe, operator = add_account("probe"), add_account("operator")
+        probe, operator = add_account("probe").token, add_account("operator").token
 
     # Postgres would otherwise mend a bad plan, at a time of its own choosing.
     psql(";".join(f"alter table {table} set (autovacuum_enabled = off)" for table in TABLES))

@@ -3,124 +3,25 @@
 
 ZONES sets how many zones the large result has.
 """
-import base64
 import contextlib
-import csv
-import hashlib
-import http.client
-import io
-import json
 import os
 import random
-import secrets
 import select
 import subprocess
 import time
 from concurrent.futures import ThreadPoolExecutor
 
-ADMIN = secrets.token_hex(16)
-PORT = int(os.environ["PORT"])
+from harness import (
+    ADMIN, add_account, begin, call, download, ds_for, encode, new_key, observation, psql,
+    rows_read_so_far, running_server, save_filter, send, wait_for_connections, zones_read_so_far,
+)
+
 ZONES = int(os.environ.get("ZONES", 100_000))
 MAX_BODY = 256 << 10
-HASHES = {1: hashlib.sha1, 2: hashlib.sha256, 4: hashlib.sha384}
-
-
-def begin(token, method, path, body=None, port=PORT):
-    connection = http.client.HTTPConnection("127.0.0.1", port, timeout=300)
-    headers = {"authorization": f"Bearer {token}", "content-type": "application/json"}
-    connection.request(method, path, None if body is None else encode(body), headers)
-    return connection
-
-
-def send(token, method, path, body=None, status=200):
-    connection = begin(token, method, path, body)
-    reply = connection.getresponse()
-    content = reply.read()
-    connection.close()
-    assert reply.status == status, (method, path, reply.status, content[:300])
-    return content
-
-
-def call(*args, **options):
-    return json.loads(send(*args, **options))
-
-
-def encode(body):
-    return json.dumps(body, separators=(",", ":"))
-
-
-def psql(statement):
-    command = ["psql", "-qAt", os.environ["DATABASE_URL"], "-c", statement]
-    return subprocess.run(command, check=True, stdout=subprocess.PIPE, text=True).stdout
-
-
-@contextlib.contextmanager
-def locked(statement):
-    command = ["psql", "-qAt", os.environ["DATABASE_URL"]]
-    with subprocess.Popen(command, stdin=subprocess.PIPE, stdout=subprocess.PIPE, text=True) as session:
-        print(f"begin; {statement}; select 'held';", file=session.stdin, flush=True)
-        assert "held\n" in session.stdout
-        yield
-
-
-@contextlib.contextmanager
-def running_server(log=None, **settings):
-    settings = {**os.environ, "ADMIN_TOKEN": ADMIN, **settings}
-    server = subprocess.Popen([os.environ["PROGRAM"]], env=settings, stdout=subprocess.PIPE, stderr=log)
-    try:
-        assert server.stdout.readline().startswith(b"ready")
-        yield
-    finally:
-        server.terminate()
-        server.wait()
-
-
-def add_account(role):
-    number = call(ADMIN, "POST", "/accounts", {"name": role, "role": role}, status=201)["id"]
-    return call(ADMIN, "POST", f"/accounts/{number}/token", status=201)["token"]
-
-
-def save_filter(operator, text):
-    body = {"name": secrets.token_hex(8), "filter": text}
-    return f"/filters/{call(operator, 'POST', '/filters', body, status=201)['id']}"
-
-
-def download(operator, path, view="results", query=""):
-    text = send(operator, "GET", f"{path}/{view}.csv?{query}").decode("utf-8-sig")
-    return [(row["zone"], row["label"]) for row in csv.DictReader(io.StringIO(text))]
-
-
-def new_key(material, signature="verified"):
-    public_key = base64.b64encode(material).decode()
-    return {"flags": 257, "algorithm": 13, "public_key": public_key, "signature": signature}
 
 
 def is_usable(key):
     return key["flags"] & (256 | 128) == 256 and key.get("protocol", 3) == 3 and key["public_key"] != ""
-
-
-def ds_for(zone, key, digest_type):
-    header = key["flags"].to_bytes(2, "big") + bytes([key.get("protocol", 3), 13])
-    data = header + base64.b64decode(key["public_key"])
-    total = sum(data[0::2]) * 256 + sum(data[1::2])
-    owner = b"".join(bytes([len(label)]) + label.encode() for label in zone.split(".")) + b"\0"
-    return {
-        "key_tag": (total + (total >> 16)) & 0xFFFF,
-        "algorithm": 13,
-        "digest_type": digest_type,
-        "digest": HASHES[digest_type](owner + data).hexdigest(),
-    }
-
-
-def observation(zone, ds, keys, second=0, parent="secure"):
-    return {
-        "zone": zone,
-        "observed_at": f"2020-01-01T00:00:{second:02}Z",
-        "registrar": "north",
-        "parent_status": parent,
-        "ds": ds,
-        "keys": keys,
-    }
 
 
 def expected_label(seen):
@@ -245,17 +146,6 @@ def longest_filters(_probe, operator):
         assert len({zone for zone, _ in download(operator, path, "changes")}) == count
 
 
-def wait_for_connections(condition, is_enough):
-    others = f"""
-        select count(*) from pg_stat_activity
-        where datname = current_database() and backend_type = 'client backend' and pid <> pg_backend_pid()
-          and {condition}"""
-    deadline = time.monotonic() + 60
-    while not is_enough(int(psql(others))):
-        assert time.monotonic() < deadline, f"waited a minute on the connections where {condition}"
-        time.sleep(0.05)
-
-
 @contextlib.contextmanager
 def slow_requests(operators, view):
     """Each operator asks for 20 results that take seconds. The block has to end before any does."""
@@ -275,7 +165,7 @@ def slow_requests(operators, view):
 
 def slow_filters_hold_up_nobody_else(probe, operator):
     views = ["summary", "results", "results.csv", "changes", "changes.csv"]
-    busy = [add_account("operator") for _ in range(9)]
+    busy = [add_account("operator").token for _ in range(9)]
     quick = save_filter(operator, "suffix = 'tie.test'")
     for slow_view in views:
         # One operator leaves room for the others' results.
@@ -295,20 +185,6 @@ def a_burst_waits_its_turn(_probe, operator):
     with ThreadPoolExecutor(100) as pool:
         summaries = list(pool.map(lambda _: call(operator, "GET", f"{path}/summary"), range(1000)))
     assert summaries == [{"secure": 0, "insecure": 30, "bogus": 0}] * 1000
-
-
-def rows_read_so_far(tables, still_open=0):
-    """Postgres counts the rows that a connection has read, at the latest when it ends."""
-    wait_for_connections("true", lambda n: n <= still_open)
-    if int(psql("show server_version_num")) < 150000:
-        time.sleep(1)  # Its counts go through another process.
-    return int(psql(f"""
-        select sum(seq_tup_read + (select sum(idx_tup_read) from pg_stat_user_indexes where relid = t.relid))
-        from pg_stat_user_tables t where relname = any('{{{",".join(tables)}}}')"""))
-
-
-def zones_read_so_far():
-    return rows_read_so_far(["delegation"])
 
 
 def narrow_suffixes_use_the_index(operator):
@@ -391,12 +267,11 @@ def no_token_is_handed_out_unlogged(probe):
     """The log's disk is full. An admin isn't told of a change, but a revocation still takes effect."""
     with running_server():
         leaked = add_account("operator")
-    path = f"/accounts/{psql('select max(id) from account').strip()}/token"
     with open("/dev/full", "w") as full, running_server(log=full):
-        send(leaked, "GET", "/filters")
-        send(ADMIN, "DELETE", path, status=500)
-        send(leaked, "GET", "/filters", status=401)
-        assert "token" not in call(ADMIN, "POST", path, status=500)
+        send(leaked.token, "GET", "/filters")
+        send(ADMIN, "DELETE", leaked.token_path, status=500)
+        send(leaked.token, "GET", "/filters", status=401)
+        assert "token" not in call(ADMIN, "POST", leaked.token_path, status=500)
         send(probe, "POST", "/observations", observation("unlogged.test", [], []), status=201)
 
 
@@ -417,7 +292,7 @@ def a_bad_setting_stops_the_start():
 def main():
     a_bad_setting_stops_the_start()
     with running_server():
-        probe, operator = add_account("probe"), add_account("operator")
+        probe, operator = add_account("probe").token, add_account("operator").token
         for check in [
             racing_probes,
             racing_ties,
@@ -438,5 +313,4 @@ def main():
     no_token_is_handed_out_unlogged(probe)
 
 
-if __name__ == "__main__":
-    main()
+main()

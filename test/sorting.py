@@ -3,7 +3,7 @@
 import random
 from concurrent.futures import ThreadPoolExecutor
 
-from end_to_end import (
+from harness import (
     add_account, call, download, locked, observation, psql, running_server, save_filter,
     wait_for_connections, zones_read_so_far,
 )
@@ -49,7 +49,7 @@ def a_post_that_spans_the_first_page(probe, operator):
 
 def sorted_pages_take_turns(probe, operator):
     """These are held up by a lock. Of 16 connections, one operator gets two."""
-    busy = add_account("operator")
+    busy = add_account("operator").token
     path, other = save_filter(busy, "true"), save_filter(operator, "true")
     with ThreadPoolExecutor(20) as pool:
         with locked("lock table label_since_move"):
@@ -136,7 +136,7 @@ def a_narrow_suffix_is_sorted_alone(operator):
 
 def main():
     with running_server():
-        probe, operator = add_account("probe"), add_account("operator")
+        probe, operator = add_account("probe").token, add_account("operator").token
         a_post_that_spans_the_first_page(probe, operator)
         sorted_pages_take_turns(probe, operator)
         racing_moves(probe, operator)

@@ -9,21 +9,14 @@ import threading
 import time
 from concurrent.futures import ThreadPoolExecutor
 
-from end_to_end import (
-    ADMIN, PORT, begin, call, encode, locked, observation, psql, rows_read_so_far, running_server,
-    save_filter, send, wait_for_connections,
+from harness import (
+    ADMIN, PORT, add_account, begin, call, encode, locked, observation, psql, running_server,
+    save_filter, send, wait_for_connections, wait_for_statistics,
 )
 
 OTHER_PORT = PORT + 1
 TOLD = {"DELETE": 204, "POST": 201}
-Account = collections.namedtuple("Account", "id token token_path")
 Write = collections.namedtuple("Write", "by method path body status")
-
-
-def new_account(role):
-    number = call(ADMIN, "POST", "/accounts", {"name": role, "role": role}, status=201)["id"]
-    path = f"/accounts/{number}/token"
-    return Account(number, call(ADMIN, "POST", path, status=201)["token"], path)
 
 
 def finish(connection):
@@ -37,13 +30,13 @@ def finish(connection):
 def one_of_each_write():
     """Each is by a new account."""
     new_filter = {"name": "new", "filter": "false"}
-    replacer, deleter = new_account("operator"), new_account("operator")
+    replacer, deleter = add_account("operator"), add_account("operator")
     return [
-        Write(new_account("admin"), "POST", "/accounts", {"name": "bo", "role": "admin"}, 201),
-        Write(new_account("admin"), "POST", new_account("operator").token_path, {}, 201),
-        Write(new_account("admin"), "DELETE", new_account("operator").token_path, {}, 204),
-        Write(new_account("probe"), "POST", "/observations", observation("a.test", [], []), 201),
-        Write(new_account("operator"), "POST", "/filters", new_filter, 201),
+        Write(add_account("admin"), "POST", "/accounts", {"name": "bo", "role": "admin"}, 201),
+        Write(add_account("admin"), "POST", add_account("operator").token_path, {}, 201),
+        Write(add_account("admin"), "DELETE", add_account("operator").token_path, {}, 204),
+        Write(add_account("probe"), "POST", "/observations", observation("a.test", [], []), 201),
+        Write(add_account("operator"), "POST", "/filters", new_filter, 201),
         Write(replacer, "PUT", save_filter(replacer.token, "true"), new_filter, 200),
         Write(deleter, "DELETE", save_filter(deleter.token, "true"), {}, 204),
     ]
@@ -113,7 +106,7 @@ def a_write_that_begins_during_the_revocation_is_refused():
 
 
 def a_token_that_renews_itself_loses_every_race():
-    path = new_account("admin").token_path
+    path = add_account("admin").token_path
     for attempt in range(200):
         old = call(ADMIN, "POST", path, status=201)["token"]
         revoking = begin(ADMIN, "DELETE", path, port=[PORT, OTHER_PORT][attempt % 2])
@@ -129,7 +122,7 @@ def a_token_that_renews_itself_loses_every_race():
 
 def a_later_write_waits_behind_the_revocation():
     """If it could pass, writes that always overlapped would put the revocation off for good."""
-    probe = new_account("probe")
+    probe = add_account("probe")
     post = lambda zone: begin(probe.token, "POST", "/observations", observation(zone, [], []))
     assert finish(post("slow.test"))[0] == 201
     with locked("select from delegation where zone = 'slow.test' for update"):
@@ -145,7 +138,7 @@ def a_later_write_waits_behind_the_revocation():
 
 def of_two_admins_who_revoke_each_other_one_is_left():
     for _ in range(50):
-        one, other = new_account("admin"), new_account("admin")
+        one, other = add_account("admin"), add_account("admin")
         asked = [begin(one.token, "DELETE", other.token_path), begin(other.token, "DELETE", one.token_path)]
         statuses = [finish(connection)[0] for connection in asked]
         left = [finish(begin(admin.token, "GET", "/accounts"))[0] for admin in [one, other]]
@@ -159,7 +152,7 @@ def a_busy_token_cannot_put_off_its_revocation():
         ("operator", "DELETE", "/filters/0", lambda: None),
         ("admin", "POST", "/accounts", lambda: {"name": "bo", "role": "probe"}),
     ]:
-        account, done = new_account(role), threading.Event()
+        account, done = add_account(role), threading.Event()
 
         def keep_writing():
             while not done.is_set():
@@ -194,9 +187,8 @@ def main():
             check()
             print(f"{check.__name__}: {time.monotonic() - began:.1f} s", flush=True)
 
-    rows_read_so_far(["account"])  # That waits for Postgres's counts.
+    wait_for_statistics()
     assert psql("select deadlocks from pg_stat_database where datname = current_database()") == "0\n"
 
 
-if __name__ == "__main__":
-    main()
+main()
