@@ -6,8 +6,8 @@ import random
 from concurrent.futures import ThreadPoolExecutor
 
 from harness import (
-    add_account, call, download, ds_for, new_key, observation, psql, rows_read_so_far, running_server,
-    save_filter, send,
+    add_account, call, download, ds_for, first_pages, new_key, observation, pages, psql,
+    rows_read_so_far, running_server, save_filter, send,
 )
 
 TABLES = ["observation", "label_change", "delegation"]
@@ -103,19 +103,14 @@ def long_histories_slow_nothing(probe, operator):
 
     # Nearly all of the stuck zone's observations are tied, so its pages begin partway through those.
     for zone in ["steady.long.test", "stuck.long.test"]:
-        before, after = rows_read_so_far(TABLES), ""
+        before = rows_read_so_far(TABLES)
         with running_server(SQL_POOL="1"):
-            for _ in range(8):
-                after = call(operator, "GET", f"/observations?zone={zone}&after={after}")["next"]
+            first_pages(operator, f"/observations?zone={zone}", 8)
         expect_few_rows(before, 8)
 
 
 def all_changes(operator, path, limit):
-    found, after = [], ""
-    while after is not None:
-        page = call(operator, "GET", f"{path}/changes?limit={limit}&after={after}")
-        found, after = found + page["items"], page.get("next")
-    return found
+    return [change for page in pages(operator, f"{path}/changes?limit={limit}") for change in page["items"]]
 
 
 def expected_changes(replies):

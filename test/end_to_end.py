@@ -12,8 +12,9 @@ import time
 from concurrent.futures import ThreadPoolExecutor
 
 from harness import (
-    ADMIN, add_account, begin, call, download, ds_for, encode, new_key, observation, psql,
-    rows_read_so_far, running_server, save_filter, send, wait_for_connections, zones_read_so_far,
+    ADMIN, add_account, add_large_result, begin, call, download, ds_for, encode, first_pages, new_key,
+    observation, psql, rows_read_so_far, running_server, save_filter, send, wait_for_connections,
+    zones_read_so_far,
 )
 
 ZONES = int(os.environ.get("ZONES", 100_000))
@@ -99,23 +100,8 @@ def largest_observations(probe, operator):
 
 
 def large_result(_probe, operator):
-    fill = f"""
-        with added as (
-          insert into observation
-            (probe_id, zone, observed_at, registrar, parent_status, ds, keys, label, reason, explanation)
-          select probe_id, 'z' || n || '.large.test', observed_at, registrar, parent_status, '[]', '[]',
-            label, reason, explanation
-          from generate_series(1, {ZONES}) n, (select * from observation where label = 'secure' limit 1) one
-          returning *
-        ), noted as (
-          insert into delegation
-          select 'test.large.' || split_part(zone, '.', 1) || '.', zone, label, reason, explanation,
-            registrar, parent_status, observed_at, id, observed_at
-          from added
-          returning *)
-        insert into label_change select * from noted;
-        analyze delegation, label_change"""
-    psql(fill)
+    add_large_result(ZONES, "secure")
+    psql("analyze delegation, label_change")
 
     path = save_filter(operator, "suffix = 'large.test' and registrar = 'north'")
     assert call(operator, "GET", f"{path}/summary") == {"secure": ZONES, "insecure": 0, "bogus": 0}
@@ -210,6 +196,17 @@ def narrow_suffixes_use_the_index(operator):
         assert count <= per_request <= count + 20, (text, per_request)
 
 
+def expect_a_page_at_a_time(operator, text, view, table):
+    """Each page of the filter's view has to read about a page of the table's rows."""
+    before, count = rows_read_so_far([table]), 8
+    with running_server(SQL_POOL="1"):
+        found = first_pages(operator, f"{save_filter(operator, text)}/{view}", count)
+        assert [len(page["items"]) for page in found] == [1000] * count
+
+    per_page = (rows_read_so_far([table]) - before) / count
+    assert 1000 <= per_page <= 2000, (text[:40], per_page)
+
+
 def broad_filters_read_a_page_at_a_time(operator):
     """Each of these selects nearly every zone, however it's put."""
     some = [f"'z{n}.large.test'" for n in range(2, 1000, 14)]
@@ -223,33 +220,13 @@ def broad_filters_read_a_page_at_a_time(operator):
         " and ".join(f"suffix != {name}" for name in some),
         " and ".join(f"not ({name}=suffix and label='secure')" for name in some),
     ]:
-        before = zones_read_so_far()
-        pages, after = 8, ""
-        with running_server(SQL_POOL="1"):
-            path = save_filter(operator, text)
-            for _ in range(pages):
-                page = call(operator, "GET", f"{path}/results?after={after}")
-                assert len(page["items"]) == 1000
-                after = page["next"]
-
-        per_page = (zones_read_so_far() - before) / pages
-        assert 1000 <= per_page <= 2000, (text[:40], per_page)
+        expect_a_page_at_a_time(operator, text, "results?", "delegation")
 
 
 def changes_are_read_a_page_at_a_time(operator):
     """Nearly all of the changes are at one time, so a page has to start partway through those."""
     for text, query in [("true", ""), ("suffix = 'large.test'", "from=2020-01-01T00:00:00Z&label=secure")]:
-        before = rows_read_so_far(["label_change"])
-        pages, after = 8, ""
-        with running_server(SQL_POOL="1"):
-            path = save_filter(operator, text)
-            for _ in range(pages):
-                page = call(operator, "GET", f"{path}/changes?after={after}&{query}")
-                assert len(page["items"]) == 1000
-                after = page["next"]
-
-        per_page = (rows_read_so_far(["label_change"]) - before) / pages
-        assert 1000 <= per_page <= 2000, (text, per_page)
+        expect_a_page_at_a_time(operator, text, f"changes?{query}", "label_change")
 
 
 def jit_stays_off():

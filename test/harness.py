@@ -6,6 +6,7 @@ import csv
 import hashlib
 import http.client
 import io
+import itertools
 import json
 import os
 import secrets
@@ -67,6 +68,22 @@ def save_filter(operator, text):
     return f"/filters/{call(operator, 'POST', '/filters', body, status=201)['id']}"
 
 
+def pages(operator, asked):
+    """Yields each page of the list whose path and query are `asked`. None is read until it's wanted."""
+    after = ""
+    while after is not None:
+        page = call(operator, "GET", f"{asked}&after={after}")
+        yield page
+        after = page.get("next")
+
+
+def first_pages(operator, asked, count):
+    """The list has to go on beyond these."""
+    found = list(itertools.islice(pages(operator, asked), count))
+    assert "next" in found[-1], asked
+    return found
+
+
 def download(operator, path, view="results", query=""):
     text = send(operator, "GET", f"{path}/{view}.csv?{query}").decode("utf-8-sig")
     return [(row["zone"], row["label"]) for row in csv.DictReader(io.StringIO(text))]
@@ -117,6 +134,26 @@ def locked(statement):
         print(f"begin; {statement}; select 'held';", file=session.stdin, flush=True)
         assert "held\n" in session.stdout
         yield
+
+
+def add_large_result(zones, label, hours=1):
+    """Adds z1.large.test and so on, each seen once. They copy a stored observation with this label,
+    and zone n's time is n % hours later."""
+    psql(f"""
+        with added as (
+          insert into observation
+            (probe_id, zone, observed_at, registrar, parent_status, ds, keys, label, reason, explanation)
+          select probe_id, 'z' || n || '.large.test', observed_at + n % {hours} * interval '1 hour', registrar,
+            parent_status, '[]', '[]', label, reason, explanation
+          from generate_series(1, {zones}) n, (select * from observation where label = '{label}' limit 1) one
+          returning *
+        ), noted as (
+          insert into delegation
+          select 'test.large.' || split_part(zone, '.', 1) || '.', zone, label, reason, explanation,
+            registrar, parent_status, observed_at, id, observed_at
+          from added
+          returning *)
+        insert into label_change select * from noted""")
 
 
 def wait_for_connections(condition, is_enough):

@@ -4,8 +4,8 @@ import random
 from concurrent.futures import ThreadPoolExecutor
 
 from harness import (
-    add_account, call, download, locked, observation, psql, running_server, save_filter,
-    wait_for_connections, zones_read_so_far,
+    add_account, add_large_result, call, download, locked, observation, pages, psql, running_server,
+    save_filter, wait_for_connections, zones_read_so_far,
 )
 
 ZONES = 50_000
@@ -16,12 +16,8 @@ def post(probe, zone, second, label):
     call(probe, "POST", "/observations", observation(zone, [], [], second, label), status=201)
 
 
-def pages(operator, path, sort, limit):
-    after = ""
-    while after is not None:
-        page = call(operator, "GET", f"{path}/results?sort={sort}&limit={limit}&after={after}")
-        yield page["items"]
-        after = page.get("next")
+def sorted_pages(operator, path, sort, limit):
+    return (page["items"] for page in pages(operator, f"{path}/results?sort={sort}&limit={limit}"))
 
 
 def in_order(results, sort):
@@ -34,7 +30,7 @@ def a_post_that_spans_the_first_page(probe, operator):
     """It begins before another that the first page sees, and ends after that page."""
     for second, name in enumerate("abc"):
         post(probe, f"{name}.held.test", second, "insecure")
-    listing = pages(operator, save_filter(operator, "suffix = 'held.test'"), "label_since", 1)
+    listing = sorted_pages(operator, save_filter(operator, "suffix = 'held.test'"), "label_since", 1)
     with ThreadPoolExecutor(1) as pool:
         with locked("select from delegation where zone = 'a.held.test' for update"):
             held = pool.submit(post, probe, "a.held.test", 30, "bogus")
@@ -69,7 +65,7 @@ def racing_moves(probe, operator):
 
     def read_until(is_done, sort):
         while True:
-            listed = list(pages(operator, path, sort, 25))
+            listed = list(sorted_pages(operator, path, sort, 25))
             assert listed[0] == in_order(listed[0], sort)
             assert sorted(result["zone"] for page in listed for result in page) == zones
             if is_done():
@@ -86,36 +82,21 @@ def racing_moves(probe, operator):
     results = call(operator, "GET", f"{path}/results")["items"]
     for sort in sorts:
         expected = in_order(results, sort)
-        assert [result for page in pages(operator, path, sort, 25) for result in page] == expected
+        assert [result for page in sorted_pages(operator, path, sort, 25) for result in page] == expected
         assert download(operator, path, query=f"sort={sort}") == [(r["zone"], r["label"]) for r in expected]
 
 
 def every_zone_of_a_large_result_moves(operator):
     """Postgres expects one match and hardly any moves. Going through the moves for each would time out."""
-    psql(f"""
-        with added as (
-          insert into observation
-            (probe_id, zone, observed_at, registrar, parent_status, ds, keys, label, reason, explanation)
-          select probe_id, 'z' || n || '.large.test', observed_at + n % 97 * interval '1 hour', registrar,
-            parent_status, ds, keys, label, reason, explanation
-          from generate_series(1, {ZONES}) n, (select * from observation limit 1) one
-          returning *
-        ), noted as (
-          insert into delegation
-          select 'test.large.' || split_part(zone, '.', 1) || '.', zone, label, reason, explanation,
-            registrar, parent_status, observed_at, id, observed_at
-          from added
-          returning *)
-        insert into label_change select * from noted;
-        alter table label_since_move set (autovacuum_enabled = off);
-        analyze delegation, label_since_move""")
+    add_large_result(ZONES, "insecure", hours=97)
+    psql("alter table label_since_move set (autovacuum_enabled = off); analyze delegation, label_since_move")
 
     path = save_filter(operator, "suffix = 'large.test'" + " and label <= parent_status" * 12)
     for sort, hours in [("label_since", range(97)), ("-label_since", reversed(range(97)))]:
         expected = [zone for hour in hours for zone in sorted(f"z{n}.large.test" for n in range(hour or 97, ZONES + 1, 97))]
         assert [zone for zone, _ in download(operator, path, query=f"sort={sort}")] == expected
 
-    listing = pages(operator, path, "-label_since", 1000)
+    listing = sorted_pages(operator, path, "-label_since", 1000)
     listed = next(listing)
     psql("update delegation set label_since = '2019-01-01' where zone like '%.large.test'")
     listed += next(listing) + next(listing)
@@ -127,7 +108,7 @@ def a_narrow_suffix_is_sorted_alone(operator):
     with running_server(SQL_POOL="1"):
         path = save_filter(operator, "suffix = 'held.test'")
         for _ in range(rounds):
-            assert [len(page) for page in pages(operator, path, "label_since", 2)] == [2, 1]
+            assert [len(page) for page in sorted_pages(operator, path, "label_since", 2)] == [2, 1]
             assert len(download(operator, path, query="sort=-label_since")) == 3
 
     per_request = (zones_read_so_far() - before) / (3 * rounds)
