@@ -92,57 +92,110 @@ fn parse(text: Str) -> Filter {
   translate(filter)
 }
 
-// The parser has limited the depth.
+const suffix = Name { text: "suffix" }
+const zone_field = Name { text: "zone" }
+const dotted_zone = Name { text: "dotted_zone" }
+
+// Takes each test in a filter through the four steps below. The parser has limited the depth.
 fn translate(filter: Filter, is_negated: Bool = false) -> Filter {
   match filter {
     :all_of(parts) => :all_of(parts.map(part => translate(part, is_negated)))
     :any_of(parts) => :any_of(parts.map(part => translate(part, is_negated)))
     :none_of(parts) => :none_of(parts.map(part => translate(part, not is_negated)))
-    :compare(:field(name), :equal, :value(value)) => one_of(name, [value], is_negated)
-    :compare(:value(value), :equal, :field(name)) => one_of(name, [value], is_negated)
-    :one_of(:field(name), values) => one_of(name, values, is_negated)
-    :compare(left, _, right) if is_suffix(left) or is_suffix(right) => fail misused_suffix()
-    :is_null(operand) if is_suffix(operand) => fail misused_suffix()
-    :is_null(:field(name)) => {
-      _ = as_stored(name.text, :null)
-      filter
+    :compare(_, _, _) | :one_of(_, _) | :is_null(_) | :exists(_, _) => {
+      condition = equality_as_list(filter)
+      check_values(condition)
+      with_suffix_ranges(with_final_dot(with_zone_respelled(condition)), is_negated)
     }
+  }
+}
 
-    // These take part of a name, in which a final dot marks the end of a label. Only a part that
-    // ends with one could reach the name's own.
-    :compare(:field(name), comparison, :value(:text(part)))
-      if name == zone_field and comparison is :contains | :starts_with and part.ends_with(".") =>
+// Gives the steps just one way of testing a field for a value. A list stays a list where it can,
+// since Postgres tests that far faster than as many comparisons.
+fn equality_as_list(condition: Filter) -> Filter {
+  match condition {
+    :compare(:field(name), :equal, :value(value)) | :compare(:value(value), :equal, :field(name)) =>
+      :one_of(:field(name), [value])
+    else => condition
+  }
+}
+
+// ## Values that no zone could have
+
+// These are refused, since a typo would look like a clean audit. A suffix is checked as it's read.
+fn check_values(condition: Filter) {
+  match condition {
+    :one_of(:field(name), values) => for value in values { check_value(name, value) }
+    :is_null(:field(name)) => check_value(name, :null)
+    else => {}
+  }
+}
+
+fn check_value(field: Name, value: Value) {
+  is_label = value is :text(word) and Label.from_name(word) is not none
+  match field.text {
+    "label" | "parent_status" =>
+      error.check(is_label, "a label or a parent_status is secure, insecure or bogus")
+    "previous_label" =>
+      error.check(is_label or value is :null, "a previous_label is secure, insecure, bogus or null")
+    "reason" => error.check(
+      value is :text(word) and Reason.from_name(word) is not none,
+      "that isn't a reason that a label can have",
+    )
+    else => if field.text == zone_field.text and zone_name(value) is none { fail not_a_name() }
+  }
+}
+
+fn zone_name(value: Value) -> ZoneName? {
+  :text(written) = value else return none
+  names.parse(written)
+}
+
+fn not_a_name() -> error.Error {
+  error.bad_request("a zone or a suffix must be a domain name in ASCII, such as example.net")
+}
+
+// ## The spelling of a zone
+
+// Whatever is compared with a whole `zone` is spelled as a name is, even a bound or a pattern.
+fn with_zone_respelled(take condition: Filter) -> Filter {
+  match condition {
+    :one_of(field, values) if is_zone(field) => :one_of(field, values.map(respelled))
+    :compare(_, :contains | :starts_with, _) => condition
+    :compare(left, comparison, :value(value)) if is_zone(left) =>
+      :compare(left, comparison, :value(respelled(value)))
+    :compare(:value(value), comparison, right) if is_zone(right) =>
+      :compare(:value(respelled(value)), comparison, right)
+    else => condition
+  }
+}
+
+fn is_zone(operand: Operand) -> Bool { operand is :field(name) and name == zone_field }
+
+fn respelled(value: Value) -> Value {
+  if value is :text(written) { :text(names.respelled(written)) } else { value }
+}
+
+// ## The final dot
+
+// `contains` and `starts_with` take part of a name, in which a final dot marks the end of a label.
+// Only a part that ends with one could reach the name's own.
+fn with_final_dot(take condition: Filter) -> Filter {
+  match condition {
+    :compare(field, comparison, :value(:text(part)))
+      if is_zone(field) and comparison is :contains | :starts_with and part.ends_with(".") =>
         filters.compare(dotted_zone.text, comparison, :text(part))
-    :compare(_, :contains | :starts_with, _) => filter
-    :compare(left, comparison, right) =>
-      :compare(spelled_for(right, left), comparison, spelled_for(left, right))
-    :one_of(_, _) | :is_null(_) | :exists(_, _) => filter
+    else => condition
   }
 }
 
-// A bound or a pattern for `zone` needn't be a valid name, but has to be spelled as one is.
-fn spelled_for(other_side: Operand, operand: Operand) -> Operand {
-  if other_side is :field(name) and name.text == "zone" and operand is :value(:text(written)) {
-    return :value(:text(names.respelled(written)))
-  }
+// ## Suffixes
 
-  operand
-}
-
-const suffix = Name { text: "suffix" }
-const zone_field = Name { text: "zone" }
-const dotted_zone = Name { text: "dotted_zone" }
-
-fn is_suffix(operand: Operand) -> Bool { operand is :field(name) and name == suffix }
-
-fn misused_suffix() -> error.Error {
-  error.bad_request("suffix can only be compared with a domain name, by =, !=, in or not in")
-}
-
-// A list stays a list where it can, since Postgres tests that far faster than as many comparisons.
-fn one_of(field: Name, values: [Value], is_negated: Bool) -> Filter {
+// In the query, `suffix` stands for the zone's tree key. So each suffix becomes a range of keys,
+// and any other use of that field is refused.
+fn with_suffix_ranges(take condition: Filter, is_negated: Bool) -> Filter {
   // No suffix in a list is dropped or changed.
-  claim if field == suffix and succeeds {
+  claim if succeeds and condition is :one_of(:field(field), values) and field == suffix {
     result is :any_of(parts) and parts.size == values.size and every at, value in values {
       value is :text(written)
         and names.parse(written) is some(top)
@@ -150,11 +203,19 @@ fn one_of(field: Name, values: [Value], is_negated: Bool) -> Filter {
     }
   }
 
-  if field == suffix {
-    return :any_of(values.map(value => at_or_below(zone_name(value), is_negated)))
+  match condition {
+    :one_of(field, values) if is_suffix(field) =>
+      :any_of(values.map(value => at_or_below(zone_name(value) else fail not_a_name(), is_negated)))
+    :compare(left, _, right) if is_suffix(left) or is_suffix(right) => fail misused_suffix()
+    :is_null(field) if is_suffix(field) => fail misused_suffix()
+    else => condition
   }
+}
 
-  :one_of(:field(field), values.map(value => as_stored(field.text, value)))
+fn is_suffix(operand: Operand) -> Bool { operand is :field(name) and name == suffix }
+
+fn misused_suffix() -> error.Error {
+  error.bad_request("suffix can only be compared with a domain name, by =, !=, in or not in")
 }
 
 // Whether a filter on `suffix` alone selects the zone whose row has this tree key.
@@ -193,31 +254,4 @@ fn at_or_below(top: ZoneName, is_negated: Bool) -> Filter {
   }
 
   hinted
-}
-
-// A value that no zone could have is refused, since a typo would look like a clean audit.
-fn as_stored(field: Str, value: Value) -> Value {
-  match field {
-    "zone" => return :text("{zone_name(value)}")
-    "label" | "parent_status" => error.check(
-      value is :text(word) and Label.from_name(word) is not none,
-      "a label or a parent_status is secure, insecure or bogus",
-    )
-    "previous_label" => error.check(
-      value is :null or (value is :text(word) and Label.from_name(word) is not none),
-      "a previous_label is secure, insecure, bogus or null",
-    )
-    "reason" => error.check(
-      value is :text(word) and Reason.from_name(word) is not none,
-      "that isn't a reason that a label can have",
-    )
-    else => {}
-  }
-
-  value
-}
-
-fn zone_name(value: Value) -> ZoneName {
-  if value is :text(text) and names.parse(text) is some(name) { return name }
-  fail error.bad_request("a zone or a suffix must be a domain name in ASCII, such as example.net")
 }

@@ -1,5 +1,5 @@
 fn selects(filter: Str, name: Str, registrar: Str = "north") -> Bool {
-  zone = zone_name(:text(name))
+  zone = names.parse(name) else panic("the test's name is invalid")
   record: filters.Record = Map.of_pairs([
     ("zone", Value.text("{zone}")),
     ("dotted_zone", Value.text("{zone}.")),
