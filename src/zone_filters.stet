@@ -1,8 +1,4 @@
 // What an operator's filter means, and the queries that find its zones and their changes.
-//
-// `suffix` isn't one value, since a zone has a suffix for each of its labels. In the query that
-// name stands for the zone's tree key, and `parse` turns each test of it into a range of keys.
-// Likewise it points a search for part of a `zone` at `dotted_zone`, the name with its final dot.
 import error
 import filters { Filter, Name, Operand, Value }
 import sql { Row }
@@ -10,6 +6,7 @@ import server/db_query
 import ./access { Operator }
 import ./changes { Change }
 import ./delegations { Delegation }
+import ./final_dot { Dotted }
 import ./labels { Label, Reason }
 import ./names { ZoneName }
 import ./sorting { Direction }
@@ -37,9 +34,6 @@ pub fn query(
   db_query.build("zones", parse(text), sort, _ => table_of(operator, subject, label), limits)
 }
 
-data ResultRow is Row { tree_key: Text, dotted_zone: Text, delegation: Delegation }
-data ChangeRow is Row { tree_key: Text, dotted_zone: Text, change: Change }
-
 // The label is the table's rule, so that it doesn't count toward the limits on a saved filter.
 // That filter can't use `until`, since it's tried on results when it's saved.
 fn table_of(operator: Operator, subject: Subject, label: Label?) -> db_query.Table {
@@ -48,27 +42,24 @@ fn table_of(operator: Operator, subject: Subject, label: Label?) -> db_query.Tab
   rule = label.map(wanted => filters.compare("label", :equal, :text(wanted.name)))
     else filters.everything()
   :changes(from, to) = subject else {
-    results: sql.Rows<ResultRow> =
-      "select *, zone || '.' as dotted_zone from {access.delegations(operator)}"
-    return db_query.table(results, result_fields(), rule, key: ["suffix"])
+    fields = result_fields<Delegation>()
+    return final_dot.searchable(access.delegations(operator), fields, rule, key: ["suffix"])
   }
 
   // A rule can't hold a time in the year 0, though `from` and `to` can be then.
   var rows = access.changes(operator)
   if from is some(start) { rows = rows.where("observed_at >= {start}") }
   if to is some(end) { rows = rows.where("observed_at < {end}") }
-  dotted: sql.Rows<ChangeRow> = "select *, zone || '.' as dotted_zone from {rows}"
-  fields = result_fields<ChangeRow>() + [db_query.column("until", :time)]
-  db_query.table(dotted, fields, rule, key: ["observed_at", "suffix"])
+  fields = result_fields<Change>() + [db_query.column("until", :time)]
+  final_dot.searchable(rows, fields, rule, key: ["observed_at", "suffix"])
 }
 
-fn result_fields<T: sql.Named>() -> List<db_query.FieldOf<T>> {
+fn result_fields<R: sql.Named + Row>() -> List<db_query.FieldOf<Dotted<R>>> {
   from constants
 
   [
     db_query.column("tree_key", :text, named: "suffix"),
     db_query.column("zone", :text),
-    db_query.column("dotted_zone", :text),
     db_query.column("label", :text),
     db_query.column("reason", :text),
     db_query.column("explanation", :text),
@@ -83,20 +74,15 @@ fn result_fields<T: sql.Named>() -> List<db_query.FieldOf<T>> {
 
 fn parse(text: Str) -> Filter {
   filter = filters.parse(text)
-
-  // That field is only for `translate` to use.
-  if filter.paths() is some(paths) and paths.any(path => path.has(dotted_zone.text)) {
-    fail error.bad_request("there's no field named dotted_zone")
-  }
-
+  final_dot.check_is_not_named(filter)
   translate(filter)
 }
 
 const suffix = Name { text: "suffix" }
 const zone_field = Name { text: "zone" }
-const dotted_zone = Name { text: "dotted_zone" }
 
-// Takes each test in a filter through the four steps below. The parser has limited the depth.
+// Each condition has its values checked, a zone respelled, a final dot redirected and its suffixes
+// turned into ranges. The parser has limited the depth.
 fn translate(filter: Filter, is_negated: Bool = false) -> Filter {
   match filter {
     :all_of(parts) => :all_of(parts.map(part => translate(part, is_negated)))
@@ -105,12 +91,12 @@ fn translate(filter: Filter, is_negated: Bool = false) -> Filter {
     :compare(_, _, _) | :one_of(_, _) | :is_null(_) | :exists(_, _) => {
       condition = equality_as_list(filter)
       check_values(condition)
-      with_suffix_ranges(with_final_dot(with_zone_respelled(condition)), is_negated)
+      with_suffix_ranges(final_dot.redirected(with_zone_respelled(condition)), is_negated)
     }
   }
 }
 
-// Gives the steps just one way of testing a field for a value. A list stays a list where it can,
+// Gives those steps just one way of testing a field for a value. A list stays a list where it can,
 // since Postgres tests that far faster than as many comparisons.
 fn equality_as_list(condition: Filter) -> Filter {
   match condition {
@@ -170,29 +156,17 @@ fn with_zone_respelled(take condition: Filter) -> Filter {
   }
 }
 
-fn is_zone(operand: Operand) -> Bool { operand is :field(name) and name == zone_field }
+pub fn is_zone(operand: Operand) -> Bool { operand is :field(name) and name == zone_field }
 
 fn respelled(value: Value) -> Value {
   if value is :text(written) { :text(names.respelled(written)) } else { value }
 }
 
-// ## The final dot
-
-// `contains` and `starts_with` take part of a name, in which a final dot marks the end of a label.
-// Only a part that ends with one could reach the name's own.
-fn with_final_dot(take condition: Filter) -> Filter {
-  match condition {
-    :compare(field, comparison, :value(:text(part)))
-      if is_zone(field) and comparison is :contains | :starts_with and part.ends_with(".") =>
-        filters.compare(dotted_zone.text, comparison, :text(part))
-    else => condition
-  }
-}
-
 // ## Suffixes
 
-// In the query, `suffix` stands for the zone's tree key. So each suffix becomes a range of keys,
-// and any other use of that field is refused.
+// `suffix` isn't one value, since a zone has a suffix for each of its labels. In the query that
+// name stands for the zone's tree key. So each suffix becomes a range of keys, and any other use of
+// the field is refused.
 fn with_suffix_ranges(take condition: Filter, is_negated: Bool) -> Filter {
   // No suffix in a list is dropped or changed.
   claim if succeeds and condition is :one_of(:field(field), values) and field == suffix {
