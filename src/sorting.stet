@@ -37,7 +37,26 @@ pub fn Direction.keys(self) -> List<Sort> {
 //
 // A restored dump has another cluster's numbers, which may lie ahead. The statement saw those moves
 // all the same, and `last_restored` is the id of the last, or 0.
-type Snapshot { last_restored: Int, first_unseen: Int, running: List<Int> }
+data Snapshot is Row { last_restored: Int, first_unseen: Int, running: List<Int> }
+
+data Transactions is Row { first_unseen: Int, running: List<Int> }
+
+// One row, which is the snapshot of the statement that it's in.
+fn current_snapshot(operator: Operator) -> sql.Rows<Snapshot> {
+  // Postgres writes its own as in 14:20:14,15, where the first number adds nothing.
+  own: sql.Rows<Transactions> = """
+    select split_part(written, ':', 2)::bigint as first_unseen,
+      string_to_array(split_part(written, ':', 3), ',')::bigint[] as running
+    from (select pg_current_snapshot()::text as written) postgres
+    """
+
+  """
+    select own.*,
+      (select coalesce(max(move.id), 0) from {access.moves(operator)} move
+        where move.moved_by >= own.first_unseen or move.moved_by = any(own.running)) as last_restored
+    from {own} own
+    """
+}
 
 // As in 0.20.14.15.
 fn Snapshot.read(text: Str) -> Snapshot? {
@@ -53,7 +72,7 @@ fn Snapshot.written(self) -> Text {
 
 // `suffix` is the zone's tree key, and `snapshot` is that of the statement which reads the row.
 data Match is Row { suffix: Text, delegation: Delegation }
-data Placed is Row { suffix: Text, delegation: Delegation, place: Duration, snapshot: Text }
+data Placed is Row { suffix: Text, delegation: Delegation, place: Duration, snapshot: Snapshot }
 
 // Each match as it now is, and its place in a list that `began` earlier, or else begins now.
 //
@@ -73,11 +92,8 @@ fn placed(
     }
   )
 
-  // Postgres writes its snapshot as in 14:20:14,15, where the first number adds nothing.
-  restored = access.moves(operator).where("""
-    moved_by >= split_part(pg_current_snapshot()::text, ':', 2)::bigint
-      or moved_by = any(string_to_array(split_part(pg_current_snapshot()::text, ':', 3), ',')::bigint[])
-    """)
+  // Each part of this is read by a subquery, so that it's worked out once and not for each match.
+  snapshot = current_snapshot(operator)
 
   // A page's keys all run the same way, so a place is the time since 1970, negated for the latest
   // first.
@@ -88,9 +104,9 @@ fn placed(
   // coalesce.
   """
     select found.*, (coalesce(moved.was, label_since) - timestamptz 'epoch') * {sign} as place,
-      (select concat_ws('.', coalesce(max(id), 0), split_part(pg_current_snapshot()::text, ':', 2),
-          nullif(replace(split_part(pg_current_snapshot()::text, ':', 3), ',', '.'), ''))
-        from {restored}) as snapshot
+      (select last_restored from {snapshot}) as last_restored,
+      (select first_unseen from {snapshot}) as first_unseen,
+      (select running from {snapshot}) as running
     from {matches} found
       full join (select distinct on (tree_key) tree_key, was from {unseen} order by tree_key, id) moved
         on moved.tree_key = found.suffix
@@ -120,7 +136,8 @@ pub fn page(
     request,
   )
   next = found.next.map(own => {
-    "{direction.name}~{began.map(at => at.written()) else found.items[0].snapshot}~{own}"
+    snapshot = began else found.items[0].snapshot
+    "{direction.name}~{snapshot.written()}~{own}"
   })
 
   Page { items: found.items.map(row => row.delegation), next }
