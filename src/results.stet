@@ -134,15 +134,16 @@ fn download(
   only: Only,
   asked: sorting.Asked,
 ) -> http.Response {
+  sort = asked.direction()
   var sheet = zone_sheet.new()
-  subject: Subject = if asked.direction() is some(direction) {
-    :sorted(direction)
-  } else {
-    :results
-  }
+  with_saved_query(operator, id, :results, only.label, query => {
+    all = if sort is some(direction) {
+      sorting.all(query, direction)
+    } else {
+      query.select<Delegation>()
+    }
 
-  with_saved_query(operator, id, subject, only.label, query => {
-    db.each_batch(query.select<Delegation>(), zones => zone_sheet.add(edit sheet, zones))
+    db.each_batch(all, zones => zone_sheet.add(edit sheet, zones))
   })
 
   sheets.download("filter-{id.value}.csv", sheet)

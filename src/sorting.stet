@@ -1,10 +1,7 @@
-// Results in order of how long each zone has had its label.
-//
-// A post can alter a zone's `label_since` between two pages, which would list the zone twice or not
-// at all. So the database records each such *move*, and `next` says when the list began. A zone
-// that has moved since then keeps the place that it had.
+// Results in order of how long each zone has had its label. A filter's query only picks the
+// zones. A download sorts them by `label_since`, and a page by the place that they had when its
+// list began.
 import error
-import filters { Sort }
 import sql { Row }
 import server/db { Page, PageRequest }
 import server/db_query
@@ -26,10 +23,28 @@ pub fn Asked.direction(self) -> Direction? {
   }
 }
 
-// The order of a download. Left to itself, the query would reverse the ties as well.
-pub fn Direction.keys(self) -> List<Sort> {
-  [Sort { path: ["label_since"], descending: self == :latest_first }, Sort { path: ["suffix"] }]
+// `suffix` is the zone's tree key, which settles ties whichever the direction is.
+data Match is Row { suffix: Text, delegation: Delegation }
+
+// ## Downloads
+
+type MatchOrder {}
+
+// All of the query's results. One statement sees one moment, so no zone can move.
+pub fn all(query: db_query.Query, direction: Direction) -> sql.Statement<Delegation> {
+  order: sql.Fragment<MatchOrder> = match direction {
+    :earliest_first => "label_since, suffix"
+    :latest_first => "label_since desc, suffix"
+  }
+
+  "select * from {query.rows<Match>()} found order by {order}"
 }
+
+// ## Pages
+//
+// A post can alter a zone's `label_since` between two pages, which would list the zone twice or not
+// at all. So the database records each such *move*, and `next` says when the list began. A zone
+// that has moved since then keeps the place that it had.
 
 // The moves that a statement didn't see. They're those of the transactions numbered from
 // `first_unseen` on, and of some earlier ones that were `running`. A time or an id wouldn't do,
@@ -70,8 +85,7 @@ fn Snapshot.written(self) -> Text {
   ([@last_restored, @first_unseen] + @running).map(number => "{number}").join(".")
 }
 
-// `suffix` is the zone's tree key, and `snapshot` is that of the statement which reads the row.
-data Match is Row { suffix: Text, delegation: Delegation }
+// `snapshot` is that of the statement which reads the row.
 data Placed is Row { suffix: Text, delegation: Delegation, place: Duration, snapshot: Snapshot }
 
 // Each match as it now is, and its place in a list that `began` earlier, or else begins now.

@@ -9,18 +9,17 @@ import ./delegations { Delegation }
 import ./final_dot { Dotted }
 import ./labels { Label, Reason }
 import ./names { ZoneName }
-import ./sorting { Direction }
 
 const max_filter_chars = 4000
 
 pub type FilterText = Text where 1 <= it.char_count() <= max_filter_chars
 
 // What a filter is applied to: each zone's result, or the changes from one time and before another.
-pub type Subject = results | sorted(Direction) | changes(from: Moment?, to: Moment?)
+pub type Subject = results | changes(from: Moment?, to: Moment?)
 
-// The rows that match, and have `label` if that's given. Results are in tree order unless they're
-// sorted, and so are any ties. It sends nothing to the database, and fails with a 400 that says
-// what's wrong with the filter.
+// The rows that match, and have `label` if that's given. Results are in tree order, and
+// src/sorting.stet puts them in any other. This sends nothing to the database, and fails with a 400
+// that says what's wrong with the filter.
 pub fn query(
   operator: Operator,
   text: FilterText,
@@ -29,9 +28,7 @@ pub fn query(
 ) -> db_query.Query {
   // Each term takes at least a character, so a filter's length is the only limit on them.
   limits = db_query.Limits { max_terms: max_filter_chars }
-  sort: List<filters.Sort> = if subject is :sorted(direction) { direction.keys() } else { [] }
-
-  db_query.build("zones", parse(text), sort, _ => table_of(operator, subject, label), limits)
+  db_query.build("zones", parse(text), [], _ => table_of(operator, subject, label), limits)
 }
 
 // The label is the table's rule, so that it doesn't count toward the limits on a saved filter.
