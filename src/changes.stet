@@ -7,7 +7,7 @@ import json { Json }
 import sql { Row }
 import server/db { Tx }
 import ./access { Observations, Probe }
-import ./delegations { Delegation }
+import ./delegations { Delegation, Finding }
 import ./labels { Label }
 import ./names { ZoneName }
 
@@ -126,12 +126,12 @@ fn first_counted(
   zone: ZoneName,
   times: sql.Where<Observations>,
 ) -> Delegation? {
-  tx.one<Delegation>("""
-    select zone, label, reason, explanation, registrar, parent_status, observed_at,
-      id as observation_id, observed_at as label_since, null::text as previous_label
+  counts = try tx.one<Finding>("""
+    select id, zone, label, reason, explanation, registrar, parent_status, observed_at
     from {access.observations_to_compare(probe).where(times)} where zone = {zone}
     order by observed_at, label = 'bogus' desc, label = 'insecure' desc, id desc limit 1
     """)
+  counts.as_delegation()
 }
 
 // ## Whole histories

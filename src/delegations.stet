@@ -23,6 +23,34 @@ pub data Delegation is Row {
 
 pub Delegation is Json { writes_null = true }
 
+// The parts of an observation that a result shows. They can be read without its records.
+pub data Finding is Row {
+  id: Int,
+  zone: ZoneName,
+  label: Label,
+  reason: Reason,
+  explanation: Text,
+  registrar: Text,
+  parent_status: Label,
+  observed_at: Moment,
+}
+
+// The result that it would give if it were its zone's only observation.
+pub fn Finding.as_delegation(take self) -> Delegation {
+  Delegation {
+    zone: take @zone,
+    label: @label,
+    reason: @reason,
+    explanation: take @explanation,
+    registrar: take @registrar,
+    parent_status: @parent_status,
+    observed_at: @observed_at,
+    observation_id: @id,
+    label_since: @observed_at,
+    previous_label: none,
+  }
+}
+
 data Stored { tree_key: Text, delegation: Delegation }
 Stored is Row { keyed_by = ["tree_key"] }
 

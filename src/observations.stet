@@ -11,7 +11,7 @@ import server/row
 import server/row_ids { Id }
 import server/verbs { Verbs }
 import ./access { Bearer, Observations, Operator, Probe }
-import ./delegations { Delegation }
+import ./delegations { Finding }
 import ./dnssec { Ds, Key }
 import ./labels { Label, Reason, Verdict }
 import ./names { ZoneName }
@@ -53,9 +53,9 @@ data Observation is Json, Row {
   explanation: Text,
 }
 
-// The result that it would give if it were its zone's only observation.
-fn Observation.as_delegation(self) -> Delegation {
-  Delegation {
+fn Observation.finding(self) -> Finding {
+  Finding {
+    id: @id.value,
     zone: @zone,
     label: @label,
     reason: @reason,
@@ -63,9 +63,6 @@ fn Observation.as_delegation(self) -> Delegation {
     registrar: @registrar,
     parent_status: @parent_status,
     observed_at: @observed_at,
-    observation_id: @id.value,
-    label_since: @observed_at,
-    previous_label: none,
   }
 }
 
@@ -129,7 +126,7 @@ fn add_observation(probe: Probe, edit tx: Tx, new: NewObservation) -> Created<Ob
   }
 
   tx.insert(rows, added)
-  delegations.note_observation(probe, edit tx, added.as_delegation())
+  delegations.note_observation(probe, edit tx, added.finding().as_delegation())
   Created(added)
 }
 
