@@ -6,10 +6,11 @@ import format
 import json { Json }
 import sql { Row }
 import server/db { Tx }
-import ./access { Observations, Probe }
-import ./delegations { Delegation, Finding }
+import ./access { Probe }
+import ./delegations { Delegation }
 import ./labels { Label }
 import ./names { ZoneName }
+import ./ties
 
 // What a zone's result would be if this observation were its latest, and the time of its next
 // change.
@@ -89,9 +90,10 @@ pub fn revise(probe: Probe, edit tx: Tx, zone: ZoneName, at: Moment) -> Change? 
       set_config('enable_incremental_sort', 'off', true)
     """)
 
-  counts = first_counted(probe, edit tx, zone, "observed_at >= {at}")
+  history = access.observations_to_compare(probe).where("zone = {zone}")
+  counts = ties.first_counted(edit tx, history.where("observed_at >= {at}"))
     else panic("the observation has been stored")
-  next = first_counted(probe, edit tx, zone, "observed_at > {at}")
+  next = ties.first_counted(edit tx, history.where("observed_at > {at}"))
 
   // At most two are at those times, so the third is from before the arrival. Given `zone =`,
   // Postgres may walk back through all zones' changes by time. This order needs the primary key.
@@ -117,21 +119,6 @@ pub fn revise(probe: Probe, edit tx: Tx, zone: ZoneName, at: Moment) -> Change? 
   }
 
   wanted.last_where(change => change.until is none)
-}
-
-// The observation that counts at the first of these times, as if it were its zone's only one.
-fn first_counted(
-  probe: Probe,
-  edit tx: Tx,
-  zone: ZoneName,
-  times: sql.Where<Observations>,
-) -> Delegation? {
-  counts = try tx.one<Finding>("""
-    select id, zone, label, reason, explanation, registrar, parent_status, observed_at
-    from {access.observations_to_compare(probe).where(times)} where zone = {zone}
-    order by observed_at, label = 'bogus' desc, label = 'insecure' desc, id desc limit 1
-    """)
-  counts.as_delegation()
 }
 
 // ## Whole histories

@@ -80,7 +80,8 @@ pub Migrations is db.Schema {
 
     // These two run at every post. As db_rules they'd more than halve its speed, since those take
     // locks. None is needed, as an observation never changes and a zone's row never goes back.
-    // - They compare observations by time, then by how bad the label is, and then by id.
+    // - They compare observations as src/ties.stet does: by time, by how bad the label is, and by
+    //   id.
     // - 23R01 is db_rules' code, so the log names the rule.
     // - A function keeps its plan, so it mustn't choose a scan while the table is still small.
     db.step(
@@ -145,7 +146,8 @@ pub Migrations is db.Schema {
         """,
     ).ignorable(),
 
-    // Of a zone's observations at one time, this has the one that counts first.
+    // Of a zone's observations at one time, this has the one that counts first, for
+    // ties.first_counted.
     db.step(
       "index_observation_by_rank",
       """
@@ -256,8 +258,8 @@ pub Migrations is db.Schema {
         """,
     ).ignorable(),
 
-    // Read backward, this is a zone's history. observation_by_rank has its ties the other way
-    // round.
+    // Read backward, this is a zone's history, for ties.history. observation_by_rank has its ties
+    // the other way round.
     db.step(
       "index_observation_by_history",
       """

@@ -7,6 +7,7 @@ import ./access { Delegations, Probe }
 import ./changes
 import ./labels { Label, Reason }
 import ./names { ZoneName }
+import ./ties
 
 pub data Delegation is Row {
   zone: ZoneName,
@@ -54,25 +55,6 @@ pub fn Finding.as_delegation(take self) -> Delegation {
 data Stored { tree_key: Text, delegation: Delegation }
 Stored is Row { keyed_by = ["tree_key"] }
 
-// Whether an observation that has just arrived takes over from the one that labels its zone.
-fn supersedes(new: Delegation, current: Delegation) -> Bool {
-  claim if new.observed_at != current.observed_at {
-    result == (new.observed_at > current.observed_at)
-  }
-
-  claim if new.observed_at == current.observed_at {
-    result == (new.label == current.label or new.label == :bogus or current.label == :secure)
-  }
-
-  // The harm: an alarm is cleared by something that's no newer than it.
-  claim if result and current.label == :bogus and new.label != :bogus {
-    new.observed_at > current.observed_at
-  }
-
-  if new.observed_at != current.observed_at { return new.observed_at > current.observed_at }
-  Int(new.label) >= Int(current.label)
-}
-
 // Transactions are serializable, so of two that race for a zone, one runs again and sees the other.
 pub fn note_observation(probe: Probe, edit tx: Tx, take new: Delegation) {
   // A zone's row is filed under its own key, or a filter on its suffix would miss it. The database
@@ -105,6 +87,6 @@ pub fn note_observation(probe: Probe, edit tx: Tx, take new: Delegation) {
 
 // A zone's result once `new` has arrived, where `since` has its last change.
 fn updated(current: Delegation, new: Delegation, since: Delegation) -> Delegation {
-  latest = if supersedes(new, current) { new } else { current }
+  latest = if ties.supersedes(new, current) { new } else { current }
   Delegation { ..latest, label_since: since.label_since, previous_label: since.previous_label }
 }

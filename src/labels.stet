@@ -4,7 +4,7 @@ import sql { Row }
 import ./dnssec { Ds, Flaw, Key, Signature }
 import ./names { ZoneName }
 
-// From best to worst. A parent's own status is one of these too.
+// A parent's own status is one of these too.
 pub type Label = secure | insecure | bogus
 pub Label is Json
 pub Label is Row

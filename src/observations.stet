@@ -15,6 +15,7 @@ import ./delegations { Finding }
 import ./dnssec { Ds, Key }
 import ./labels { Label, Reason, Verdict }
 import ./names { ZoneName }
+import ./ties
 
 pub fn add_routes(edit router: http.Router<Bearer>) {
   // There's room for a DS set and a key set that each fill a DNS message, and time to compare them.
@@ -38,7 +39,7 @@ data NewObservation is Json {
   keys: List<Key>,
 }
 
-data Observation is Json, Row {
+pub data Observation is Json, Row {
   id: Id<Observations>,
   probe_id: Int,
   received_at: Moment,
@@ -145,24 +146,12 @@ spec fn is_as_posted(stored: Observation, posted: NewObservation) -> Bool {
 
 data OfZone is http.Query { zone: ZoneName }
 
-data Ranked is Row { observation: Observation, is_bogus: Bool, is_insecure: Bool }
-
-// Ties are settled as they are for a result, so the history begins with the result's observation.
 fn list_observations(
   operator: Operator,
   of: OfZone,
   paging: owned.Wanted<20>,
 ) -> Page<Observation> {
-  rows: sql.Rows<Ranked> = """
-    select *, label = 'bogus' as is_bogus, label = 'insecure' as is_insecure
-    from {access.observations(operator)} where zone = {of.zone}
-    """
-  found = db.page<Ranked>(
-    rows,
-    "observed_at desc, is_bogus desc, is_insecure desc, id desc",
-    paging.page(),
-  )
-  Page { items: found.items.map(ranked => ranked.observation), next: found.next }
+  ties.history(access.observations(operator).where("zone = {of.zone}"), paging.page())
 }
 
 fn show_observation(operator: Operator, id: Id<Observations>) -> Observation {
