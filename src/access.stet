@@ -1,6 +1,9 @@
 // Who is calling, and which rows they may reach. A statement takes each table from one of these
-// functions, and the library adds the owner's condition, so a handler can't forget it. Those that
-// begin a write also hold the caller's token until the commit.
+// functions, and the library adds the owner's condition, so a handler can't forget it.
+//
+// A write has to hold its caller's token until the commit. Each function whose name begins with
+// `hold_token` does that, and no other does. One that ends with `_once_token_is_held` relies on an
+// earlier call in the same transaction, which src/main.stet claims there always is.
 
 import error
 import json { Json }
@@ -77,22 +80,47 @@ pub Operator is verbs.Caller<Bearer> {
   }
 }
 
+// ## Holding a token
+//
+// Each account has an advisory lock. Its own writes share that, and a change to its token takes it
+// alone. The lock on its row wouldn't be enough, since Postgres lets new sharers of that pass an
+// update that's waiting, so a busy token could put off its own revocation. This one's queue is
+// fair.
+
+fn lock_shared(edit tx: Tx, account_id: Int) {
+  tx.execute("select pg_advisory_xact_lock_shared({account_id})")
+}
+
+fn lock_alone(edit tx: Tx, account_id: Int) {
+  tx.execute("select pg_advisory_xact_lock({account_id})")
+}
+
 // A token can be revoked after its request has signed in. So a write begins with this, which fails
 // with 401 if the token has ended, and otherwise keeps it from ending before the commit.
 //
 // It would suit `admit`, but that's also run ahead of a large body, in a snapshot that can't lock.
 fn hold_token(edit tx: Tx, by: SignedIn<Bearer>) {
   hash = by.id.token_hash else return
-
-  // Postgres lets new sharers of a row's lock pass an update that's waiting, so a busy token could
-  // put off its own revocation. This lock has a fair queue, which `token_to_change` joins.
-  tx.execute("select pg_advisory_xact_lock_shared({by.id.account_id})")
+  lock_shared(edit tx, by.id.account_id)
 
   // The snapshot may be from before a revocation. Locking the row then makes the transaction run
   // again, where a plain read would pass.
   own = Accounts.writable(by.owner())
   if tx.one<Int>("select id from {own} where token_hash = {hash} for share") is none {
     fail error.new(401, "sign in to do this")
+  }
+}
+
+// Holds the caller's token, and waits for the writes that hold the other account's. Later ones then
+// wait for the commit. The lower account is locked first, or two admins who change each other's
+// tokens would deadlock.
+fn hold_token_and_lock_out(edit tx: Tx, by: SignedIn<Bearer>, other_id: Int) {
+  if other_id <= by.id.account_id {
+    lock_alone(edit tx, other_id)
+    hold_token(edit tx, by)
+  } else {
+    hold_token(edit tx, by)
+    lock_alone(edit tx, other_id)
   }
 }
 
@@ -109,7 +137,7 @@ pub fn accounts(admin: Staff<Bearer>) -> sql.Rows<Accounts> {
   Accounts.whole().for_staff(admin).read_only()
 }
 
-pub fn accounts_to_change(
+pub fn hold_token_to_change_accounts(
   admin: Staff<Bearer>,
   edit tx: Tx,
 ) -> sql.Writable<Accounts, sql.Everyone> {
@@ -117,18 +145,14 @@ pub fn accounts_to_change(
   Accounts.whole().for_staff(admin)
 }
 
-// The same, once the writes that hold this account's token have ended. Later ones wait.
-pub fn token_to_change(
+// The same, for replacing or revoking the token of account `id`, once no write holds that.
+pub fn hold_token_to_end_token(
   admin: Staff<Bearer>,
   edit tx: Tx,
   id: Int,
 ) -> sql.Writable<Accounts, sql.Everyone> {
-  // The lower account is locked first, or two admins who change each other's tokens would deadlock.
-  is_first = id <= admin.id.account_id
-  if is_first { tx.execute("select pg_advisory_xact_lock({id})") }
-  rows = accounts_to_change(admin, edit tx)
-  if not is_first { tx.execute("select pg_advisory_xact_lock({id})") }
-  rows
+  hold_token_and_lock_out(edit tx, http.caller_of_staff(admin), id)
+  Accounts.whole().for_staff(admin)
 }
 
 // Any probe writes these, and every operator reads them.
@@ -142,7 +166,10 @@ pub Observations is row_ids.Table {
 
 pub fn observations(_: Operator) -> sql.Rows<Observations> { Observations.rows().read_only() }
 
-pub fn observations_to_add(probe: Probe, edit tx: Tx) -> sql.Writable<Observations, sql.Everyone> {
+pub fn hold_token_to_add_observations(
+  probe: Probe,
+  edit tx: Tx,
+) -> sql.Writable<Observations, sql.Everyone> {
   hold_token(edit tx, probe.caller)
   Observations.rows()
 }
@@ -156,7 +183,7 @@ Delegations is tables.Shared { name = "delegation" }
 
 pub fn delegations(_: Operator) -> sql.Rows<Delegations> { Delegations.rows().read_only() }
 
-pub fn delegations_to_update(_: Probe) -> sql.Writable<Delegations, sql.Everyone> {
+pub fn delegations_once_token_is_held(_: Probe) -> sql.Writable<Delegations, sql.Everyone> {
   Delegations.rows()
 }
 
@@ -165,7 +192,9 @@ Changes is tables.Shared { name = "label_change" }
 
 pub fn changes(_: Operator) -> sql.Rows<Changes> { Changes.rows().read_only() }
 
-pub fn changes_to_update(_: Probe) -> sql.Writable<Changes, sql.Everyone> { Changes.rows() }
+pub fn changes_once_token_is_held(_: Probe) -> sql.Writable<Changes, sql.Everyone> {
+  Changes.rows()
+}
 
 // Only the database's own trigger writes these.
 pub type Moves {}
@@ -189,7 +218,10 @@ pub fn own_filters(operator: Operator) -> sql.Rows<SavedFilters> {
   SavedFilters.readable(operator.caller.owner())
 }
 
-pub fn own_filters_to_change(operator: Operator, edit tx: Tx) -> sql.Writable<SavedFilters> {
+pub fn hold_token_to_change_own_filters(
+  operator: Operator,
+  edit tx: Tx,
+) -> sql.Writable<SavedFilters> {
   hold_token(edit tx, operator.caller)
   SavedFilters.writable(operator.caller.owner())
 }

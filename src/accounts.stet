@@ -27,7 +27,7 @@ data NewAccount is Json { name: Name, role: Role }
 data Added is Json, Row { id: Int }
 
 fn add_account(admin: Staff<Bearer>, edit tx: Tx, new: NewAccount) -> Created<Added> {
-  accounts = access.accounts_to_change(admin, edit tx)
+  accounts = access.hold_token_to_change_accounts(admin, edit tx)
   Created(row.required(tx.execute_one<Added>("""
     insert into {accounts} (name, role) values ({new.name}, {new.role})
     returning *
@@ -42,7 +42,7 @@ fn list_accounts(admin: Staff<Bearer>, paging: owned.Wanted<100>) -> Page<Accoun
 
 // The account's last token stops working.
 fn replace_token(admin: Staff<Bearer>, edit tx: Tx, id: Int) -> http.Response {
-  accounts = access.token_to_change(admin, edit tx, id)
+  accounts = access.hold_token_to_end_token(admin, edit tx, id)
   check_token_is_stored(id)
   token = auth.new_token()
   tx.must_change("update {accounts} set token_hash = {token.hash} where id = {id}")
@@ -50,7 +50,7 @@ fn replace_token(admin: Staff<Bearer>, edit tx: Tx, id: Int) -> http.Response {
 }
 
 fn revoke_token(admin: Staff<Bearer>, edit tx: Tx, id: Int) {
-  accounts = access.token_to_change(admin, edit tx, id)
+  accounts = access.hold_token_to_end_token(admin, edit tx, id)
   check_token_is_stored(id)
   tx.must_change("update {accounts} set token_hash = null where id = {id}")
 }

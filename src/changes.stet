@@ -76,8 +76,9 @@ fn revised(nearby: [Change], counts: Delegation, next: Delegation?) -> List<Chan
 
 // A zone's first observation is its only change.
 pub fn note_first(probe: Probe, edit tx: Tx, first: Delegation) {
+  rows = access.changes_once_token_is_held(probe)
   change = Change { delegation: first, until: none }
-  tx.insert(access.changes_to_update(probe), Stored { tree_key: first.zone.tree_key(), change })
+  tx.insert(rows, Stored { tree_key: first.zone.tree_key(), change })
 }
 
 // Brings a zone's changes up to date with an observation that has just been stored, whose time is
@@ -97,7 +98,7 @@ pub fn revise(probe: Probe, edit tx: Tx, zone: ZoneName, at: Moment) -> Change? 
 
   // At most two are at those times, so the third is from before the arrival. Given `zone =`,
   // Postgres may walk back through all zones' changes by time. This order needs the primary key.
-  rows = access.changes_to_update(probe)
+  rows = access.changes_once_token_is_held(probe)
   nearby = tx.all<Change>("""
     select * from {rows}
     where zone >= {zone} and (zone, observed_at) <= ({zone}, {next?.observed_at else at})

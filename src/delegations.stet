@@ -63,7 +63,7 @@ pub fn note_observation(probe: Probe, edit tx: Tx, take new: Delegation) {
     first.tree_key == first.delegation.zone.tree_key()
   }
 
-  rows = access.delegations_to_update(probe)
+  rows = access.delegations_once_token_is_held(probe)
   tree_key = new.zone.tree_key()
   stored = tx.find_for_update<Stored>(rows, tree_key) else {
     // The row that was looked for goes first, so the loser of a race runs again and doesn't

@@ -20,16 +20,18 @@ import ./token_log
 import ./delegations
 
 // Nothing else writes these tables, so the claims on these three functions are about every row.
-claim never uses access.observations_to_add except [observations.add_observation]
-claim never uses access.delegations_to_update except [delegations.note_observation]
-claim never uses access.changes_to_update except [changes.note_first, changes.revise]
+claim never uses access.hold_token_to_add_observations except [observations.add_observation]
+claim never uses access.delegations_once_token_is_held except [delegations.note_observation]
+claim never uses access.changes_once_token_is_held except [changes.note_first, changes.revise]
 
 // These two don't hold the probe's token themselves, so they have to follow the one that does.
-claim before access.delegations_to_update(_) inside db.change {
-  access.observations_to_add returned _
+claim before access.delegations_once_token_is_held(_) inside db.change {
+  access.hold_token_to_add_observations returned _
 }
 
-claim before access.changes_to_update(_) inside db.change { access.observations_to_add returned _ }
+claim before access.changes_once_token_is_held(_) inside db.change {
+  access.hold_token_to_add_observations returned _
+}
 
 fn add_routes(edit router: http.Router<Bearer>) {
   accounts.add_routes(edit router)

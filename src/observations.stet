@@ -107,7 +107,7 @@ fn add_observation(probe: Probe, edit tx: Tx, new: NewObservation) -> Created<Ob
   }
 
   verdict = labels.judge(new.zone, new.parent_status, new.ds, new.keys)
-  rows = access.observations_to_add(probe, edit tx)
+  rows = access.hold_token_to_add_observations(probe, edit tx)
   arrival = row.required(
     tx.execute_one<Arrival>("select nextval('observation_id_seq') as id, now() as received_at")
   )

@@ -31,7 +31,7 @@ pub SavedFilter is Row { filter as "expression" }
 // Building a filter's query shows that it can be applied. A name that's taken gets a 409 from the
 // unique key.
 fn add_filter(operator: Operator, edit tx: Tx, new: NewFilter) -> Created<SavedFilter> {
-  own = access.own_filters_to_change(operator, edit tx)
+  own = access.hold_token_to_change_own_filters(operator, edit tx)
   _ = zone_filters.query(operator, new.filter)
   if row.required(tx.one<Int>("select count(*) from {own}")) >= max_filters_per_operator {
     fail error.conflict("an operator may save {max_filters_per_operator} filters", code: "quota")
@@ -52,7 +52,7 @@ fn replace_filter(
   id: Id<SavedFilters>,
   new: NewFilter,
 ) -> SavedFilter {
-  own = access.own_filters_to_change(operator, edit tx)
+  own = access.hold_token_to_change_own_filters(operator, edit tx)
   _ = zone_filters.query(operator, new.filter)
   error.found(tx.execute_one<SavedFilter>("""
     update {own} set name = {new.name}, expression = {new.filter}
@@ -61,7 +61,7 @@ fn replace_filter(
 }
 
 fn delete_filter(operator: Operator, edit tx: Tx, id: Id<SavedFilters>) {
-  own = access.own_filters_to_change(operator, edit tx)
+  own = access.hold_token_to_change_own_filters(operator, edit tx)
   tx.must_change("delete from {own} where id = {id}")
 }
 
