@@ -52,28 +52,9 @@ pub fn all(query: db_query.Query, direction: Direction) -> sql.Statement<Delegat
 //
 // A restored dump has another cluster's numbers, which may lie ahead. The statement saw those moves
 // all the same, and `last_restored` is the id of the last, or 0.
-data Snapshot is Row { last_restored: Int, first_unseen: Int, running: List<Int> }
+type Snapshot { last_restored: Int, first_unseen: Int, running: List<Int> }
 
-data Transactions is Row { first_unseen: Int, running: List<Int> }
-
-// One row, which is the snapshot of the statement that it's in.
-fn current_snapshot(operator: Operator) -> sql.Rows<Snapshot> {
-  // Postgres writes its own as in 14:20:14,15, where the first number adds nothing.
-  own: sql.Rows<Transactions> = """
-    select split_part(written, ':', 2)::bigint as first_unseen,
-      string_to_array(split_part(written, ':', 3), ',')::bigint[] as running
-    from (select pg_current_snapshot()::text as written) postgres
-    """
-
-  """
-    select own.*,
-      (select coalesce(max(move.id), 0) from {access.moves(operator)} move
-        where move.moved_by >= own.first_unseen or move.moved_by = any(own.running)) as last_restored
-    from {own} own
-    """
-}
-
-// As in 0.20.14.15.
+// Reads what `current_snapshot` writes.
 fn Snapshot.read(text: Str) -> Snapshot? {
   var numbers = List<Int>()
   for number in text.split('.') { numbers.push(try number.to_int()) }
@@ -81,12 +62,31 @@ fn Snapshot.read(text: Str) -> Snapshot? {
   Snapshot { last_restored, first_unseen, running: numbers[2..] }
 }
 
-fn Snapshot.written(self) -> Text {
-  ([@last_restored, @first_unseen] + @running).map(number => "{number}").join(".")
+data Transactions is Row { first_unseen: Int, running: List<Int> }
+data Written is Row { snapshot: Text }
+
+// One row, with the snapshot of the statement that it's in, written as in 0.20.14.15. It's one text
+// because it's sorted with every match, and three columns made a large page about 5% slower.
+fn current_snapshot(operator: Operator) -> sql.Rows<Written> {
+  // Postgres writes its own as in 14:20:14,15, where the first number adds nothing.
+  own: sql.Rows<Transactions> = """
+    select split_part(whole, ':', 2)::bigint as first_unseen,
+      string_to_array(split_part(whole, ':', 3), ',')::bigint[] as running
+    from (select pg_current_snapshot()::text as whole) postgres
+    """
+
+  """
+    select array_to_string(array[last_restored, first_unseen] || running, '.') as snapshot
+    from (
+      select own.*,
+        (select coalesce(max(move.id), 0) from {access.moves(operator)} move
+          where move.moved_by >= own.first_unseen or move.moved_by = any(own.running)) as last_restored
+      from {own} own) numbers
+    """
 }
 
 // `snapshot` is that of the statement which reads the row.
-data Placed is Row { suffix: Text, delegation: Delegation, place: Duration, snapshot: Snapshot }
+data Placed is Row { suffix: Text, delegation: Delegation, place: Duration, snapshot: Text }
 
 // Each match as it now is, and its place in a list that `began` earlier, or else begins now.
 //
@@ -106,9 +106,6 @@ fn placed(
     }
   )
 
-  // Each part of this is read by a subquery, so that it's worked out once and not for each match.
-  snapshot = current_snapshot(operator)
-
   // A page's keys all run the same way, so a place is the time since 1970, negated for the latest
   // first.
   sign = if direction == :latest_first { -1 } else { 1 }
@@ -118,9 +115,7 @@ fn placed(
   // coalesce.
   """
     select found.*, (coalesce(moved.was, label_since) - timestamptz 'epoch') * {sign} as place,
-      (select last_restored from {snapshot}) as last_restored,
-      (select first_unseen from {snapshot}) as first_unseen,
-      (select running from {snapshot}) as running
+      (select snapshot from {current_snapshot(operator)}) as snapshot
     from {matches} found
       full join (select distinct on (tree_key) tree_key, was from {unseen} order by tree_key, id) moved
         on moved.tree_key = found.suffix
@@ -136,24 +131,20 @@ pub fn page(
   direction: Direction,
   wanted: PageRequest,
 ) -> Page<Delegation> {
-  var began: Snapshot? = none, request = PageRequest { limit: wanted.limit }
+  var written: Text? = none, request = PageRequest { limit: wanted.limit }
   if wanted.after is some(after) {
-    [way, written, own] = after.split('~').list() else fail wrong_after()
+    [way, snapshot, own] = after.split('~').list() else fail wrong_after()
     if way != direction.name or own.is_empty() { fail wrong_after() }
-    began = Snapshot.read(written) else fail wrong_after()
-    request.after = Text(own)
+    (written, request.after) = (Text(snapshot), Text(own))
   }
 
+  began = written.map(text => Snapshot.read(text) else fail wrong_after())
   found = db.page<Placed>(
     placed(operator, query.rows<Match>(), direction, began),
     "place, suffix",
     request,
   )
-  next = found.next.map(own => {
-    snapshot = began else found.items[0].snapshot
-    "{direction.name}~{snapshot.written()}~{own}"
-  })
-
+  next = found.next.map(own => "{direction.name}~{written else found.items[0].snapshot}~{own}")
   Page { items: found.items.map(row => row.delegation), next }
 }
 
