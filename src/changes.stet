@@ -24,7 +24,7 @@ pub Listed is Row
 data Stored { tree_key: Text, change: Change }
 Stored is Row { keyed_by = ["zone", "observed_at"] }
 
-// NOTES.md's meaning of a change, for the observations that count, oldest first.
+// README.md's meaning of a change, for the observations that count, oldest first.
 spec fn changes_of(counted: [Delegation], previous: Label?, until: Moment?) -> [Change] {
   seen = counted.first() else return []
   later = changes_of(counted[1..], seen.label, until)

@@ -68,7 +68,7 @@ pub fn ZoneName.subtree_range(self) -> (Text, Text) {
   (copy first, "{first.trim_suffix(".")}/")
 }
 
-// NOTES.md's meaning of a suffix.
+// README.md's meaning of a suffix.
 pub spec fn ZoneName.is_at_or_below(self, top: ZoneName) -> Bool {
   @text == top.text or @text.bytes.ends_with(['.'] + top.text.bytes)
 }
