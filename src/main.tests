@@ -16,7 +16,7 @@ import server/two_worlds
 import ./helpers {
   Records, Seen, add_account, admin, admin_token, at_minute, briefly, changes_of, clock_of,
   download_of, fields_of, filter_body, first_result, history_of, insert_before_changes,
-  insert_first, insert_observations, refusal_of, items_of, observe, on_the_day, post, recently,
+  insert_first, insert_observations, items_of, observe, on_the_day, post, recently, refusal_of,
   result_pages, results_of, save_filter, seen, with_new_token, with_token, zone, zones_in,
 }
 import ./dnssec { Digest, Ds, Key, Signature }
